@@ -1,0 +1,81 @@
+// What the analyst knows: the customers, the rivals, and our own costs and bundles.
+import json { Json }
+import ./money { Amount, Money, Price, TopUp }
+
+pub const max_gigabytes = 10_000
+
+pub type Gigabytes = Int where 1 <= it <= max_gigabytes
+pub type Customers = Int where 1 <= it <= 10_000_000_000
+pub type Name = Text where not it.is_blank(), "can't be blank"
+
+// The value or the cost of one bundle.
+pub type BundleAmount = Money where 0 <= it <= 10_001_000_000_000
+
+pub data Bundle { gb: Gigabytes, price: Price }
+pub data Rival { name: Name, gb: Gigabytes, price: Amount }
+
+// Each gigabyte past the previous tier's, as far as `up_to_gb`, is worth `per_gb`.
+pub data Tier { up_to_gb: Gigabytes, per_gb: Amount }
+
+pub type Tiers = List<Tier>
+  where every i in 1..it.size { it[i - 1].up_to_gb < it[i].up_to_gb },
+    "must be in rising order of up_to_gb"
+
+pub data Group { name: Name, customers: Customers, values: Tiers }
+
+pub data Market {
+  top_up: TopUp,
+  cost_per_gb: Amount,
+  cost_per_bundle: Amount = 0,
+  bundles: List<Bundle> = [],  // Today's menu.
+  rivals: List<Rival> = [],
+  groups: List<Group>,
+}
+
+pub Market is Json
+
+// What it costs us to supply one bundle.
+pub fn Market.cost(self, gb: Gigabytes) -> BundleAmount { @cost_per_bundle + @cost_per_gb * gb }
+
+// What one customer's nth gigabyte is worth. Past the last tier, it's worth nothing.
+spec fn value_of_nth(tiers: [Tier], nth: Int) -> Int {
+  if tiers.first_where(tier => nth <= tier.up_to_gb) is some(tier) { tier.per_gb.units } else { 0 }
+}
+
+spec fn value_of_first(tiers: [Tier], gb: Int) -> Int {
+  if gb <= 0 { 0 } else { value_of_first(tiers, gb - 1) + value_of_nth(tiers, gb) }
+}
+
+// What a bundle is worth to one customer, whoever sells it.
+pub fn Group.value(self, gb: Gigabytes) -> BundleAmount {
+  claim never panics
+  claim result.units == value_of_first(@values, gb)
+
+  var total: Money = 0, counted = 0
+  for at, tier in @values {
+    invariant counted == if at == 0 { 0 } else { min(gb, @values[at - 1].up_to_gb) }
+    invariant 0 <= total.units <= counted * 100_000_000_000
+    invariant total.units == value_of_first(@values, counted)
+
+    invariant every i in 0..at { min(gb, @values[i].up_to_gb) <= counted }
+
+    reach = min(gb, tier.up_to_gb)
+    prove every nth in counted + 1..reach + 1 { value_of_nth(@values, nth) == tier.per_gb.units }
+    proof add_flat_run(@values, counted, reach, tier.per_gb.units)
+    total += tier.per_gb * (reach - counted)
+    counted = reach
+  }
+
+  prove every nth in counted + 1..gb + 1 { value_of_nth(@values, nth) == 0 }
+  proof add_flat_run(@values, counted, gb, 0)
+  total
+}
+
+proof fn add_flat_run(tiers: [Tier], from: Int, to: Int, per_gb: Int) {
+  require 0 <= from <= to
+  require every nth in from + 1..to + 1 { value_of_nth(tiers, nth) == per_gb }
+  claim value_of_first(tiers, to) == value_of_first(tiers, from) + per_gb * (to - from)
+  decreases to - from
+
+  if from < to { add_flat_run(tiers, from, to - 1, per_gb) }
+}
