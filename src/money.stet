@@ -13,3 +13,18 @@ pub type TopUp = Money where 0 < it <= 1_000_000_000
 pub const max_price: Money = 100_000_000_000_000
 
 pub type Price = Money where 0 < it <= max_price
+
+// A sum over many customers, in hundredths. It can be too large for Money.
+pub type Total = i128
+
+pub fn times(each: Money, customers: Int) -> Total { i128(each.units) * customers }
+
+pub fn format_total(total: Total) -> Text {
+  sign = if total < 0 { "-" } else { "" }
+  "{sign}{total.abs() / 100}.{Int(total.abs() % 100).zero_pad(2)}".with_commas()
+}
+
+pub fn format(amount: Money) -> Text { format_total(amount.units) }
+
+expect format(0) == "0.00" and format(-0.05) == "-0.05" and format(-1234.50) == "-1,234.50"
+expect format_total(times(max_price, 10_000_000_000)) == "1,000,000,000,000,000,000,000,000.00"

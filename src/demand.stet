@@ -1,0 +1,152 @@
+// Predicts what each group buys from a menu, and the margin that this earns.
+import ./market { Bundle, Group, Market }
+import ./money { Money, Total }
+
+// A position in the menu, a position among the rivals, or no purchase.
+pub type Choice = ours(Size) | rival(Size) | nothing
+
+// A choice, and how much better off it leaves one customer than buying nothing would.
+pub data Decision { choice: Choice, surplus: Money }
+
+pub spec fn surplus_from(group: Group, gb: market.Gigabytes, price: Money) -> Int {
+  group.value(gb).units - price.units
+}
+
+// Neither a rival's offer nor buying nothing leaves the group with more than this surplus.
+pub spec fn beats_leaving(market: Market, group: Group, surplus: Int) -> Bool {
+  surplus >= 0
+    and every rival in market.rivals { surplus_from(group, rival.gb, rival.price) <= surplus }
+}
+
+// The rule of choice: a group buys the bundle that leaves it best off. A tie goes to us, and then
+// to the larger bundle.
+pub spec fn buys(market: Market, menu: [Bundle], group: Group, bundle: Bundle) -> Bool {
+  surplus = surplus_from(group, bundle.gb, bundle.price)
+  beats_leaving(market, group, surplus) and every other in menu {
+    surplus_from(group, other.gb, other.price) + Int(other.gb > bundle.gb) <= surplus
+  }
+}
+
+// What we earn from one customer of a group, in hundredths.
+pub spec fn margin_from(market: Market, menu: [Bundle], group: Group) -> Int {
+  bundle = menu.first_where(each => buys(market, menu, group, each)) else return 0
+  bundle.price.units - market.cost(bundle.gb).units
+}
+
+pub spec fn total_margin(market: Market, menu: [Bundle]) -> Int {
+  market.groups.sum(group => group.customers * margin_from(market, menu, group))
+}
+
+// What a group would do if we sold nothing.
+pub fn choose_elsewhere(market: Market, group: Group) -> Decision {
+  claim beats_leaving(market, group, result.surplus.units)
+  claim match result.choice {
+    :ours(_) => false
+    :rival(at) => at < market.rivals.size
+      and result.surplus.units == surplus_from(group, market.rivals[at].gb, market.rivals[at].price)
+    :nothing => result.surplus == 0
+  }
+
+  var best = Decision { choice: :nothing, surplus: 0 }
+  for at, rival in reverse market.rivals {
+    surplus = group.value(rival.gb) - rival.price
+    if surplus >= best.surplus { best = Decision { choice: :rival(at), surplus } }
+  }
+
+  best
+}
+
+pub fn choose(market: Market, menu: [Bundle], group: Group) -> Decision {
+  // No other offer, nor buying nothing, would leave the group better off.
+  claim beats_leaving(market, group, result.surplus.units)
+  claim every bundle in menu {
+    surplus_from(group, bundle.gb, bundle.price) <= result.surplus.units
+  }
+
+  // The choice is a real offer, and the surplus is what it gives.
+  claim match result.choice {
+    :ours(at) =>
+      at < menu.size and result.surplus.units == surplus_from(group, menu[at].gb, menu[at].price)
+    :rival(at) => at < market.rivals.size
+      and result.surplus.units == surplus_from(group, market.rivals[at].gb, market.rivals[at].price)
+    :nothing => result.surplus == 0
+  }
+
+  // Ties go by the rule of choice.
+  claim if result.choice is :ours(at) {
+    buys(market, menu, group, menu[at])
+  } else {
+    every bundle in menu { not buys(market, menu, group, bundle) }
+  }
+
+  var best = choose_elsewhere(market, group)
+  for at, bundle in menu {
+    surplus = group.value(bundle.gb) - bundle.price
+    wins_tie = if best.choice is :ours(held) { bundle.gb > menu[held].gb } else { true }
+    if surplus > best.surplus or (surplus == best.surplus and wins_tie) {
+      best = Decision { choice: :ours(at), surplus }
+    }
+  }
+
+  best
+}
+
+pub data Forecast {
+  decisions: List<Decision>,  // One for each group.
+  buyers: List<Int>,          // How many customers buy each bundle.
+  with_rivals: Int,
+  with_nothing: Int,
+  margin: Total,
+}
+
+spec fn customers_choosing(market: Market, menu: [Bundle], groups: [Group], choice: Choice) -> Int {
+  groups.sum(group => if choose(market, menu, group).choice == choice {
+    group.customers
+  } else {
+    0
+  })
+}
+
+pub fn forecast(market: Market, menu: [Bundle]) -> Forecast {
+  claim result.decisions.size == market.groups.size and result.buyers.size == menu.size
+  claim every at, group in market.groups { result.decisions[at] == choose(market, menu, group) }
+  claim result.margin == total_margin(market, menu)
+
+  // Every customer is counted exactly once, and under the offer that their group chose.
+  claim every at in 0..menu.size {
+    result.buyers[at] == customers_choosing(market, menu, market.groups, :ours(at))
+  }
+
+  claim result.buyers.sum() + result.with_rivals + result.with_nothing
+    == market.groups.sum(group => group.customers)
+
+  var decisions = List<Decision>(), buyers = List.filled(menu.size, 0)
+  var with_rivals = 0, with_nothing = 0, margin: Total = 0
+  for done, group in market.groups {
+    invariant margin
+      == market.groups[..done].sum(each => each.customers * margin_from(market, menu, each))
+    invariant every at in 0..menu.size {
+      buyers[at] == customers_choosing(market, menu, market.groups[..done], :ours(at))
+    }
+
+    decision = choose(market, menu, group)
+    prove margin_from(market, menu, group)
+      == if decision.choice is :ours(at) {
+        menu[at].price.units - market.cost(menu[at].gb).units
+      } else {
+        0
+      }
+
+    decisions.push(decision)
+    match decision.choice {
+      :ours(at) => {
+        buyers[at] += group.customers
+        margin += money.times(menu[at].price - market.cost(menu[at].gb), group.customers)
+      }
+      :rival(_) => with_rivals += group.customers
+      :nothing => with_nothing += group.customers
+    }
+  }
+
+  Forecast { decisions, buyers, with_rivals, with_nothing, margin }
+}

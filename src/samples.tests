@@ -1,0 +1,54 @@
+// Small markets for tests. The numbers are few and close together, so that ties are common.
+import ./market { Bundle, Group, Market, Rival, Tier, Tiers }
+import ./money { Money }
+
+pub const max_gb = 4
+
+pub type Gb = Int where 1 <= it <= max_gb
+pub type Cents = Int where 0 <= it <= 5
+pub type Few = Int where 1 <= it <= 3
+
+pub data SmallGroup { customers: Few, per_gb: [Cents; max_gb] }
+
+pub data SmallMarket {
+  top_up: Few,
+  cost_per_gb: Cents,
+  cost_per_bundle: Cents,
+  steps: [Few?; max_gb],  // For each size that's sold today, how many top-ups dearer than the last.
+  rivals: [(Gb, Cents)?; 2],
+  groups: [SmallGroup?; 5],
+}
+
+pub fn SmallMarket.build(self) -> Market {
+  var built = Market {
+    top_up: Money.units(@top_up),
+    cost_per_gb: Money.units(@cost_per_gb / 2),
+    cost_per_bundle: Money.units(@cost_per_bundle / 2),
+    groups: [],
+  }
+
+  var price: Money = 0
+  for at, step in @steps {
+    price += built.top_up * (step else continue)
+    built.bundles.push(Bundle { gb: at + 1, price })
+  }
+
+  for at, rival in @rivals {
+    (gb, cents) = rival else continue
+    built.rivals.push(Rival { name: "Rival {at}", gb, price: Money.units(cents + gb) })
+  }
+
+  for at, slot in @groups {
+    group = slot else continue
+    values: Tiers =
+      List.filled_by(max_gb, i => Tier { up_to_gb: i + 1, per_gb: Money.units(group.per_gb[i]) })
+    built.groups.push(Group { name: "Group {at}", customers: group.customers, values })
+  }
+
+  built
+}
+
+// A group that puts the same value on each gigabyte, up to a limit.
+pub fn flat_group(name: Str, customers: Int, per_gb: Money, up_to_gb: Int) -> Group {
+  Group { name, customers, values: [Tier { up_to_gb, per_gb }] }
+}
