@@ -1,11 +1,12 @@
 // bundles FILE
 //
-// Reads a market, and checks it.
+// Reads a market, and prints who buys what.
 import cli
 import io
 import system
 import ./input
 import ./market { Market }
+import ./report
 
 // Prices a menu of prepaid data bundles for the highest margin.
 data Options {
@@ -24,8 +25,12 @@ fn load(file: cli.FileOrDash) -> Market {
 
 fn main() -> u8 {
   options = cli.read<Options>("bundles") catch e { return cli.report(e) }
-  _ = load(options.file) catch e {
+  loaded = load(options.file) catch e {
     return io.report(2, "bundles: {system.unquoted_line(e.message)}")
+  }
+
+  io.write_stdout(report.write(loaded)) catch e {
+    return io.report(3, "bundles: the output is incomplete: {e}")
   }
 
   0

@@ -1,0 +1,38 @@
+// These tests run the real main on a simulated machine.
+import server/scenarios { CommandResult, run_command }
+
+const example: [u8] = embed "../examples/market.json"
+const example_report: [u8] = embed "../examples/market.txt"
+
+fn with_tool(scene: fn()) {
+  scenarios.run(main, autostart: false, files: [("market.json", example)], scene)
+}
+
+fn refused(message: Str) -> CommandResult {
+  CommandResult { exit_code: 2, stderr: "bundles: {message}\n" }
+}
+
+test "the example gives its report, from a file or from standard input" with scenarios {
+  expected = CommandResult { stdout: example_report.utf8_lossy() }
+  with_tool(() => {
+    expect run_command("market.json") == expected
+    expect run_command("-", input: example) == expected
+  })
+}
+
+test "input that can't be used is refused with a reason" with scenarios {
+  with_tool(() => {
+    expect run_command("gone.json") == refused(`"gone.json": no such file or folder`)
+    expect run_command("-", input: [0xff]) == refused("the file isn't UTF-8")
+    expect run_command("-", input: example.replace("Students", "Texters"))
+      == refused(`the group "Texters" is listed twice`)
+  })
+}
+
+test "a name can't send control codes to the terminal" with scenarios {
+  input = example.replace("Zip", `Z\u001bip`).replace("Texters", `Text\u001bers`)
+  with_tool(() => {
+    run = run_command("-", input: input)
+    expect run.exit_code == 0 and not run.stdout.has(0x1b)
+  })
+}
