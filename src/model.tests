@@ -1,5 +1,6 @@
 // A slow and obvious version of the spec, which calls none of the program's functions.
 import ./market { Bundle, Group, Market }
+import ./money { Money }
 
 // Amounts are in hundredths. Our own offers have a margin, and the others have none.
 pub data Offer { gb: Int, price: Int, margin: Int? }
@@ -36,4 +37,37 @@ pub fn purchase(market: Market, menu: [Bundle], group: Group) -> Offer {
 
 pub fn margin(market: Market, menu: [Bundle]) -> Int {
   market.groups.sum(group => group.customers * (purchase(market, menu, group).margin else 0))
+}
+
+// Every legal menu of these sizes, up to prices at which even the smallest bundle can't sell.
+pub fn menus(market: Market, sizes: [Int]) -> List<List<Bundle>> {
+  var highest_value = 0
+  for group in market.groups {
+    for gb in sizes {
+      highest_value = max(highest_value, surplus(group, Offer { gb, price: 0, margin: none }))
+    }
+  }
+
+  step = market.top_up.units
+  highest_today = market.bundles.map(bundle => bundle.price.units).max() else 0
+  highest = max(highest_value, highest_today) + step * sizes.size
+  var found: List<List<Bundle>> = [[]]
+  for gb in sizes {
+    var longer = List<List<Bundle>>()
+    for menu in found {
+      for price in (menu.last()?.price.units else 0) + step..=highest by step {
+        longer.push(menu + [Bundle { gb, price: Money.units(price) }])
+      }
+    }
+
+    found = longer
+  }
+
+  found
+}
+
+pub fn is_legal(market: Market, menu: [Bundle]) -> Bool {
+  menu.all(bundle => bundle.price.units % market.top_up.units == 0)
+    and menu.all(a => menu.count(b => a.gb == b.gb) == 1)
+    and menu.all(a => menu.all(b => a.gb <= b.gb or a.price > b.price))
 }

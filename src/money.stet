@@ -14,6 +14,13 @@ pub const max_price: Money = 100_000_000_000_000
 
 pub type Price = Money where 0 < it <= max_price
 
+// The largest whole number of top-ups that's no more than this amount.
+pub fn round_down(amount: Money, top_up: TopUp) -> Money {
+  require amount >= 0
+
+  amount - amount % top_up
+}
+
 // A sum over many customers, in hundredths. It can be too large for Money.
 pub type Total = i128
 
