@@ -27,7 +27,8 @@ pub data Market {
   top_up: TopUp,
   cost_per_gb: Amount,
   cost_per_bundle: Amount = 0,
-  bundles: List<Bundle> = [],  // Today's menu.
+  bundles: List<Bundle> = [],      // Today's menu.
+  sizes: List<Gigabytes>? = none,  // The sizes that a new bundle may have.
   rivals: List<Rival> = [],
   groups: List<Group>,
 }
@@ -36,6 +37,12 @@ pub Market is Json
 
 // What it costs us to supply one bundle.
 pub fn Market.cost(self, gb: Gigabytes) -> BundleAmount { @cost_per_bundle + @cost_per_gb * gb }
+
+// If the analyst lists no sizes, a new bundle may have any size that some group's tiers reach.
+pub fn Market.may_add(self, gb: Gigabytes) -> Bool {
+  if @sizes is some(sizes) { return sizes.has(gb) }
+  @groups.any(group => group.values.any(tier => gb <= tier.up_to_gb))
+}
 
 // What one customer's nth gigabyte is worth. Past the last tier, it's worth nothing.
 spec fn value_of_nth(tiers: [Tier], nth: Int) -> Int {

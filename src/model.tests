@@ -1,6 +1,7 @@
 // A slow and obvious version of the spec, which calls none of the program's functions.
 import ./market { Bundle, Group, Market }
 import ./money { Money }
+import ./search { Scope }
 
 // Amounts are in hundredths. Our own offers have a margin, and the others have none.
 pub data Offer { gb: Int, price: Int, margin: Int? }
@@ -70,4 +71,26 @@ pub fn is_legal(market: Market, menu: [Bundle]) -> Bool {
   menu.all(bundle => bundle.price.units % market.top_up.units == 0)
     and menu.all(a => menu.count(b => a.gb == b.gb) == 1)
     and menu.all(a => menu.all(b => a.gb <= b.gb or a.price > b.price))
+}
+
+pub fn is_in_scope(market: Market, scope: Scope, menu: [Bundle]) -> Bool {
+  todays_sizes = market.bundles.map(bundle => bundle.gb)
+  listed = market.sizes else panic("the model needs a list of sizes")
+  keeps_enough = match scope.keep {
+    :prices => market.bundles.all(bundle => menu.has(bundle))
+    :sizes => todays_sizes.all(gb => menu.any(bundle => bundle.gb == gb))
+    :nothing => true
+  }
+
+  keeps_enough
+    and menu.size <= market.bundles.size + scope.add
+    and menu.all(bundle => listed.has(bundle.gb) or todays_sizes.has(bundle.gb))
+}
+
+// Every legal menu in scope, out of sizes from 1 to `max_gb`.
+pub fn allowed_menus(market: Market, scope: Scope, max_gb: Int) -> List<List<Bundle>> {
+  var size_sets: List<List<Int>> = [[]]
+  for gb in 1..=max_gb { size_sets.append(size_sets.map(sizes => sizes + [gb])) }
+  size_sets.retain(sizes => sizes.size <= market.bundles.size + scope.add)
+  size_sets.flat_map(sizes => menus(market, sizes).filter(menu => is_in_scope(market, scope, menu)))
 }

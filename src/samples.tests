@@ -1,6 +1,7 @@
 // Small markets for tests. The numbers are few and close together, so that ties are common.
-import ./market { Bundle, Group, Market, Rival, Tier, Tiers }
+import ./market { Bundle, Gigabytes, Group, Market, Rival, Tier, Tiers }
 import ./money { Money }
+import ./search { Keep, Scope }
 
 pub const max_gb = 4
 
@@ -15,6 +16,7 @@ pub data SmallMarket {
   cost_per_gb: Cents,
   cost_per_bundle: Cents,
   steps: [Few?; max_gb],  // For each size that's sold today, how many top-ups dearer than the last.
+  is_left_out: [Bool; max_gb],  // Whether each size is ruled out for new bundles.
   rivals: [(Gb, Cents)?; 2],
   groups: [SmallGroup?; 5],
 }
@@ -24,6 +26,7 @@ pub fn SmallMarket.build(self) -> Market {
     top_up: Money.units(@top_up),
     cost_per_gb: Money.units(@cost_per_gb / 2),
     cost_per_bundle: Money.units(@cost_per_bundle / 2),
+    sizes: List.filled_by(max_gb, i => Gigabytes(i + 1)).filter(gb => not @is_left_out[gb - 1]),
     groups: [],
   }
 
@@ -47,6 +50,10 @@ pub fn SmallMarket.build(self) -> Market {
 
   built
 }
+
+pub data SmallScope { add: Few?, keep: Keep }
+
+pub fn SmallScope.build(self) -> Scope { Scope { add: @add else 0, keep: @keep } }
 
 // A group that puts the same value on each gigabyte, up to a limit.
 pub fn flat_group(name: Str, customers: Int, per_gb: Money, up_to_gb: Int) -> Group {

@@ -1,0 +1,52 @@
+import ./model
+import ./samples { SmallMarket, SmallScope, flat_group }
+
+// Today we sell 10 GB to heavy users for all that it's worth to them, and light users buy nothing.
+fn two_groups(light_customers: Int) -> Market {
+  Market {
+    top_up: 1,
+    cost_per_gb: 0,
+    bundles: [Bundle { gb: 10, price: 30 }],
+    groups: [flat_group("Light", light_customers, 2, 3), flat_group("Heavy", 100, 3, 10)],
+  }
+}
+
+test "a small bundle is added, and the large one is cut to keep its buyers" {
+  best = best_menu(two_groups(200), Scope { add: 1, keep: :sizes })
+  expect best.menu == [Bundle { gb: 3, price: 6 }, Bundle { gb: 10, price: 27 }]
+}
+
+test "no bundle is added if it would only undercut the others" {
+  market = two_groups(40)
+  expect best_menu(market, Scope { add: 1, keep: :sizes }).menu == market.bundles
+  expect best_menu(two_groups(200), Scope { add: 1, keep: :prices }).menu == market.bundles
+}
+
+test "today's sizes can be given up" {
+  market = Market { ..two_groups(1000), cost_per_gb: 1 }
+  expect best_menu(market, Scope { add: 0, keep: :nothing }).menu == [Bundle { gb: 3, price: 6 }]
+}
+
+test "a new bundle has one of the listed sizes" {
+  market = Market { ..two_groups(200), sizes: [5, 2, 2] }
+  best = best_menu(market, Scope { add: 1, keep: :sizes })
+  expect best.menu == [Bundle { gb: 2, price: 4 }, Bundle { gb: 10, price: 28 }]
+}
+
+test "no allowed menu earns more, or as much with fewer bundles" (
+  small: SmallMarket,
+  small_scope: SmallScope,
+) {
+  market = small.build()
+  scope = small_scope.build()
+  best = best_menu(market, scope)
+  expect model.is_legal(market, best.menu) and model.is_in_scope(market, scope, best.menu)
+  expect best.margin == model.margin(market, best.menu)
+  is_today_best = model.margin(market, market.bundles) == best.margin
+  if is_today_best { expect best.menu == market.bundles }
+  for menu in model.allowed_menus(market, scope, samples.max_gb) {
+    margin = model.margin(market, menu)
+    expect margin <= best.margin
+    if margin == best.margin and not is_today_best { expect menu.size >= best.menu.size }
+  }
+}
