@@ -91,6 +91,20 @@ pub fn choose(market: Market, menu: [Bundle], group: Group) -> Decision {
   best
 }
 
+// The lowest whole number of top-ups at which a group would pass over the bundle at this position,
+// if its best other choice were `other`.
+pub fn walk_away_price(
+  market: Market,
+  menu: [Bundle],
+  at: Size,
+  group: Group,
+  other: Decision,
+) -> Money {
+  loses_tie = other.choice is :ours(held) and held > at
+  most = group.value(menu[at].gb) - other.surplus - Money.units(Int(loses_tie))
+  money.round_down(max(most, 0), market.top_up) + market.top_up
+}
+
 pub data Forecast {
   decisions: List<Decision>,  // One for each group.
   buyers: List<Int>,          // How many customers buy each bundle.

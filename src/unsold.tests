@@ -1,0 +1,34 @@
+import ./model
+import ./samples { SmallMarket, SmallScope, flat_group }
+import ./search
+
+fn settled_prices(today: [Money], found: [Money]) -> List<Money> {
+  bundles = List.filled_by(3, i => Bundle { gb: i + 1, price: today[i] })
+  market = Market { top_up: 1, cost_per_gb: 0, bundles, groups: [flat_group("All", 1, 10, 3)] }
+  menu = List.filled_by(3, i => Bundle { gb: i + 1, price: found[i] })
+  settle_prices(market, menu).map(bundle => Money(bundle.price))
+}
+
+test "an unsold bundle goes back to today's price if nobody would buy it there" {
+  expect settled_prices([12, 25, 28], found: [28, 29, 30]) == [12, 25, 30]
+}
+
+test "otherwise it's just dear enough to tempt nobody" {
+  expect settled_prices([1, 2, 3], found: [19, 20, 9999]) == [10, 20, 31]
+}
+
+test "it stays cheaper than the larger bundles" {
+  expect settled_prices([40, 50, 60], found: [11, 21, 30]) == [28, 29, 30]
+}
+
+test "settling changes no purchase, and breaks no rule" (small: SmallMarket, scope: SmallScope) {
+  market = small.build()
+  found = search.best_menu(market, scope.build()).menu
+  settled = settle_prices(market, found)
+  expect model.is_legal(market, settled) and model.is_in_scope(market, scope.build(), settled)
+  expect settled.all(bundle => bundle.price < 1)
+  if found == market.bundles { expect settled == found }
+  for group in market.groups {
+    expect model.purchase(market, settled, group) == model.purchase(market, found, group)
+  }
+}
