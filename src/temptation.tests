@@ -1,0 +1,83 @@
+import ./market { Rival }
+import ./model
+import ./samples { SmallMarket, SmallScope, flat_group }
+import ./search
+import ./unsold
+
+fn temptation_at(market: Market, menu: [Bundle], at: Size) -> Temptation? {
+  find(market, menu, demand.forecast(market, menu), at)
+}
+
+test "light users would stop buying, and heavy users would trade down or go to a rival" {
+  groups = [flat_group("Light", 100, 2, up_to_gb: 2), flat_group("Heavy", 10, 3, up_to_gb: 5)]
+  var market = Market { top_up: 0.50, cost_per_gb: 0, groups }
+  menu = [Bundle { gb: 2, price: 4 }, Bundle { gb: 5, price: 10 }, Bundle { gb: 9, price: 20 }]
+  expect temptation_at(market, menu, 0) == Temptation {
+    price: 4.50,
+    departures: [Departure { group: 0, to: :nothing }],
+    margin_change: -400_00,
+  }
+
+  expect temptation_at(market, menu, 1) == Temptation {
+    price: 13.50,
+    departures: [Departure { group: 1, to: :ours(0) }],
+    margin_change: -60_00,
+  }
+
+  expect temptation_at(market, menu, 2) is none
+
+  market.rivals.push(Rival { name: "Zip", gb: 5, price: 11.20 })
+  expect temptation_at(market, menu, 1) == Temptation {
+    price: 11.50,
+    departures: [Departure { group: 1, to: :rival(0) }],
+    margin_change: -100_00,
+  }
+}
+
+fn sizes_bought(market: Market, menu: [Bundle]) -> List<(Int, Bool)> {
+  market.groups.map(group => {
+    offer = model.purchase(market, menu, group)
+    (offer.gb, offer.margin is not none)
+  })
+}
+
+test "raising a price a top-up at a time meets the same temptation" (small: SmallMarket) {
+  market = small.build()
+  before = sizes_bought(market, market.bundles)
+  for at, bundle in market.bundles {
+    found = temptation_at(market, market.bundles, at)
+    expect (found is not none) == before.has((bundle.gb, true))
+    temptation = found else continue
+    var raised = copy market.bundles
+    while sizes_bought(market, raised) == before { raised[at].price += market.top_up }
+    expect temptation.price == raised[at].price
+    expect temptation.margin_change
+      == model.margin(market, raised) - model.margin(market, market.bundles)
+
+    var after = copy before
+    for departure in temptation.departures {
+      expect before[departure.group] == (bundle.gb, true)
+      after[departure.group] = match departure.to {
+        :ours(i) => (raised[i].gb, true)
+        :rival(i) => (market.rivals[i].gb, false)
+        :nothing => (0, false)
+      }
+    }
+
+    expect after == sizes_bought(market, raised)
+  }
+}
+
+test "every free price on the best menu is one top-up from losing a buyer" (
+  small: SmallMarket,
+  small_scope: SmallScope,
+) {
+  market = small.build()
+  scope = small_scope.build()
+  menu = unsold.settle_prices(market, search.best_menu(market, scope).menu)
+  for at, bundle in menu {
+    if scope.keep is :prices and market.bundles.has(bundle) { continue }
+    temptation = temptation_at(market, menu, at) else continue
+    expect temptation.price == bundle.price + market.top_up
+  }
+}
