@@ -1,19 +1,23 @@
-// bundles FILE
+// bundles FILE [--add N] [--keep prices|sizes|nothing]
 //
-// Reads a market, and prints who buys what.
+// Reads a market, and prints the menu with the greatest margin.
 import cli
 import io
 import system
 import ./input
 import ./market { Market }
+import ./plan
 import ./report
+import ./search { Scope }
 
 // Prices a menu of prepaid data bundles for the highest margin.
 data Options {
-  file: cli.FileOrDash,  // the market, as JSON, or - for standard input
+  file: cli.FileOrDash,        // the market, as JSON, or - for standard input
+  add: search.Count = 1,       // how many more bundles than today's the menu may have
+  keep: search.Keep = :sizes,  // what stays as it is in today's bundles
 }
 
-Options is cli.Cli { file as "FILE" }
+Options is cli.Cli { file as "FILE", keep as "--keep" }
 
 fn load(file: cli.FileOrDash) -> Market {
   bytes = io.reader_or_stdin(file.path()).read_all() catch e {
@@ -29,7 +33,8 @@ fn main() -> u8 {
     return io.report(2, "bundles: {system.unquoted_line(e.message)}")
   }
 
-  io.write_stdout(report.write(loaded)) catch e {
+  scope = Scope { add: options.add, keep: options.keep }
+  io.write_stdout(report.write(loaded, plan.make(loaded, scope))) catch e {
     return io.report(3, "bundles: the output is incomplete: {e}")
   }
 

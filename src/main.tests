@@ -20,6 +20,15 @@ test "the example gives its report, from a file or from standard input" with sce
   })
 }
 
+test "the options set what the search may change" with scenarios {
+  with_tool(() => {
+    expect run_command("market.json --add 0").stdout.contains("earns 742,400.00,")
+    expect run_command("market.json --keep prices").stdout.contains("earns 898,000.00,")
+    expect run_command("market.json --add 2 --keep nothing").stdout.contains("earns 989,400.00,")
+    expect run_command("market.json --add -1") == refused("--add must be 0 to 10000 (see --help)")
+  })
+}
+
 test "input that can't be used is refused with a reason" with scenarios {
   with_tool(() => {
     expect run_command("gone.json") == refused(`"gone.json": no such file or folder`)

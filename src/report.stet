@@ -1,19 +1,23 @@
-// Puts the results into words and tables.
-import printf
+// Puts a plan into words and tables.
+import printf { replace_control_chars }
 import unicode
-import ./demand { Choice, Forecast }
+import ./demand { Choice }
 import ./market { Bundle, Market }
-import ./money
+import ./money { Total }
+import ./plan { Outcome, Plan }
 
-// A menu, and what it's predicted to sell.
-type Outcome { menu: [Bundle], forecast: Forecast }
+pub fn write(market: Market, plan: Plan) -> Text {
+  var sections = List<Text>()
+  sections.push("Today's menu\n{menu_table(market, plan.today)}")
+  sections.push("Best menu\n{menu_table(market, plan.best)}")
+  sections.push("Who buys what\n{buyers_table(market, plan)}")
+  if not plan.best.menu.is_empty() {
+    reasons = List.filled_by(plan.best.menu.size, at => explain_price(market, plan, at))
+    sections.push("What keeps each price from rising\n{reasons.join("")}")
+  }
 
-pub fn write(market: Market) -> Text {
-  today = Outcome { menu: market.bundles, forecast: demand.forecast(market, market.bundles) }
-  [
-    "Today's menu\n{menu_table(market, today)}",
-    "Who buys what\n{buyers_table(market, today)}",
-  ].join("\n")
+  sections.push(verdict(plan))
+  sections.join("\n")
 }
 
 fn menu_table(market: Market, outcome: Outcome) -> Text {
@@ -27,6 +31,7 @@ fn menu_table(market: Market, outcome: Outcome) -> Text {
       money.format(cost),
       forecast.buyers[at].with_commas(),
       money.format_total(money.times(bundle.price - cost, forecast.buyers[at])),
+      difference_from_today(market, bundle),
     ])
   }
 
@@ -37,30 +42,92 @@ fn menu_table(market: Market, outcome: Outcome) -> Text {
   indented_table(rows, [:left, :right, :right, :right, :right])
 }
 
-fn buyers_table(market: Market, today: Outcome) -> Text {
-  var rows: List<List<Text>> = [["Group", "Customers", "Today", "Surplus"]]
+fn difference_from_today(market: Market, bundle: Bundle) -> Text {
+  today = market.bundles.first_where(each => each.gb == bundle.gb) else return "new"
+  if today.price == bundle.price { "" } else { "was {money.format(today.price)}" }
+}
+
+fn buyers_table(market: Market, plan: Plan) -> Text {
+  var rows: List<List<Text>> = [["Group", "Customers", "Today", "Best menu", "Surplus"]]
   for at, group in market.groups {
-    decision = today.forecast.decisions[at]
+    before = plan.today.forecast.decisions[at].choice
+    after = plan.best.forecast.decisions[at]
     rows.push([
       group.name,
       group.customers.with_commas(),
-      offer_name(market, today.menu, decision.choice),
-      money.format(decision.surplus),
+      offer_name(market, plan.today.menu, before),
+      offer_name(market, plan.best.menu, after.choice),
+      money.format(after.surplus),
+      movement(our_size(plan.today.menu, before), our_size(plan.best.menu, after.choice)),
     ])
   }
 
-  indented_table(rows, [:left, :right, :left, :right])
+  indented_table(rows, [:left, :right, :left, :left, :right])
+}
+
+fn our_size(menu: [Bundle], choice: Choice) -> Int? {
+  if choice is :ours(at) { menu[at].gb } else { none }
+}
+
+fn movement(gb_before: Int?, gb_after: Int?) -> Str {
+  match (gb_before, gb_after) {
+    (none, some(_)) => "won"
+    (some(_), none) => "lost"
+    (some(before), some(after)) if after < before => "trades down"
+    (some(before), some(after)) if after > before => "trades up"
+    else => ""
+  }
+}
+
+fn explain_price(market: Market, plan: Plan, at: Size) -> Text {
+  menu = plan.best.menu
+  is_kept = plan.scope.keep is :prices and plan.today.menu.has(menu[at])
+  heading =
+    "  {menu[at].gb} GB {if is_kept { "kept at" } else { "at" }} {money.format(menu[at].price)}"
+  temptation = plan.temptations[at] else return "{heading}: nobody buys it.\n"
+  effect = if menu.get(at + 1) is some(larger) and temptation.price >= larger.price {
+    "it would cost as much as {larger.gb} GB, which isn't allowed"
+  } else {
+    "the margin would {change_in_words(temptation.margin_change)}"
+  }
+
+  var text = "{heading}: at {money.format(temptation.price)}, {effect}.\n"
+  for departure in temptation.departures {
+    group = market.groups[departure.group]
+    action = match departure.to {
+      :ours(to) => "trade {if to < at { "down" } else { "up" }} to"
+      :rival(_) => "switch to"
+      :nothing => "buy"
+    }
+
+    offer = offer_name(market, menu, departure.to)
+    name = replace_control_chars(group.name)
+    text.add("    {name} ({group.customers.with_commas()}) would {action} {offer}.\n")
+  }
+
+  text
+}
+
+fn change_in_words(change: Total) -> Text {
+  if change == 0 { return "stay the same" }
+  "{if change < 0 { "fall" } else { "rise" }} by {money.format_total(change.abs())}"
+}
+
+fn verdict(plan: Plan) -> Text {
+  if plan.best.menu == plan.today.menu { return "No allowed menu earns more than today's.\n" }
+  margin = plan.best.forecast.margin
+  gain = money.format_total(margin - plan.today.forecast.margin)
+  "The best menu earns {money.format_total(margin)}, which is {gain} more than today's.\n"
 }
 
 fn offer_name(market: Market, menu: [Bundle], choice: Choice) -> Text {
   match choice {
     :ours(at) => "our {menu[at].gb} GB"
-    :rival(at) =>
-      "{printf.replace_control_chars(market.rivals[at].name)}'s {market.rivals[at].gb} GB"
+    :rival(at) => "{replace_control_chars(market.rivals[at].name)}'s {market.rivals[at].gb} GB"
     :nothing => "nothing"
   }
 }
 
 fn indented_table(rows: [List<Text>], alignments: [unicode.Align]) -> Text {
-  unicode.format_table(rows, alignments).lines().map(line => "  {line}\n").join("")
+  unicode.format_table(rows, alignments).lines().map(line => "  {line.trim_end()}\n").join("")
 }
