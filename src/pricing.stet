@@ -53,9 +53,11 @@ fn Problem.explore(self, edit best: Proposal, given: [PriceRange]) {
   }
 
   if survey.ceiling <= best.margin { return }
+
+  // The cheaper half wins a buyer at once, so searching it first keeps the recursion shallow.
   (at, price) = survey.best_cut()
-  @explore(edit best, with_range(ranges, at, PriceRange { ..ranges[at], low: price + 0.01 }))
   @explore(edit best, with_range(ranges, at, PriceRange { ..ranges[at], high: price }))
+  @explore(edit best, with_range(ranges, at, PriceRange { ..ranges[at], low: price + 0.01 }))
 }
 
 fn with_range(ranges: [PriceRange], at: Size, range: PriceRange) -> List<PriceRange> {
