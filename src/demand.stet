@@ -76,7 +76,9 @@ pub fn choose(market: Market, menu: [Bundle], group: Group) -> Decision {
   claim if result.choice is :ours(at) {
     buys(market, menu, group, menu[at])
   } else {
-    every bundle in menu { not buys(market, menu, group, bundle) }
+    every bundle in menu {
+      not beats_leaving(market, group, surplus_from(group, bundle.gb, bundle.price))
+    }
   }
 
   var best = choose_elsewhere(market, group)

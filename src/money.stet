@@ -17,6 +17,8 @@ pub type Price = Money where 0 < it <= max_price
 // The largest whole number of top-ups that's no more than this amount.
 pub fn round_down(amount: Money, top_up: TopUp) -> Money {
   require amount >= 0
+  claim result.units == amount.units - amount.units % top_up.units
+  claim result.units % top_up.units == 0 and result <= amount
 
   amount - amount % top_up
 }

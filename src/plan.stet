@@ -1,6 +1,7 @@
 // Puts together all that the report says.
 import ./demand { Forecast }
 import ./market { Bundle, Market }
+import ./menu { is_legal }
 import ./search { Scope }
 import ./temptation { Temptation }
 import ./unsold
@@ -16,6 +17,8 @@ pub data Plan {
 }
 
 pub fn make(market: Market, scope: Scope) -> Plan {
+  proved require is_legal(market.bundles, market.top_up)
+
   best = outcome_of(market, unsold.settle_prices(market, search.best_menu(market, scope).menu))
   temptations =
     List.filled_by(best.menu.size, at => temptation.find(market, best.menu, best.forecast, at))

@@ -3,22 +3,53 @@
 // Each bundle has a range of prices left to try. The search tries the top of every range, and works
 // out a ceiling on what any prices in those ranges could earn. If the ceiling is above the best
 // margin so far, it cuts one range in two and searches both halves.
-import ./demand
-import ./market { Bundle, BundleAmount, Customers, Gigabytes, Group, Market }
+import ./demand { margin_from, total_margin }
+import ./market { Bundle, BundleAmount, Gigabytes, Group, Market }
+import ./menu { is_legal }
 import ./money { Money, Price, TopUp, Total }
+
+part proofs/pricing
 
 pub data PriceRange { gb: Gigabytes, low: Price, high: Price }
 
 pub data Proposal { menu: List<Bundle>, margin: Total }
 
+pub spec fn is_within(menu: [Bundle], ranges: [PriceRange]) -> Bool {
+  menu.size == ranges.size and every at in 0..menu.size {
+    menu[at].gb == ranges[at].gb and ranges[at].low <= menu[at].price <= ranges[at].high
+  }
+}
+
+pub spec fn has_rising_sizes(ranges: [PriceRange]) -> Bool {
+  every i in 0..ranges.size {
+    every j in i + 1..ranges.size { ranges[i].gb < ranges[j].gb }
+  }
+}
+
+// No legal menu in these ranges earns more than this margin.
+pub spec fn none_earns_more(market: Market, ranges: [PriceRange], margin: Int) -> Bool {
+  every menu: List<Bundle> {
+    if is_legal(menu, market.top_up) and is_within(menu, ranges) {
+      total_margin(market, menu) <= margin
+    }
+  }
+}
+
+// The proposal is a legal menu, with its true margin.
+pub spec fn is_sound(market: Market, proposal: Proposal) -> Bool {
+  is_legal(proposal.menu, market.top_up) and proposal.margin == total_margin(market, proposal.menu)
+}
+
 pub fn propose(market: Market, take menu: List<Bundle>) -> Proposal {
+  claim result.menu == old menu and result.margin == total_margin(market, result.menu)
+
   margin = demand.forecast(market, menu).margin
   Proposal { menu, margin }
 }
 
 // What the search needs to know about a group, which doesn't depend on our prices.
 type Appraisal {
-  customers: Customers,
+  group: read Group,
   values: List<BundleAmount>,  // One for each bundle.
   surplus_elsewhere: Money,
 }
@@ -28,6 +59,11 @@ type Problem { market: read Market, costs: List<BundleAmount>, appraisals: List<
 // Replaces `best` if any prices in these ranges earn more. The ranges go from the smallest bundle
 // to the largest.
 pub fn improve(edit best: Proposal, market: Market, ranges: [PriceRange]) {
+  proved require has_rising_sizes(ranges)
+  claim none_earns_more(market, ranges, best.margin)
+  claim best.margin >= old best.margin
+  claim best == old best or (is_sound(market, best) and is_within(best.menu, ranges))
+
   problem = Problem {
     market,
     costs: ranges.map(range => market.cost(range.gb)),
@@ -38,29 +74,52 @@ pub fn improve(edit best: Proposal, market: Market, ranges: [PriceRange]) {
 }
 
 fn appraise(market: Market, group: Group, ranges: [PriceRange]) -> Appraisal {
+  claim result.group == group and is_appraisal_for(market, result, ranges)
+
   Appraisal {
-    customers: group.customers,
+    group,
     values: ranges.map(range => group.value(range.gb)),
     surplus_elsewhere: demand.choose_elsewhere(market, group).surplus,
   }
 }
 
 fn Problem.explore(self, edit best: Proposal, given: [PriceRange]) {
+  proved require @is_for(given)
+  claim none_earns_more(@market, given, best.margin)
+  claim best.margin >= old best.margin
+  claim best == old best or (is_sound(@market, best) and is_within(best.menu, given))
+
   ranges = lower_to_legal(given, @market.top_up) else return
   survey = @survey(ranges)
   if survey.margin_at_top > best.margin {
-    best = propose(@market, ranges.map(range => Bundle { gb: range.gb, price: range.high }))
+    top = propose(@market, top_menu(ranges))
+    if top.margin != survey.margin_at_top { panic("the survey and the forecast agree") }
+    best = top
   }
 
   if survey.ceiling <= best.margin { return }
 
   // The cheaper half wins a buyer at once, so searching it first keeps the recursion shallow.
   (at, price) = survey.best_cut()
-  @explore(edit best, with_range(ranges, at, PriceRange { ..ranges[at], high: price }))
-  @explore(edit best, with_range(ranges, at, PriceRange { ..ranges[at], low: price + 0.01 }))
+  if not ranges[at].low <= price < ranges[at].high { panic("a cut leaves prices on both sides") }
+  cheaper = with_range(ranges, at, PriceRange { ..ranges[at], high: price })
+  dearer = with_range(ranges, at, PriceRange { ..ranges[at], low: price + 0.01 })
+  prove is_narrower(cheaper, given) and is_narrower(dearer, given)
+  @explore(edit best, cheaper)
+  @explore(edit best, dearer)
+  proof halves_cover(@market, ranges, cheaper, dearer, at, best.margin)
+}
+
+fn top_menu(ranges: [PriceRange]) -> List<Bundle> {
+  claim result.size == ranges.size
+  claim every at, range in ranges { result[at].gb == range.gb and result[at].price == range.high }
+
+  ranges.map(range => Bundle { gb: range.gb, price: range.high })
 }
 
 fn with_range(ranges: [PriceRange], at: Size, range: PriceRange) -> List<PriceRange> {
+  claim result == ranges.with_item_at(at, range)
+
   var changed = copy ranges
   changed[at] = range
   changed
@@ -69,9 +128,45 @@ fn with_range(ranges: [PriceRange], at: Size, range: PriceRange) -> List<PriceRa
 // Lowers the tops of the ranges as little as it takes to make them a legal menu. Returns none if
 // the ranges hold no legal menu.
 fn lower_to_legal(ranges: [PriceRange], top_up: TopUp) -> List<PriceRange>? {
+  proved require has_rising_sizes(ranges)
+  claim if result is some(lowered) {
+    is_narrower(lowered, ranges) and has_legal_tops(lowered, top_up)
+  }
+
+  claim every menu: List<Bundle> {
+    if is_legal(menu, top_up) and is_within(menu, ranges) {
+      result is some(lowered) and is_within(menu, lowered)
+    }
+  }
+
   var lowered = copy ranges, limit = money.max_price
   for at in reverse 0..ranges.size {
+    invariant is_narrower(lowered, ranges)
+    invariant limit == if at == ranges.size { money.max_price } else { lowered[at].high - 0.01 }
+    invariant every i in at..ranges.size {
+      lowered[i].low <= lowered[i].high
+        and lowered[i].high.units % top_up.units == 0
+        and limit < lowered[i].high
+        and every j in i + 1..ranges.size { lowered[i].high < lowered[j].high }
+    }
+
+    invariant every menu: List<Bundle> {
+      if is_legal(menu, top_up) and is_within(menu, ranges) { is_within(menu, lowered) }
+    }
+
     high = money.round_down(min(ranges[at].high, limit), top_up)
+    prove every menu: List<Bundle> {
+      if is_legal(menu, top_up) and is_within(menu, ranges) { menu[at].price <= high }
+    } by {
+      prove is_within(menu, lowered)
+      prove menu[at].price <= limit
+      rounding_keeps_multiples(
+        menu[at].price.units,
+        min(ranges[at].high, limit).units,
+        top_up.units,
+      )
+    }
+
     if high < ranges[at].low { return none }
     lowered[at].high = high
     limit = high - 0.01
@@ -91,14 +186,33 @@ data Survey {
 
 // The ceiling lets each group have whichever prices would earn us the most from it.
 fn Problem.survey(self, ranges: [PriceRange]) -> Survey {
+  proved require @is_for(ranges)
+  claim none_earns_more(@market, ranges, result.ceiling)
+
   var margin_at_top: Total = 0, ceiling: Total = 0
   var prospects = List.filled(ranges.size, Prospects {})
-  for appraisal in @appraisals {
+  for done, appraisal in @appraisals {
+    invariant every menu: List<Bundle> {
+      if is_legal(menu, @market.top_up) and is_within(menu, ranges) {
+        margin_from_first(@market, menu, done) <= ceiling
+      }
+    }
+
     outlook = @outlook(appraisal, ranges)
-    margin_at_top += money.times(outlook.margin_at_top, appraisal.customers)
-    ceiling += money.times(outlook.ceiling, appraisal.customers)
+    prove every menu: List<Bundle> {
+      if is_legal(menu, @market.top_up) and is_within(menu, ranges) {
+        margin_from_first(@market, menu, done + 1)
+          <= ceiling + outlook.ceiling.units * appraisal.group.customers
+      }
+    } by {
+      prove margin_from(@market, menu, appraisal.group) <= outlook.ceiling.units
+      add_next_group(@market, menu, done, outlook.ceiling.units)
+    }
+
+    margin_at_top += money.times(outlook.margin_at_top, appraisal.group.customers)
+    ceiling += money.times(outlook.ceiling, appraisal.group.customers)
     if outlook.lure is some((at, price)) {
-      gain = money.times(outlook.ceiling - outlook.margin_at_top, appraisal.customers)
+      gain = money.times(outlook.ceiling - outlook.margin_at_top, appraisal.group.customers)
       prospects[at].add(gain, price)
     }
   }
@@ -131,10 +245,22 @@ data Outlook {
 // Lower prices can only add to a group's surplus. So it will only move to a bundle whose price
 // leaves it at least the surplus that it has at the top prices.
 fn Problem.outlook(self, appraisal: Appraisal, ranges: [PriceRange]) -> Outlook {
+  proved require @is_for(ranges) and is_appraisal_for(@market, appraisal, ranges)
+  claim every menu: List<Bundle> {
+    if is_legal(menu, @market.top_up) and is_within(menu, ranges) {
+      margin_from(@market, menu, appraisal.group) <= result.ceiling.units
+    }
+  }
+
   (bought, surplus) = appraisal.purchase_at_top(ranges)
   margin_at_top: Money = if bought is some(at) { ranges[at].high - @costs[at] } else { 0 }
   var outlook = Outlook { margin_at_top, ceiling: margin_at_top, lure: none }
   for at, range in ranges {
+    invariant outlook.ceiling >= margin_at_top
+    invariant every i in 0..at {
+      @caps(outlook.ceiling, appraisal, ranges, bought, surplus, i)
+    }
+
     loses_tie = bought is some(held) and at < held
     limit = appraisal.values[at] - surplus - if loses_tie { Money.units(1) } else { 0 }
     if limit < range.low or limit - @costs[at] <= outlook.ceiling { continue }
@@ -145,11 +271,21 @@ fn Problem.outlook(self, appraisal: Appraisal, ranges: [PriceRange]) -> Outlook 
     }
   }
 
+  prove every menu: List<Bundle> {
+    if is_legal(menu, @market.top_up) and is_within(menu, ranges) {
+      margin_from(@market, menu, appraisal.group) <= outlook.ceiling.units
+    }
+  } by {
+    ceiling_holds(self, appraisal, ranges, bought, surplus, outlook.ceiling, menu)
+  }
+
   outlook
 }
 
 // Returns the bundle that the group buys at the top prices, if any, and its surplus either way.
 fn Appraisal.purchase_at_top(self, ranges: [PriceRange]) -> (Size?, Money) {
+  claim @has_at_top(ranges, result.0, result.1)
+
   var bought: Size? = none, surplus = @surplus_elsewhere
   for at, range in ranges {
     if @values[at] - range.high >= surplus {

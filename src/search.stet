@@ -1,7 +1,11 @@
 // Finds the menu with the greatest margin, by pricing every set of sizes that the analyst allows.
+import ./demand { total_margin }
 import ./market { Bundle, Gigabytes, Market, max_gigabytes }
+import ./menu { is_legal }
 import ./money
 import ./pricing { PriceRange, Proposal }
+
+part proofs/search
 
 // What stays as it is in today's bundles: their sizes and prices, just their sizes, or nothing.
 pub type Keep = prices | sizes | nothing
@@ -11,28 +15,84 @@ pub data Scope { add: Count, keep: Keep }
 
 pub type Count = Int where 0 <= it <= max_gigabytes
 
+// The menus that the search chooses among.
+pub spec fn is_allowed(market: Market, scope: Scope, menu: [Bundle]) -> Bool {
+  is_legal(menu, market.top_up)
+    and menu.size <= market.bundles.size + scope.add
+    and (every bundle in menu {
+      market.may_add(bundle.gb) or has_size(market.bundles, bundle.gb)
+    })
+    and every today in market.bundles {
+      match scope.keep {
+        :prices => menu.has(today)
+        :sizes => has_size(menu, today.gb)
+        :nothing => true
+      }
+    }
+}
+
+pub spec fn has_size(menu: [Bundle], gb: Int) -> Bool {
+  any bundle in menu { bundle.gb == gb }
+}
+
 // A size that the menu has to have, or may have.
 data Slot { range: PriceRange, is_required: Bool }
 
 // Today's menu is only given up for a better one, and a menu only grows if that earns more.
 pub fn best_menu(market: Market, scope: Scope) -> Proposal {
+  proved require is_legal(market.bundles, market.top_up)
+  claim is_allowed(market, scope, result.menu)
+  claim result.margin == total_margin(market, result.menu)
+  claim every other: List<Bundle> {
+    if is_allowed(market, scope, other) { total_margin(market, other) <= result.margin }
+  }
+
+  // The analyst is never told to make a change that loses money.
+  claim result.margin >= total_margin(market, market.bundles)
+
   slots = list_slots(market, scope.keep)
+  free_choices = market.bundles.size + scope.add - slots.count(slot => slot.is_required)
+  prove every other: List<Bundle> {
+    if is_allowed(market, scope, other) {
+      extends(other, [], slots, other.size - required_count(slots))
+    }
+  } by {
+    allowed_menu_completes(market, scope, slots, other)
+  }
+
   var best = pricing.propose(market, market.bundles), chosen = List<PriceRange>()
-  for count in 0..=min(free_choices(market, scope), slots.size) {
+  for count in 0..min(free_choices, slots.size) + 1 {
+    invariant chosen.size == 0
+    invariant is_allowed(market, scope, best.menu)
+      and best.margin == total_margin(market, best.menu)
+    invariant best.margin >= total_margin(market, market.bundles)
+    invariant every other: List<Bundle> {
+      if is_allowed(market, scope, other) and other.size - required_count(slots) < count {
+        total_margin(market, other) <= best.margin
+      }
+    }
+
     try_sizes(edit best, market, edit chosen, slots, count)
+    proof completed_menu_is_allowed(market, scope, slots, best.menu, count)
+    prove every other: List<Bundle> {
+      if is_allowed(market, scope, other) and other.size - required_count(slots) == count {
+        total_margin(market, other) <= best.margin
+      }
+    } by {
+      prove extends(other, chosen, slots, count)
+    }
   }
 
   best
 }
 
-// How many sizes the search may choose, beyond those that are required.
-fn free_choices(market: Market, scope: Scope) -> Int {
-  if scope.keep is :nothing { market.bundles.size + scope.add } else { scope.add }
-}
-
 fn list_slots(market: Market, keep: Keep) -> List<Slot> {
+  claim lists_slots(market, keep, result, max_gigabytes + 1)
+
   var slots = List<Slot>()
-  for gb in 1..=max_gigabytes {
+  for gb in 1..max_gigabytes + 1 {
+    invariant lists_slots(market, keep, slots, gb)
+
     if slot_for(market, keep, gb) is some(slot) { slots.push(slot) }
   }
 
@@ -40,6 +100,8 @@ fn list_slots(market: Market, keep: Keep) -> List<Slot> {
 }
 
 fn slot_for(market: Market, keep: Keep, gb: Gigabytes) -> Slot? {
+  claim if result is some(slot) { slot.range.gb == gb }
+
   any_price = PriceRange { gb, low: 0.01, high: money.max_price }
   optional = Slot { range: any_price, is_required: false }
   today = market.bundles.first_where(bundle => bundle.gb == gb) else {
@@ -64,6 +126,16 @@ fn try_sizes(
   slots: [Slot],
   count: Int,
 ) {
+  proved require count >= 0 and is_in_order(chosen, slots)
+  claim chosen == old chosen and best.margin >= old best.margin
+  claim best == old best
+    or (pricing.is_sound(market, best) and extends(best.menu, chosen, slots, count))
+  claim every menu: List<Bundle> {
+    if is_legal(menu, market.top_up) and extends(menu, chosen, slots, count) {
+      total_margin(market, menu) <= best.margin
+    }
+  }
+
   if count > slots.size { return }
   slot = slots.first() else return pricing.improve(edit best, market, chosen)
   if slot.is_required or count > 0 {

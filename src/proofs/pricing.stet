@@ -1,0 +1,147 @@
+// Why the search can't miss a better menu.
+part of pricing
+
+spec fn is_appraisal_for(market: Market, appraisal: Appraisal, ranges: [PriceRange]) -> Bool {
+  appraisal.values.size == ranges.size
+    and (every at in 0..ranges.size {
+      appraisal.values[at] == appraisal.group.value(ranges[at].gb)
+    })
+    and is_surplus_elsewhere(market, appraisal.group, appraisal.surplus_elsewhere)
+}
+
+spec fn is_surplus_elsewhere(market: Market, group: Group, surplus: Money) -> Bool {
+  demand.beats_leaving(market, group, surplus.units)
+    and not demand.beats_leaving(market, group, surplus.units - 1)
+}
+
+// The problem's tables describe bundles of these sizes.
+spec fn Problem.is_for(self, ranges: [PriceRange]) -> Bool {
+  has_rising_sizes(ranges)
+    and @costs.size == ranges.size
+    and (every at in 0..ranges.size { @costs[at] == @market.cost(ranges[at].gb) })
+    and @appraisals.size == @market.groups.size
+    and every i, appraisal in @appraisals {
+      appraisal.group == @market.groups[i] and is_appraisal_for(@market, appraisal, ranges)
+    }
+}
+
+spec fn is_narrower(inner: [PriceRange], outer: [PriceRange]) -> Bool {
+  inner.size == outer.size and every at in 0..inner.size {
+    inner[at].gb == outer[at].gb
+      and inner[at].low >= outer[at].low
+      and inner[at].high <= outer[at].high
+  }
+}
+
+spec fn has_legal_tops(ranges: [PriceRange], top_up: TopUp) -> Bool {
+  every i in 0..ranges.size {
+    ranges[i].low <= ranges[i].high
+      and ranges[i].high.units % top_up.units == 0
+      and every j in i + 1..ranges.size { ranges[i].high < ranges[j].high }
+  }
+}
+
+// The group can have this surplus at the top prices, from the bundle `bought` or else elsewhere.
+spec fn Appraisal.has_at_top(self, ranges: [PriceRange], bought: Size?, surplus: Money) -> Bool {
+  at = bought else return surplus == @surplus_elsewhere
+  at < ranges.size
+    and at < @values.size
+    and surplus.units == @values[at].units - ranges[at].high.units
+    and surplus >= @surplus_elsewhere
+}
+
+// No price in its range at which the bundle could attract the group earns more than the ceiling.
+spec fn Problem.caps(
+  self,
+  ceiling: Money,
+  appraisal: Appraisal,
+  ranges: [PriceRange],
+  bought: Size?,
+  surplus: Money,
+  at: Int,
+) -> Bool {
+  if at < 0 or at >= min(ranges.size, min(@costs.size, appraisal.values.size)) { return false }
+  limit = appraisal.values[at].units - surplus.units - Int(bought is some(held) and at < held)
+  price = limit - limit % @market.top_up.units
+  limit < ranges[at].low.units
+    or price < ranges[at].low.units
+    or price - @costs[at].units <= ceiling.units
+}
+
+proof fn rounding_keeps_multiples(multiple: Int, limit: Int, step: Int) {
+  require step > 0, 0 <= multiple <= limit, multiple % step == 0
+  claim multiple <= limit - limit % step
+
+  prove multiple / step <= limit / step
+}
+
+proof fn ceiling_holds(
+  problem: Problem,
+  appraisal: Appraisal,
+  ranges: [PriceRange],
+  bought: Size?,
+  surplus: Money,
+  ceiling: Money,
+  menu: List<Bundle>,
+) {
+  require problem.is_for(ranges), is_appraisal_for(problem.market, appraisal, ranges)
+  require appraisal.has_at_top(ranges, bought, surplus)
+  require bought is not none or ceiling >= 0
+  require every at in 0..ranges.size {
+    problem.caps(ceiling, appraisal, ranges, bought, surplus, at)
+  }
+
+  require is_legal(menu, problem.market.top_up), is_within(menu, ranges), menu.size <= 1 << 48
+  claim margin_from(problem.market, menu, appraisal.group) <= ceiling.units
+
+  market = problem.market
+  if demand.choose(market, menu, appraisal.group).choice is :ours(at) {
+    prove margin_from(market, menu, appraisal.group)
+      == menu[at].price.units - problem.costs[at].units
+    limit = appraisal.values[at].units - surplus.units - Int(bought is some(held) and at < held)
+    if bought is some(held) { prove menu[held].price <= ranges[held].high }
+    prove menu[at].price.units <= limit
+    rounding_keeps_multiples(menu[at].price.units, limit, market.top_up.units)
+    prove problem.caps(ceiling, appraisal, ranges, bought, surplus, at)
+  } else {
+    if bought is some(held) { prove menu[held].price <= ranges[held].high }
+    prove bought is none
+  }
+}
+
+spec fn margin_from_first(market: Market, menu: [Bundle], count: Int) -> Int {
+  if count < 0 or count > market.groups.size { return 0 }
+  market.groups[..count].sum(group => group.customers * margin_from(market, menu, group))
+}
+
+proof fn add_next_group(market: Market, menu: [Bundle], done: Int, ceiling: Int) {
+  require 0 <= done < market.groups.size, margin_from(market, menu, market.groups[done]) <= ceiling
+  claim margin_from_first(market, menu, done + 1)
+    <= margin_from_first(market, menu, done) + ceiling * market.groups[done].customers
+}
+
+proof fn halves_cover(
+  market: Market,
+  whole: [PriceRange],
+  cheaper: [PriceRange],
+  dearer: [PriceRange],
+  at: Int,
+  margin: Int,
+) {
+  require 0 <= at < whole.size, cheaper.size == whole.size, dearer.size == whole.size
+  require every i in 0..whole.size {
+    if i != at { cheaper[i] == whole[i] and dearer[i] == whole[i] }
+  }
+
+  require cheaper[at].gb == whole[at].gb, dearer[at].gb == whole[at].gb
+  require cheaper[at].low == whole[at].low, dearer[at].high == whole[at].high
+  require dearer[at].low.units == cheaper[at].high.units + 1
+  require none_earns_more(market, cheaper, margin), none_earns_more(market, dearer, margin)
+  claim none_earns_more(market, whole, margin)
+
+  prove every menu: List<Bundle> {
+    if is_within(menu, whole) { is_within(menu, cheaper) or is_within(menu, dearer) }
+  } by {
+    cases menu[at].price <= cheaper[at].high
+  }
+}

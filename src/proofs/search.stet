@@ -1,0 +1,157 @@
+// Why the sets of sizes that the search tries are exactly the allowed ones.
+part of search
+
+spec fn holds(range: PriceRange, bundle: Bundle) -> Bool {
+  bundle.gb == range.gb and range.low <= bundle.price <= range.high
+}
+
+spec fn required_count(slots: [Slot]) -> Int { slots.count(slot => slot.is_required) }
+
+spec fn has_rising_slots(slots: [Slot]) -> Bool {
+  every i in 0..slots.size {
+    every j in i + 1..slots.size { slots[i].range.gb < slots[j].range.gb }
+  }
+}
+
+spec fn is_in_order(chosen: [PriceRange], slots: [Slot]) -> Bool {
+  pricing.has_rising_sizes(chosen) and has_rising_slots(slots) and every range in chosen {
+    every slot in slots { range.gb < slot.range.gb }
+  }
+}
+
+// These are the slots of all the sizes below `end`.
+spec fn lists_slots(market: Market, keep: Keep, slots: [Slot], end: Int) -> Bool {
+  has_rising_slots(slots)
+    and (every slot in slots {
+      slot.range.gb < end and slot_for(market, keep, slot.range.gb) == slot
+    })
+    and every gb: Gigabytes {
+      if gb < end and slot_for(market, keep, gb) is some(slot) { slots.has(slot) }
+    }
+}
+
+// The bundles from position `from` on fill the required slots and `count` of the others, in order.
+spec fn completes(menu: [Bundle], from: Int, slots: [Slot], count: Int) -> Bool {
+  decreases slots.size
+  claim if result {
+    0 <= count <= slots.size and menu.size - from == count + required_count(slots)
+  }
+
+  slot = slots.first() else return from == menu.size and count == 0
+  fills = 0 <= from < menu.size
+    and holds(slot.range, menu[from])
+    and completes(menu, from + 1, slots[1..], count - Int(not slot.is_required))
+  fills or (not slot.is_required and completes(menu, from, slots[1..], count))
+}
+
+spec fn extends(menu: [Bundle], chosen: [PriceRange], slots: [Slot], count: Int) -> Bool {
+  chosen.size <= menu.size
+    and (every at in 0..chosen.size { holds(chosen[at], menu[at]) })
+    and completes(menu, chosen.size, slots, count)
+}
+
+// From position `from` on, each bundle has a slot, and each required slot has a bundle.
+spec fn pairs_up(menu: [Bundle], from: Int, slots: [Slot]) -> Bool {
+  0 <= from <= menu.size
+    and (every at in from..menu.size {
+      any slot in slots { holds(slot.range, menu[at]) }
+    })
+    and every slot in slots {
+      if slot.is_required {
+        any at in from..menu.size { holds(slot.range, menu[at]) }
+      }
+    }
+}
+
+proof fn paired_menu_completes(menu: [Bundle], from: Int, slots: [Slot]) {
+  require pairs_up(menu, from, slots), has_rising_slots(slots)
+  require every i in 0..menu.size {
+    every j in i + 1..menu.size { menu[i].gb < menu[j].gb }
+  }
+
+  claim completes(menu, from, slots, menu.size - from - required_count(slots))
+  decreases slots.size
+
+  if slots.first() is some(slot) {
+    next = if from < menu.size and holds(slot.range, menu[from]) { from + 1 } else { from }
+    prove every at in next..menu.size { not holds(slot.range, menu[at]) }
+    prove pairs_up(menu, next, slots[1..])
+    paired_menu_completes(menu, next, slots[1..])
+  } else {
+    prove if from < menu.size {
+      any slot in slots { holds(slot.range, menu[from]) }
+    }
+  }
+}
+
+proof fn completed_menu_pairs_up(menu: [Bundle], from: Int, slots: [Slot], count: Int) {
+  require from >= 0, completes(menu, from, slots, count)
+  claim pairs_up(menu, from, slots)
+  decreases slots.size
+
+  if slots.first() is some(slot) {
+    if not slot.is_required and completes(menu, from, slots[1..], count) {
+      completed_menu_pairs_up(menu, from, slots[1..], count)
+    } else {
+      completed_menu_pairs_up(menu, from + 1, slots[1..], count - Int(not slot.is_required))
+    }
+  }
+}
+
+proof fn allowed_menu_completes(market: Market, scope: Scope, slots: [Slot], menu: [Bundle]) {
+  require is_legal(market.bundles, market.top_up)
+  require lists_slots(market, scope.keep, slots, max_gigabytes + 1)
+  claim if is_allowed(market, scope, menu) {
+    completes(menu, 0, slots, menu.size - required_count(slots))
+  }
+
+  if is_allowed(market, scope, menu) {
+    prove every bundle in menu {
+      slot_for(market, scope.keep, bundle.gb) is some(slot) and holds(slot.range, bundle)
+    }
+
+    prove every bundle in menu {
+      any slot in slots { holds(slot.range, bundle) }
+    } by {
+      prove slot_for(market, scope.keep, bundle.gb) is some(slot) and slots.has(slot)
+    }
+
+    prove every slot in slots {
+      if slot.is_required { has_size(menu, slot.range.gb) }
+    }
+
+    paired_menu_completes(menu, 0, slots)
+  }
+}
+
+proof fn completed_menu_is_allowed(
+  market: Market,
+  scope: Scope,
+  slots: [Slot],
+  menu: [Bundle],
+  count: Int,
+) {
+  require is_legal(market.bundles, market.top_up), is_legal(menu, market.top_up)
+  require lists_slots(market, scope.keep, slots, max_gigabytes + 1)
+  require count + required_count(slots) <= market.bundles.size + scope.add
+  claim if completes(menu, 0, slots, count) { is_allowed(market, scope, menu) }
+
+  if completes(menu, 0, slots, count) {
+    completed_menu_pairs_up(menu, 0, slots, count)
+    prove every bundle in menu {
+      market.may_add(bundle.gb) or has_size(market.bundles, bundle.gb)
+    }
+
+    prove every today in market.bundles {
+      if scope.keep is not :nothing {
+        any bundle in menu {
+          bundle.gb == today.gb and (scope.keep is :sizes or bundle == today)
+        }
+      }
+    } by {
+      prove slot_for(market, scope.keep, today.gb) is some(slot)
+        and slot.is_required
+        and slots.has(slot)
+    }
+  }
+}
