@@ -123,10 +123,15 @@ spec fn customers_choosing(market: Market, menu: [Bundle], groups: [Group], choi
   })
 }
 
+pub spec fn is_forecast_for(market: Market, menu: [Bundle], forecast: Forecast) -> Bool {
+  menu.size <= 1 << 48
+    and forecast.margin == total_margin(market, menu)
+    and forecast.decisions.size == market.groups.size
+    and every at, group in market.groups { forecast.decisions[at] == choose(market, menu, group) }
+}
+
 pub fn forecast(market: Market, menu: [Bundle]) -> Forecast {
-  claim result.decisions.size == market.groups.size and result.buyers.size == menu.size
-  claim every at, group in market.groups { result.decisions[at] == choose(market, menu, group) }
-  claim result.margin == total_margin(market, menu)
+  claim is_forecast_for(market, menu, result) and result.buyers.size == menu.size
 
   // Every customer is counted exactly once, and under the offer that their group chose.
   claim every at in 0..menu.size {

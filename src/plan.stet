@@ -1,8 +1,8 @@
 // Puts together all that the report says.
-import ./demand { Forecast }
+import ./demand { Forecast, total_margin }
 import ./market { Bundle, Market }
-import ./menu { is_legal }
-import ./search { Scope }
+import ./menu { find_flaw, is_legal }
+import ./search { Scope, is_allowed }
 import ./temptation { Temptation }
 import ./unsold
 
@@ -18,11 +18,35 @@ pub data Plan {
 
 pub fn make(market: Market, scope: Scope) -> Plan {
   proved require is_legal(market.bundles, market.top_up)
+  claim is_allowed(market, scope, result.best.menu)
+  claim every other: List<Bundle> {
+    if is_allowed(market, scope, other) {
+      total_margin(market, other) <= result.best.forecast.margin
+    }
+  }
 
-  best = outcome_of(market, unsold.settle_prices(market, search.best_menu(market, scope).menu))
+  claim result.best.forecast.margin >= result.today.forecast.margin
+  claim result.best.forecast == demand.forecast(market, result.best.menu)
+  claim result.today == outcome_of(market, market.bundles)
+
+  found = search.best_menu(market, scope)
+  best = outcome_of(market, unsold.settle_prices(market, found.menu))
+  if best.forecast.margin != found.margin
+      or not is_fair_repricing(market, scope, found.menu, best.menu) {
+    panic("settling the unsold bundles' prices changes neither the margin nor what's allowed")
+  }
+
   temptations =
     List.filled_by(best.menu.size, at => temptation.find(market, best.menu, best.forecast, at))
   Plan { scope, today: outcome_of(market, market.bundles), best, temptations }
+}
+
+fn is_fair_repricing(market: Market, scope: Scope, before: [Bundle], after: [Bundle]) -> Bool {
+  claim if result and is_allowed(market, scope, before) { is_allowed(market, scope, after) }
+
+  find_flaw(after, market.top_up) is none
+    and after.map(bundle => bundle.gb) == before.map(bundle => bundle.gb)
+    and (scope.keep is not :prices or market.bundles.all(today => after.has(today)))
 }
 
 fn outcome_of(market: Market, menu: [Bundle]) -> Outcome {
