@@ -10,6 +10,9 @@ import ./plan
 import ./report
 import ./search { Scope }
 
+// Past this, even a small market takes several seconds, and each added bundle multiplies that.
+const many_sets = 100_000
+
 // Prices a menu of prepaid data bundles for the highest margin.
 data Options {
   file: cli.FileOrDash,        // the market, as JSON, or - for standard input
@@ -34,6 +37,13 @@ fn main() -> u8 {
   }
 
   scope = Scope { add: options.add, keep: options.keep }
+  if search.has_more_sets_than(loaded, scope, many_sets) {
+    io.print_error(
+      "bundles: pricing over {many_sets.with_commas()} sets of sizes, which may be slow. "
+        + "To speed it up, list fewer \"sizes\" or lower --add."
+    )
+  }
+
   io.write_stdout(report.write(loaded, plan.make(loaded, scope))) catch e {
     return io.report(3, "bundles: the output is incomplete: {e}")
   }

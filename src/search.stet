@@ -51,7 +51,6 @@ pub fn best_menu(market: Market, scope: Scope) -> Proposal {
   claim result.margin >= total_margin(market, market.bundles)
 
   slots = list_slots(market, scope.keep)
-  free_choices = market.bundles.size + scope.add - slots.count(slot => slot.is_required)
   prove every other: List<Bundle> {
     if is_allowed(market, scope, other) {
       extends(other, [], slots, other.size - required_count(slots))
@@ -61,7 +60,7 @@ pub fn best_menu(market: Market, scope: Scope) -> Proposal {
   }
 
   var best = pricing.propose(market, market.bundles), chosen = List<PriceRange>()
-  for count in 0..min(free_choices, slots.size) + 1 {
+  for count in 0..min(free_choices(market, scope, slots), slots.size) + 1 {
     invariant chosen.size == 0
     invariant is_allowed(market, scope, best.menu)
       and best.margin == total_margin(market, best.menu)
@@ -84,6 +83,25 @@ pub fn best_menu(market: Market, scope: Scope) -> Proposal {
   }
 
   best
+}
+
+// How many sizes the search may choose, beyond those that are required.
+fn free_choices(market: Market, scope: Scope, slots: [Slot]) -> Int {
+  market.bundles.size + scope.add - slots.count(slot => slot.is_required)
+}
+
+// Whether `best_menu` would price more sets of sizes than this.
+pub fn has_more_sets_than(market: Market, scope: Scope, limit: u32) -> Bool {
+  slots = list_slots(market, scope.keep)
+  optional = slots.count(slot => not slot.is_required)
+  var total = 0, of_this_count = 1
+  for count in 0..=min(free_choices(market, scope, slots), optional) {
+    total += of_this_count
+    if total > limit { return true }
+    of_this_count = of_this_count * (optional - count) / (count + 1)
+  }
+
+  false
 }
 
 fn list_slots(market: Market, keep: Keep) -> List<Slot> {

@@ -33,6 +33,17 @@ test "a new bundle has one of the listed sizes" {
   expect best.menu == [Bundle { gb: 2, price: 4 }, Bundle { gb: 10, price: 28 }]
 }
 
+test "the sets of sizes are counted without listing them" {
+  scope = Scope { add: 2, keep: :sizes }  // None, one or two of nine sizes: 1 + 9 + 36.
+  expect has_more_sets_than(two_groups(1), scope, 45)
+  expect not has_more_sets_than(two_groups(1), scope, 46)
+
+  everything = Scope { add: max_gigabytes, keep: :nothing }
+  expect not has_more_sets_than(two_groups(1), everything, 1024)
+  wide = Market { ..two_groups(1), groups: [flat_group("All", 1, 1, max_gigabytes)] }
+  expect has_more_sets_than(wide, everything, u32.max_value())
+}
+
 test "no allowed menu earns more, or as much with fewer bundles" (
   small: SmallMarket,
   small_scope: SmallScope,
