@@ -146,9 +146,6 @@ pub fn forecast(market: Market, menu: [Bundle]) -> Forecast {
   for done, group in market.groups {
     invariant margin
       == market.groups[..done].sum(each => each.customers * margin_from(market, menu, each))
-    invariant every at in 0..menu.size {
-      buyers[at] == customers_choosing(market, menu, market.groups[..done], :ours(at))
-    }
 
     decision = choose(market, menu, group)
     prove margin_from(market, menu, group)

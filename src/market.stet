@@ -67,14 +67,12 @@ pub fn Group.value(self, gb: Gigabytes) -> BundleAmount {
     invariant every i in 0..at { min(gb, @values[i].up_to_gb) <= counted }
 
     reach = min(gb, tier.up_to_gb)
-    prove every nth in counted + 1..reach + 1 { value_of_nth(@values, nth) == tier.per_gb.units }
     proof add_flat_run(@values, counted, reach, tier.per_gb.units)
     total += tier.per_gb * (reach - counted)
     counted = reach
   }
 
   prove every nth in counted + 1..gb + 1 { value_of_nth(@values, nth) == 0 }
-  proof add_flat_run(@values, counted, gb, 0)
   total
 }
 

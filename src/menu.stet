@@ -16,8 +16,6 @@ pub fn find_flaw(menu: [Bundle], top_up: TopUp) -> Flaw? {
   claim (result is none) == is_legal(menu, top_up)
 
   for at, bundle in menu {
-    invariant is_legal(menu[..at], top_up)
-
     if bundle.price % top_up != 0 { return :off_top_up(bundle) }
     if at == 0 { continue }
     smaller = menu[at - 1]

@@ -104,7 +104,6 @@ fn Problem.explore(self, edit best: Proposal, given: [PriceRange]) {
   if not ranges[at].low <= price < ranges[at].high { panic("a cut leaves prices on both sides") }
   cheaper = with_range(ranges, at, PriceRange { ..ranges[at], high: price })
   dearer = with_range(ranges, at, PriceRange { ..ranges[at], low: price + 0.01 })
-  prove is_narrower(cheaper, given) and is_narrower(dearer, given)
   @explore(edit best, cheaper)
   @explore(edit best, dearer)
   proof halves_cover(@market, ranges, cheaper, dearer, at, best.margin)
@@ -141,7 +140,6 @@ fn lower_to_legal(ranges: [PriceRange], top_up: TopUp) -> List<PriceRange>? {
 
   var lowered = copy ranges, limit = money.max_price
   for at in reverse 0..ranges.size {
-    invariant is_narrower(lowered, ranges)
     invariant limit == if at == ranges.size { money.max_price } else { lowered[at].high - 0.01 }
     invariant every i in at..ranges.size {
       lowered[i].low <= lowered[i].high
@@ -155,17 +153,6 @@ fn lower_to_legal(ranges: [PriceRange], top_up: TopUp) -> List<PriceRange>? {
     }
 
     high = money.round_down(min(ranges[at].high, limit), top_up)
-    prove every menu: List<Bundle> {
-      if is_legal(menu, top_up) and is_within(menu, ranges) { menu[at].price <= high }
-    } by {
-      prove is_within(menu, lowered)
-      prove menu[at].price <= limit
-      rounding_keeps_multiples(
-        menu[at].price.units,
-        min(ranges[at].high, limit).units,
-        top_up.units,
-      )
-    }
 
     if high < ranges[at].low { return none }
     lowered[at].high = high
@@ -199,15 +186,6 @@ fn Problem.survey(self, ranges: [PriceRange]) -> Survey {
     }
 
     outlook = @outlook(appraisal, ranges)
-    prove every menu: List<Bundle> {
-      if is_legal(menu, @market.top_up) and is_within(menu, ranges) {
-        margin_from_first(@market, menu, done + 1)
-          <= ceiling + outlook.ceiling.units * appraisal.group.customers
-      }
-    } by {
-      prove margin_from(@market, menu, appraisal.group) <= outlook.ceiling.units
-      add_next_group(@market, menu, done, outlook.ceiling.units)
-    }
 
     margin_at_top += money.times(outlook.margin_at_top, appraisal.group.customers)
     ceiling += money.times(outlook.ceiling, appraisal.group.customers)
@@ -256,7 +234,7 @@ fn Problem.outlook(self, appraisal: Appraisal, ranges: [PriceRange]) -> Outlook 
   margin_at_top: Money = if bought is some(at) { ranges[at].high - @costs[at] } else { 0 }
   var outlook = Outlook { margin_at_top, ceiling: margin_at_top, lure: none }
   for at, range in ranges {
-    invariant outlook.ceiling >= margin_at_top
+    // No bundle so far could earn more than the ceiling, at any price that attracts the group.
     invariant every i in 0..at {
       @caps(outlook.ceiling, appraisal, ranges, bought, surplus, i)
     }

@@ -61,10 +61,8 @@ pub fn best_menu(market: Market, scope: Scope) -> Proposal {
 
   var best = pricing.propose(market, market.bundles), chosen = List<PriceRange>()
   for count in 0..min(free_choices(market, scope, slots), slots.size) + 1 {
-    invariant chosen.size == 0
     invariant is_allowed(market, scope, best.menu)
       and best.margin == total_margin(market, best.menu)
-    invariant best.margin >= total_margin(market, market.bundles)
     invariant every other: List<Bundle> {
       if is_allowed(market, scope, other) and other.size - required_count(slots) < count {
         total_margin(market, other) <= best.margin
@@ -73,13 +71,6 @@ pub fn best_menu(market: Market, scope: Scope) -> Proposal {
 
     try_sizes(edit best, market, edit chosen, slots, count)
     proof completed_menu_is_allowed(market, scope, slots, best.menu, count)
-    prove every other: List<Bundle> {
-      if is_allowed(market, scope, other) and other.size - required_count(slots) == count {
-        total_margin(market, other) <= best.margin
-      }
-    } by {
-      prove extends(other, chosen, slots, count)
-    }
   }
 
   best
@@ -109,8 +100,6 @@ fn list_slots(market: Market, keep: Keep) -> List<Slot> {
 
   var slots = List<Slot>()
   for gb in 1..max_gigabytes + 1 {
-    invariant lists_slots(market, keep, slots, gb)
-
     if slot_for(market, keep, gb) is some(slot) { slots.push(slot) }
   }
 

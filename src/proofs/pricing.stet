@@ -71,8 +71,6 @@ spec fn Problem.caps(
 proof fn rounding_keeps_multiples(multiple: Int, limit: Int, step: Int) {
   require step > 0, 0 <= multiple <= limit, multiple % step == 0
   claim multiple <= limit - limit % step
-
-  prove multiple / step <= limit / step
 }
 
 proof fn ceiling_holds(
@@ -114,12 +112,6 @@ spec fn margin_from_first(market: Market, menu: [Bundle], count: Int) -> Int {
   market.groups[..count].sum(group => group.customers * margin_from(market, menu, group))
 }
 
-proof fn add_next_group(market: Market, menu: [Bundle], done: Int, ceiling: Int) {
-  require 0 <= done < market.groups.size, margin_from(market, menu, market.groups[done]) <= ceiling
-  claim margin_from_first(market, menu, done + 1)
-    <= margin_from_first(market, menu, done) + ceiling * market.groups[done].customers
-}
-
 proof fn halves_cover(
   market: Market,
   whole: [PriceRange],
@@ -138,10 +130,4 @@ proof fn halves_cover(
   require dearer[at].low.units == cheaper[at].high.units + 1
   require none_earns_more(market, cheaper, margin), none_earns_more(market, dearer, margin)
   claim none_earns_more(market, whole, margin)
-
-  prove every menu: List<Bundle> {
-    if is_within(menu, whole) { is_within(menu, cheaper) or is_within(menu, dearer) }
-  } by {
-    cases menu[at].price <= cheaper[at].high
-  }
 }

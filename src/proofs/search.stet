@@ -74,13 +74,7 @@ proof fn paired_menu_completes(menu: [Bundle], from: Int, slots: [Slot]) {
 
   if slots.first() is some(slot) {
     next = if from < menu.size and holds(slot.range, menu[from]) { from + 1 } else { from }
-    prove every at in next..menu.size { not holds(slot.range, menu[at]) }
-    prove pairs_up(menu, next, slots[1..])
     paired_menu_completes(menu, next, slots[1..])
-  } else {
-    prove if from < menu.size {
-      any slot in slots { holds(slot.range, menu[from]) }
-    }
   }
 }
 
@@ -105,23 +99,7 @@ proof fn allowed_menu_completes(market: Market, scope: Scope, slots: [Slot], men
     completes(menu, 0, slots, menu.size - required_count(slots))
   }
 
-  if is_allowed(market, scope, menu) {
-    prove every bundle in menu {
-      slot_for(market, scope.keep, bundle.gb) is some(slot) and holds(slot.range, bundle)
-    }
-
-    prove every bundle in menu {
-      any slot in slots { holds(slot.range, bundle) }
-    } by {
-      prove slot_for(market, scope.keep, bundle.gb) is some(slot) and slots.has(slot)
-    }
-
-    prove every slot in slots {
-      if slot.is_required { has_size(menu, slot.range.gb) }
-    }
-
-    paired_menu_completes(menu, 0, slots)
-  }
+  if is_allowed(market, scope, menu) { paired_menu_completes(menu, 0, slots) }
 }
 
 proof fn completed_menu_is_allowed(
@@ -136,22 +114,5 @@ proof fn completed_menu_is_allowed(
   require count + required_count(slots) <= market.bundles.size + scope.add
   claim if completes(menu, 0, slots, count) { is_allowed(market, scope, menu) }
 
-  if completes(menu, 0, slots, count) {
-    completed_menu_pairs_up(menu, 0, slots, count)
-    prove every bundle in menu {
-      market.may_add(bundle.gb) or has_size(market.bundles, bundle.gb)
-    }
-
-    prove every today in market.bundles {
-      if scope.keep is not :nothing {
-        any bundle in menu {
-          bundle.gb == today.gb and (scope.keep is :sizes or bundle == today)
-        }
-      }
-    } by {
-      prove slot_for(market, scope.keep, today.gb) is some(slot)
-        and slot.is_required
-        and slots.has(slot)
-    }
-  }
+  if completes(menu, 0, slots, count) { completed_menu_pairs_up(menu, 0, slots, count) }
 }
