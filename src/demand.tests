@@ -38,6 +38,10 @@ test "a forecast agrees with the model" (small: SmallMarket) {
     }
   }
 
+  expect found.with_nothing == market.groups.sum(group => {
+    if model.purchase(market, market.bundles, group).gb == 0 { group.customers } else { 0 }
+  })
+
   for at, bundle in market.bundles {
     expect found.buyers[at] == market.groups.sum(group => {
       offer = model.purchase(market, market.bundles, group)
