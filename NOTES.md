@@ -19,3 +19,13 @@
 5. No menu that the analyst allowed earns more than the one that's printed. So it never earns less
    than today's.
 6. The temptation that's named for a price is what those customers would really do if it rose.
+
+## Other rules
+- Of menus that earn the same, today's is preferred, and then one with the fewest bundles.
+- A bundle that has to stay but is best not sold gets the price nearest to today's at which nobody
+  buys it and the menu's rules hold.
+- No bundle is free. One may be sold below its cost, if that's part of the best menu.
+- With `--keep nothing`, today's sizes may still be used, even if `sizes` leaves them out.
+- A file is refused if today's menu breaks rule 2 or 3, if it has no groups or an unknown field, or
+  if two groups' names differ only in case or in the spaces around them.
+- A search of more than 100,000 sets of sizes warns on standard error, and then runs to its end.
