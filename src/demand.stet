@@ -37,9 +37,19 @@ pub spec fn total_margin(market: Market, menu: [Bundle]) -> Int {
   market.groups.sum(group => group.customers * margin_from(market, menu, group))
 }
 
+// A tie among rivals goes to the one that's listed first, and buying nothing loses every tie.
+spec fn breaks_ties_elsewhere(market: Market, group: Group, decision: Decision) -> Bool {
+  every at, rival in market.rivals {
+    if decision.choice is :nothing or (decision.choice is :rival(chosen) and at < chosen) {
+      surplus_from(group, rival.gb, rival.price) < decision.surplus.units
+    }
+  }
+}
+
 // What a group would do if we sold nothing.
 pub fn choose_elsewhere(market: Market, group: Group) -> Decision {
   claim beats_leaving(market, group, result.surplus.units)
+  claim breaks_ties_elsewhere(market, group, result)
   claim match result.choice {
     :ours(_) => false
     :rival(at) => at < market.rivals.size
@@ -73,6 +83,7 @@ pub fn choose(market: Market, menu: [Bundle], group: Group) -> Decision {
   }
 
   // Ties go by the rule of choice.
+  claim breaks_ties_elsewhere(market, group, result)
   claim if result.choice is :ours(at) {
     buys(market, menu, group, menu[at])
   } else {
@@ -115,6 +126,14 @@ pub data Forecast {
   margin: Total,
 }
 
+spec fn customers_with_rivals(market: Market, menu: [Bundle], groups: [Group]) -> Int {
+  groups.sum(group => if choose(market, menu, group).choice is :rival(_) {
+    group.customers
+  } else {
+    0
+  })
+}
+
 spec fn customers_choosing(market: Market, menu: [Bundle], groups: [Group], choice: Choice) -> Int {
   groups.sum(group => if choose(market, menu, group).choice == choice {
     group.customers
@@ -138,6 +157,8 @@ pub fn forecast(market: Market, menu: [Bundle]) -> Forecast {
     result.buyers[at] == customers_choosing(market, menu, market.groups, :ours(at))
   }
 
+  claim result.with_rivals == customers_with_rivals(market, menu, market.groups)
+  claim result.with_nothing == customers_choosing(market, menu, market.groups, :nothing)
   claim result.buyers.sum() + result.with_rivals + result.with_nothing
     == market.groups.sum(group => group.customers)
 

@@ -42,6 +42,11 @@ test "a forecast agrees with the model" (small: SmallMarket) {
     if model.purchase(market, market.bundles, group).gb == 0 { group.customers } else { 0 }
   })
 
+  expect found.with_rivals == market.groups.sum(group => {
+    offer = model.purchase(market, market.bundles, group)
+    if offer.margin is none and offer.gb > 0 { group.customers } else { 0 }
+  })
+
   for at, bundle in market.bundles {
     expect found.buyers[at] == market.groups.sum(group => {
       offer = model.purchase(market, market.bundles, group)
