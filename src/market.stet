@@ -36,10 +36,22 @@ pub data Market {
 pub Market is Json
 
 // What it costs us to supply one bundle.
-pub fn Market.cost(self, gb: Gigabytes) -> BundleAmount { @cost_per_bundle + @cost_per_gb * gb }
+pub fn Market.cost(self, gb: Gigabytes) -> BundleAmount {
+  claim never panics
+  claim result.units == @cost_per_bundle.units + gb * @cost_per_gb.units
+
+  @cost_per_bundle + @cost_per_gb * gb
+}
 
 // If the analyst lists no sizes, a new bundle may have any size that some group's tiers reach.
 pub fn Market.may_add(self, gb: Gigabytes) -> Bool {
+  claim result
+    == if @sizes is some(listed) {
+      any size in listed { size == gb }
+    } else {
+      any group in @groups { gb <= (group.values.last()?.up_to_gb else 0) }
+    }
+
   if @sizes is some(sizes) { return sizes.has(gb) }
   @groups.any(group => group.values.any(tier => gb <= tier.up_to_gb))
 }

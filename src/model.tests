@@ -73,9 +73,16 @@ pub fn is_legal(market: Market, menu: [Bundle]) -> Bool {
     and menu.all(a => menu.all(b => a.gb <= b.gb or a.price > b.price))
 }
 
+// The sizes that are listed, or else every size up to the highest `up_to_gb`.
+pub fn new_sizes(market: Market) -> List<Int> {
+  if market.sizes is some(listed) { return listed.map(gb => Int(gb)) }
+  ends = market.groups.flat_map(group => group.values.map(tier => Int(tier.up_to_gb)))
+  List.filled_by(ends.max() else 0, i => i + 1)
+}
+
 pub fn is_in_scope(market: Market, scope: Scope, menu: [Bundle]) -> Bool {
   todays_sizes = market.bundles.map(bundle => bundle.gb)
-  listed = market.sizes else panic("the model needs a list of sizes")
+  addable = new_sizes(market)
   keeps_enough = match scope.keep {
     :prices => market.bundles.all(bundle => menu.has(bundle))
     :sizes => todays_sizes.all(gb => menu.any(bundle => bundle.gb == gb))
@@ -84,7 +91,7 @@ pub fn is_in_scope(market: Market, scope: Scope, menu: [Bundle]) -> Bool {
 
   keeps_enough
     and menu.size <= market.bundles.size + scope.add
-    and menu.all(bundle => listed.has(bundle.gb) or todays_sizes.has(bundle.gb))
+    and menu.all(bundle => addable.has(bundle.gb) or todays_sizes.has(bundle.gb))
 }
 
 // Every legal menu in scope, out of sizes from 1 to `max_gb`.

@@ -33,6 +33,30 @@ test "a new bundle has one of the listed sizes" {
   expect best.menu == [Bundle { gb: 2, price: 4 }, Bundle { gb: 10, price: 28 }]
 }
 
+test "with no list, a new bundle may be as large as the highest tier of any group" {
+  groups = [
+    flat_group("Light", 1, 2, 3),
+    flat_group("Heavy", 100, 3, 10),
+    flat_group("Idle", 1, 0, 1),
+  ]
+  best = best_menu(Market { top_up: 1, cost_per_gb: 0, groups }, Scope { add: 1, keep: :sizes })
+  expect best.menu == [Bundle { gb: 10, price: 30 }]
+}
+
+test "an empty list of sizes allows no new bundle" {
+  market = Market { ..two_groups(200), sizes: [] }
+  expect best_menu(market, Scope { add: 1, keep: :sizes }).menu == market.bundles
+}
+
+test "the sizes that are tried are today's, and those that the model would add" (
+  small: SmallMarket,
+  keep: Keep,
+) {
+  market = small.build()
+  expected = model.new_sizes(market) + market.bundles.map(bundle => Int(bundle.gb))
+  expect Set.of(list_slots(market, keep).map(slot => Int(slot.range.gb))) == Set.of(expected)
+}
+
 test "the sets of sizes are counted without listing them" {
   scope = Scope { add: 2, keep: :sizes }  // None, one or two of nine sizes: 1 + 9 + 36.
   expect has_more_sets_than(two_groups(1), scope, 45)
