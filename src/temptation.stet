@@ -1,7 +1,10 @@
 // Finds what keeps a price from rising: the first buyers who would leave, and where they'd go.
 import ./demand { Choice, Forecast, choose, total_margin }
 import ./market { Bundle, Group, Market }
+import ./menu { is_legal }
 import ./money { Money, Price, Total }
+
+part proofs/temptation
 
 pub data Departure { group: Size, to: Choice }
 
@@ -11,9 +14,63 @@ pub data Temptation {
   margin_change: Total,
 }
 
+// A bundle has a temptation exactly if it sells. That's at the lowest whole number of top-ups above
+// its price at which anyone would choose differently.
+pub spec fn is_temptation_for(
+  market: Market,
+  menu: List<Bundle>,
+  at: Int,
+  found: Temptation?,
+) -> Bool {
+  if at < 0 or at >= menu.size or menu.size > 1 << 48 { return false }
+  temptation = found
+    else return every group in market.groups { not is_buyer(market, menu, group, at) }
+  temptation.price > menu[at].price
+    and temptation.price.units % market.top_up.units == 0
+    and changes_nothing_below(market, menu, at, temptation.price)
+    and names_only_buyers(market, menu, at, temptation.departures)
+    and is_truthful(market, menu, with_price(menu, at, temptation.price), temptation)
+}
+
+spec fn with_price(menu: List<Bundle>, at: Int, price: Price) -> List<Bundle> {
+  if at < 0 or at >= menu.size { return menu }
+  menu.with_item_at(at, Bundle { gb: menu[at].gb, price })
+}
+
+spec fn is_buyer(market: Market, menu: List<Bundle>, group: Group, at: Int) -> Bool {
+  choose(market, menu, group).choice is :ours(chosen) and chosen == at
+}
+
+// No rise to a whole number of top-ups below this limit changes what any group chooses.
+spec fn changes_nothing_below(market: Market, menu: List<Bundle>, at: Int, limit: Money) -> Bool {
+  0 <= at < menu.size and every price: Price {
+    if menu[at].price <= price < limit and price.units % market.top_up.units == 0 {
+      every group in market.groups {
+        choose(market, with_price(menu, at, price), group).choice
+          == choose(market, menu, group).choice
+      }
+    }
+  }
+}
+
+// At least one group is named, none is named twice, and each of them buys this bundle.
+spec fn names_only_buyers(
+  market: Market,
+  menu: List<Bundle>,
+  at: Int,
+  departures: [Departure],
+) -> Bool {
+  departures.size > 0
+    and (every i in 1..departures.size { departures[i - 1].group < departures[i].group })
+    and every departure in departures {
+      departure.group < market.groups.size
+        and is_buyer(market, menu, market.groups[departure.group], at)
+    }
+}
+
 // The departures are exactly the groups that choose differently from the raised menu, each with its
 // new choice, and the change in margin is the real one.
-pub spec fn is_truthful(
+spec fn is_truthful(
   market: Market,
   menu: List<Bundle>,
   raised: List<Bundle>,
@@ -39,12 +96,11 @@ spec fn moves_to(
 // Every other price stays as it is. Returns none if nobody buys the bundle.
 pub fn find(market: Market, menu: [Bundle], forecast: Forecast, at: Size) -> Temptation? {
   proved require demand.is_forecast_for(market, menu, forecast) and at < menu.size
-
-  claim if result is some(found) {
-    is_truthful(market, menu, repriced(menu, at, found.price), found)
-  }
+  proved require is_legal(menu, market.top_up)
+  claim is_temptation_for(market, menu, at, result)
 
   price = try breaking_price(market, menu, forecast, at)
+  proof first_to_leave(market, menu, at, price)
   after = demand.forecast(market, repriced(menu, at, price))
   var departures = List<Departure>()
   for group, decision in forecast.decisions {
@@ -61,18 +117,42 @@ pub fn find(market: Market, menu: [Bundle], forecast: Forecast, at: Size) -> Tem
 }
 
 fn breaking_price(market: Market, menu: [Bundle], forecast: Forecast, at: Size) -> Money? {
+  proved require demand.is_forecast_for(market, menu, forecast) and at < menu.size
+  claim if result is some(price) {
+    is_lowest_leaving_price(market, menu, at, price.units)
+  } else {
+    every group in market.groups { not is_buyer(market, menu, group, at) }
+  }
+
   out_of_reach = repriced(menu, at, money.max_price)
   var prices = List<Money>()
   for i, group in market.groups {
+    invariant every price in prices {
+      any buyer in market.groups {
+        is_buyer(market, menu, buyer, at) and price.units == leaving_price(market, menu, buyer, at)
+      }
+    }
+
+    invariant every j in 0..i {
+      if is_buyer(market, menu, market.groups[j], at) {
+        any price in prices {
+          price.units == leaving_price(market, menu, market.groups[j], at)
+        }
+      }
+    }
+
     if forecast.decisions[i].choice != :ours(at) { continue }
     second_best = choose(market, out_of_reach, group)
     prices.push(demand.walk_away_price(market, menu, at, group, second_best))
+    prove prices[prices.size - 1].units == leaving_price(market, menu, group, at)
   }
 
   prices.min()
 }
 
 pub fn repriced(menu: [Bundle], at: Size, price: Price) -> List<Bundle> {
+  claim result == with_price(menu, at, price)
+
   var changed = copy menu
   changed[at].price = price
   changed

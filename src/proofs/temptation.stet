@@ -1,0 +1,106 @@
+// Why the lowest price at which some buyer walks away is the first at which anything changes.
+part of temptation
+
+// The most that a buyer would pay for the bundle, before it took its second choice.
+spec fn most_paid(market: Market, menu: List<Bundle>, group: Group, at: Int) -> Int {
+  if at < 0 or at >= menu.size { return 0 }
+  second = choose(market, with_price(menu, at, money.max_price), group)
+  group.value(menu[at].gb).units
+    - second.surplus.units
+    - Int(second.choice is :ours(held) and held > at)
+}
+
+spec fn leaving_price(market: Market, menu: List<Bundle>, group: Group, at: Int) -> Int {
+  most = max(most_paid(market, menu, group, at), 0)
+  most - most % market.top_up.units + market.top_up.units
+}
+
+spec fn is_lowest_leaving_price(market: Market, menu: List<Bundle>, at: Int, price: Int) -> Bool {
+  (any group in market.groups {
+    is_buyer(market, menu, group, at) and price == leaving_price(market, menu, group, at)
+  })
+    and every group in market.groups {
+      if is_buyer(market, menu, group, at) { price <= leaving_price(market, menu, group, at) }
+    }
+}
+
+proof fn others_stay(market: Market, menu: List<Bundle>, group: Group, at: Int, price: Price) {
+  require is_legal(menu, market.top_up), 0 <= at < menu.size <= 1 << 48, price >= menu[at].price
+  claim if not is_buyer(market, menu, group, at) {
+    choose(market, with_price(menu, at, price), group).choice == choose(market, menu, group).choice
+  }
+}
+
+proof fn buys_up_to_most_paid(
+  market: Market,
+  menu: List<Bundle>,
+  group: Group,
+  at: Int,
+  price: Price,
+) {
+  require is_legal(menu, market.top_up), 0 <= at < menu.size <= 1 << 48
+  claim is_buyer(market, with_price(menu, at, price), group, at)
+    == (price.units <= most_paid(market, menu, group, at))
+}
+
+proof fn next_multiple(multiple: Int, most: Int, step: Int) {
+  require step > 0, most >= 0, multiple >= 0, multiple % step == 0
+  claim (multiple <= most) == (multiple < most - most % step + step)
+  claim (most - most % step + step) % step == 0
+}
+
+proof fn buys_below_leaving_price(
+  market: Market,
+  menu: List<Bundle>,
+  group: Group,
+  at: Int,
+  price: Price,
+) {
+  require is_legal(menu, market.top_up), 0 <= at < menu.size <= 1 << 48
+  require price.units % market.top_up.units == 0
+  claim is_buyer(market, with_price(menu, at, price), group, at)
+    == (price.units < leaving_price(market, menu, group, at))
+  claim leaving_price(market, menu, group, at) % market.top_up.units == 0
+
+  buys_up_to_most_paid(market, menu, group, at, price)
+  next_multiple(price.units, max(most_paid(market, menu, group, at), 0), market.top_up.units)
+}
+
+proof fn first_to_leave(market: Market, menu: List<Bundle>, at: Int, limit: Price) {
+  require is_legal(menu, market.top_up), 0 <= at < menu.size <= 1 << 48
+  require is_lowest_leaving_price(market, menu, at, limit.units)
+  claim limit > menu[at].price and limit.units % market.top_up.units == 0
+  claim changes_nothing_below(market, menu, at, limit)
+  claim any group in market.groups {
+    is_buyer(market, menu, group, at)
+      and not is_buyer(market, with_price(menu, at, limit), group, at)
+  }
+
+  claim every group in market.groups {
+    is_buyer(market, menu, group, at)
+      or choose(market, with_price(menu, at, limit), group).choice
+        == choose(market, menu, group).choice
+  }
+
+  prove with_price(menu, at, menu[at].price) == menu
+
+  if market.groups.first_where(
+    group => is_buyer(market, menu, group, at)
+      and limit.units == leaving_price(market, menu, group, at)
+  ) is some(first) {
+    buys_below_leaving_price(market, menu, first, at, menu[at].price)
+    buys_below_leaving_price(market, menu, first, at, limit)
+  }
+
+  prove every price: Price, group: Group {
+    if price >= menu[at].price and price.units % market.top_up.units == 0 {
+      (choose(market, with_price(menu, at, price), group).choice
+          == choose(market, menu, group).choice)
+        == (not is_buyer(market, menu, group, at)
+          or price.units < leaving_price(market, menu, group, at))
+    }
+  } by {
+    others_stay(market, menu, group, at, price)
+    buys_below_leaving_price(market, menu, group, at, price)
+  }
+}
