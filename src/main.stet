@@ -13,6 +13,20 @@ import ./search { Scope }
 // Past this, even a small market takes several seconds, and each added bundle multiplies that.
 const many_sets = 100_000
 
+// The plan is for the market that was read and the options that were given, and it's that plan's
+// report that's printed.
+claim before plan.make(market, scope) {
+  any cli.read<Options>(_, _, _, _, _) returned options {
+    scope.add == options.add and scope.keep == options.keep and load(options.file) returned market
+  }
+}
+
+claim before report.write(market, made) { plan.make(market, _) returned made }
+
+claim before io.write_stdout(printed) {
+  any report.write(_, _) returned text { printed == text.bytes }
+}
+
 // Prices a menu of prepaid data bundles for the highest margin.
 data Options {
   file: cli.FileOrDash,        // the market, as JSON, or - for standard input

@@ -28,6 +28,13 @@ pub fn make(market: Market, scope: Scope) -> Plan {
   claim result.best.forecast.margin >= result.today.forecast.margin
   claim result.best.forecast == demand.forecast(market, result.best.menu)
   claim result.today == outcome_of(market, market.bundles)
+  claim result.scope == scope
+
+  // Each bundle of the best menu has its own temptation.
+  claim result.temptations.size == result.best.menu.size
+  claim every at, found in result.temptations {
+    temptation.is_temptation_for(market, result.best.menu, at, found)
+  }
 
   found = search.best_menu(market, scope)
   best = outcome_of(market, unsold.settle_prices(market, found.menu))
@@ -50,5 +57,7 @@ fn is_fair_repricing(market: Market, scope: Scope, before: [Bundle], after: [Bun
 }
 
 fn outcome_of(market: Market, menu: [Bundle]) -> Outcome {
+  claim result.menu == menu and result.forecast == demand.forecast(market, menu)
+
   Outcome { menu, forecast: demand.forecast(market, menu) }
 }
