@@ -32,3 +32,34 @@ test "settling changes no purchase, and breaks no rule" (small: SmallMarket, sco
     expect model.purchase(market, settled, group) == model.purchase(market, found, group)
   }
 }
+
+// Tries every other way to price the unsold bundles that keeps the rules and the purchases.
+fn expect_nearest_to_today(market: Market, found: [Bundle]) {
+  purchases = market.groups.map(group => model.purchase(market, found, group))
+  settled = settle_prices(market, found)
+  alternatives = model.menus(market, found.map(bundle => Int(bundle.gb))).filter(menu => {
+    market.groups.map(group => model.purchase(market, menu, group)) == purchases
+  })
+
+  expect alternatives.has(settled)
+  for at, bundle in settled {
+    today = market.bundles.first_where(each => each.gb == bundle.gb) else continue
+    distance = (bundle.price - today.price).abs()
+    expect alternatives.all(menu => distance <= (menu[at].price - today.price).abs())
+  }
+}
+
+test "no unsold bundle of the best menu could be nearer to today's price" (
+  small: SmallMarket,
+  scope: SmallScope,
+) {
+  market = small.build()
+  expect_nearest_to_today(market, search.best_menu(market, scope.build()).menu)
+}
+
+// The search seldom leaves an unsold bundle squeezed under one that sells, but these menus do.
+test "nor could one of any other menu of today's sizes" (small: SmallMarket, position: u16) {
+  market = small.build()
+  menus = model.menus(market, market.bundles.map(bundle => Int(bundle.gb)))
+  expect_nearest_to_today(market, menus[Int(position) % menus.size])
+}
