@@ -1,5 +1,9 @@
 // These tests run the real main on a simulated machine.
+import json
 import server/scenarios { CommandResult, run_command }
+import ./audit
+import ./model
+import ./samples { SmallMarket, SmallScope }
 
 const example: [u8] = embed "../examples/market.json"
 const example_report: [u8] = embed "../examples/market.txt"
@@ -43,5 +47,25 @@ test "a name can't send control codes to the terminal" with scenarios {
   with_tool(() => {
     run = run_command("-", input: input)
     expect run.exit_code == 0 and not run.stdout.has(0x1b)
+  })
+}
+
+test "a small market's report agrees with the model, and no allowed menu earns more" (
+  small: SmallMarket,
+  small_scope: SmallScope,
+) with scenarios {
+  market = small.build()
+  scope = small_scope.build()
+  with_tool(() => {
+    run = run_command("- --add {scope.add} --keep {scope.keep.name}", input: json.encode(market))
+    if market.groups.is_empty() {
+      expect run == refused("there must be at least one group")
+      return
+    }
+
+    expect run.exit_code == 0 and run.stderr == ""
+    best = model.margin(market, audit.check_report(market, scope, run.stdout))
+    expect model.allowed_menus(market, scope, samples.max_gb)
+      .all(menu => model.margin(market, menu) <= best)
   })
 }

@@ -4,7 +4,7 @@ import ./money { Money }
 import ./search { Scope }
 
 // Amounts are in hundredths. Our own offers have a margin, and the others have none.
-pub data Offer { gb: Int, price: Int, margin: Int? }
+pub data Offer { gb: Int, price: Int, margin: Int?, rival: Text? = none }
 
 pub fn surplus(group: Group, offer: Offer) -> Int {
   var value = 0
@@ -17,18 +17,20 @@ pub fn surplus(group: Group, offer: Offer) -> Int {
   value - offer.price
 }
 
+pub fn cost(market: Market, gb: Int) -> Int {
+  market.cost_per_bundle.units + market.cost_per_gb.units * gb
+}
+
 // Lists every offer in the order that breaks ties, and takes the first of the best.
 pub fn purchase(market: Market, menu: [Bundle], group: Group) -> Offer {
   var offers = menu.sorted_by(bundle => -bundle.gb).map(bundle => Offer {
     gb: bundle.gb,
     price: bundle.price.units,
-    margin: bundle.price.units
-      - market.cost_per_bundle.units
-      - market.cost_per_gb.units * bundle.gb,
+    margin: bundle.price.units - cost(market, bundle.gb),
   })
 
   for rival in market.rivals {
-    offers.push(Offer { gb: rival.gb, price: rival.price.units, margin: none })
+    offers.push(Offer { gb: rival.gb, price: rival.price.units, margin: none, rival: rival.name })
   }
 
   offers.push(Offer { gb: 0, price: 0, margin: none })
@@ -36,8 +38,8 @@ pub fn purchase(market: Market, menu: [Bundle], group: Group) -> Offer {
     else panic("one offer is the best")
 }
 
-pub fn margin(market: Market, menu: [Bundle]) -> Int {
-  market.groups.sum(group => group.customers * (purchase(market, menu, group).margin else 0))
+pub fn margin(market: Market, menu: [Bundle]) -> i128 {
+  market.groups.sum(group => i128(group.customers) * (purchase(market, menu, group).margin else 0))
 }
 
 // Every legal menu of these sizes, up to prices at which even the smallest bundle can't sell.

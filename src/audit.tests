@@ -1,0 +1,201 @@
+// Reads the menus out of a printed report, and checks all that it says about them against the
+// model.
+import ./market { Bundle, Group, Market }
+import ./model { Offer }
+import ./money { Money }
+import ./search { Scope }
+
+// Returns the best menu, as it was printed.
+pub fn check_report(market: Market, scope: Scope, report: Str) -> List<Bundle> {
+  sections = report.split_text("\n\n").map(section => section.lines())
+  today = check_menu(market, "Today's menu", sections[0])
+  best = check_menu(market, "Best menu", sections[1])
+  expect today == market.bundles and model.is_in_scope(market, scope, best)
+  check_buyers(market, best, sections[2])
+  expect sections.size == if best.is_empty() { 4 } else { 5 }
+  if not best.is_empty() { check_temptations(market, scope, best, sections[3]) }
+
+  margin = model.margin(market, best)
+  gain = margin - model.margin(market, today)
+  verdict = sections[sections.size - 1].join("\n")
+  if best == today {
+    expect verdict == "No allowed menu earns more than today's."
+  } else {
+    expect gain > 0
+    expect verdict
+      == "The best menu earns {amount(margin)}, which is {amount(gain)} more than today's."
+  }
+
+  best
+}
+
+fn check_menu(market: Market, title: Str, lines: [Str]) -> List<Bundle> {
+  expect lines[0] == title and cells(lines[1]) == "Bundle|Price|Cost|Customers|Margin"
+  rows = lines[2..].map(line => cells(line))
+  menu = rows[..rows.size - 3].map(row => read_bundle(row))
+  expect model.is_legal(market, menu) and menu == menu.sorted_by(bundle => bundle.gb)
+
+  for at, bundle in menu {
+    cost = model.cost(market, bundle.gb)
+    buyers = customers_who(market, menu, offer => name_of(offer) == "our {bundle.gb} GB")
+    margin = i128(buyers) * (bundle.price.units - cost)
+    note = match market.bundles.first_where(today => today.gb == bundle.gb) {
+      none => "|new"
+      some(today) if today != bundle => "|was {amount(today.price.units)}"
+      else => ""
+    }
+
+    expect rows[at]
+      == "{bundle.gb} GB|{amount(bundle.price.units)}|{amount(cost)}|{buyers.with_commas()}|{amount(margin)}{note}"
+  }
+
+  with_rivals = customers_who(market, menu, offer => offer.rival is not none)
+  with_nothing = customers_who(market, menu, offer => offer.gb == 0)
+  everyone = market.groups.sum(group => group.customers)
+  expect rows[menu.size] == "Rivals|{with_rivals.with_commas()}"
+  expect rows[menu.size + 1] == "Nothing|{with_nothing.with_commas()}"
+  expect rows[menu.size + 2]
+    == "Total|{everyone.with_commas()}|{amount(model.margin(market, menu))}"
+  menu
+}
+
+fn check_buyers(market: Market, best: [Bundle], lines: [Str]) {
+  expect lines[0] == "Who buys what"
+    and cells(lines[1]) == "Group|Customers|Today|Best menu|Surplus"
+  expect lines.size == 2 + market.groups.size
+  for at, group in market.groups {
+    before = model.purchase(market, market.bundles, group)
+    after = model.purchase(market, best, group)
+    surplus = amount(model.surplus(group, after))
+    expect cells(lines[2 + at])
+      == "{group.name}|{group.customers.with_commas()}|{name_of(before)}|{name_of(after)}|{surplus}{movement(before, after)}"
+  }
+}
+
+fn movement(before: Offer, after: Offer) -> Str {
+  if before.margin is none {
+    return if after.margin is none { "" } else { "|won" }
+  }
+
+  if after.margin is none { return "|lost" }
+  if after.gb == before.gb {
+    ""
+  } else if after.gb < before.gb {
+    "|trades down"
+  } else {
+    "|trades up"
+  }
+}
+
+fn check_temptations(market: Market, scope: Scope, menu: [Bundle], lines: [Str]) {
+  headings = lines[1..].filter(line => not line.starts_with("    "))
+  expect headings.size == menu.size
+  var expected: List<Text> = ["What keeps each price from rising"]
+  for at, bundle in menu {
+    is_kept = scope.keep is :prices and market.bundles.any(today => today.gb == bundle.gb)
+    heading =
+      "  {bundle.gb} GB {if is_kept { "kept at" } else { "at" }} {amount(bundle.price.units)}"
+    if customers_who(market, menu, offer => name_of(offer) == "our {bundle.gb} GB") == 0 {
+      expected.push("{heading}: nobody buys it.")
+      continue
+    }
+
+    // Somebody leaves at the printed price, and nobody does a top-up below it.
+    price = read_money(headings[at].split_text(": at ").list()[1].cut_text(", ").0)
+    leavers = departures(market, menu, at, price)
+    expect price > bundle.price and price.units % market.top_up.units == 0
+    expect not leavers.is_empty() and departures(market, menu, at, price - market.top_up).is_empty()
+
+    // A price that's free to rise is as high as it can be, and raising it would gain nothing.
+    raised = with_price(menu, at, price)
+    change = model.margin(market, raised) - model.margin(market, menu)
+    is_legal = model.is_legal(market, raised)
+    if not is_kept {
+      expect price == bundle.price + market.top_up and (change <= 0 or not is_legal)
+    }
+
+    effect = if not is_legal {
+      "it would cost as much as {menu[at + 1].gb} GB, which isn't allowed"
+    } else if change == 0 {
+      "the margin would stay the same"
+    } else {
+      "the margin would {if change > 0 { "rise" } else { "fall" }} by {amount(change.abs())}"
+    }
+
+    expected.push("{heading}: at {amount(price.units)}, {effect}.")
+    expected.append(leavers)
+  }
+
+  expect lines.join("\n") == expected.join("\n")
+}
+
+// A line for each group that would choose differently if one bundle had this price.
+fn departures(market: Market, menu: [Bundle], at: Size, price: Money) -> List<Text> {
+  var lines = List<Text>()
+  for group in market.groups {
+    before = model.purchase(market, menu, group)
+    after = model.purchase(market, with_price(menu, at, price), group)
+    if name_of(after) == name_of(before) { continue }
+    action = if after.margin is not none {
+      if after.gb < before.gb { "trade down to" } else { "trade up to" }
+    } else if after.rival is not none {
+      "switch to"
+    } else {
+      "buy"
+    }
+
+    lines.push(
+      "    {group.name} ({group.customers.with_commas()}) would {action} {name_of(after)}."
+    )
+  }
+
+  lines
+}
+
+fn with_price(menu: [Bundle], at: Size, price: Money) -> List<Bundle> {
+  menu.map(bundle => if bundle == menu[at] { Bundle { ..bundle, price } } else { bundle })
+}
+
+fn customers_who(market: Market, menu: [Bundle], buys: fn(Offer) -> Bool) -> Int {
+  market.groups.sum(group => if buys(model.purchase(market, menu, group)) {
+    group.customers
+  } else {
+    0
+  })
+}
+
+fn name_of(offer: Offer) -> Text {
+  if offer.rival is some(rival) { return "{rival}'s {offer.gb} GB" }
+  if offer.gb == 0 { "nothing" } else { "our {offer.gb} GB" }
+}
+
+// A table's row, with a bar in place of each gap between its cells.
+fn cells(line: Str) -> Text {
+  line.split_text("  ").map(cell => cell.trim()).filter(cell => not cell.is_empty()).join("|")
+}
+
+fn read_bundle(row: Str) -> Bundle {
+  [size, price, ..] = row.split('|').list() else panic("a bundle's row has a size and a price")
+  Bundle {
+    gb: size.trim_suffix(" GB").to_int() else panic("a size is a number"),
+    price: read_money(price),
+  }
+}
+
+fn read_money(text: Str) -> Money {
+  Money.units(text.replace(",", "").replace(".", "").to_int() else panic("a price is a number"))
+}
+
+// Writes hundredths from the last digit to the first, which isn't how the program does it.
+fn amount(hundredths: i128) -> Text {
+  if hundredths < 0 { return "-{amount(-hundredths)}" }
+  var text = "", rest = hundredths, place = 0
+  while rest > 0 or place < 3 {
+    separator = if place == 2 { "." } else if place % 3 == 2 { "," } else { "" }
+    text = "{rest % 10}{separator}{text}"
+    rest /= 10
+    place += 1
+  }
+
+  text
+}
