@@ -3,13 +3,17 @@ import json
 import server/scenarios { CommandResult, run_command }
 import ./audit
 import ./model
-import ./samples { SmallMarket, SmallScope }
+import ./samples { SmallMarket, SmallScope, WideMarket }
 
 const example: [u8] = embed "../examples/market.json"
 const example_report: [u8] = embed "../examples/market.txt"
 
 fn with_tool(scene: fn()) {
   scenarios.run(main, autostart: false, files: [("market.json", example)], scene)
+}
+
+fn run_on(market: Market, scope: Scope) -> CommandResult {
+  run_command("- --add {scope.add} --keep {scope.keep.name}", input: json.encode(market))
 }
 
 fn refused(message: Str) -> CommandResult {
@@ -57,7 +61,7 @@ test "a small market's report agrees with the model, and no allowed menu earns m
   market = small.build()
   scope = small_scope.build()
   with_tool(() => {
-    run = run_command("- --add {scope.add} --keep {scope.keep.name}", input: json.encode(market))
+    run = run_on(market, scope)
     if market.groups.is_empty() {
       expect run == refused("there must be at least one group")
       return
@@ -67,5 +71,18 @@ test "a small market's report agrees with the model, and no allowed menu earns m
     best = model.margin(market, audit.check_report(market, scope, run.stdout))
     expect model.allowed_menus(market, scope, samples.max_gb)
       .all(menu => model.margin(market, menu) <= best)
+  })
+}
+
+test "a market with any amounts gets a report, which agrees with the model" (
+  wide: WideMarket,
+  small_scope: SmallScope,
+) with scenarios {
+  market = wide.build()
+  scope = small_scope.build()
+  with_tool(() => {
+    run = run_on(market, scope)
+    expect run.exit_code == 0 and run.stderr == ""
+    _ = audit.check_report(market, scope, run.stdout)
   })
 }

@@ -1,6 +1,7 @@
-// Small markets for tests. The numbers are few and close together, so that ties are common.
-import ./market { Bundle, Gigabytes, Group, Market, Rival, Tier }
-import ./money { Money }
+// Markets for tests. In a small one the numbers are few and close together, so that ties are
+// common.
+import ./market { Bundle, Customers, Gigabytes, Group, Market, Rival, Tier }
+import ./money { Amount, Money, TopUp }
 import ./search { Keep, Scope }
 
 pub const max_gb = 4
@@ -57,6 +58,48 @@ pub fn SmallMarket.build(self) -> Market {
     }
 
     built.groups.push(Group { name: "Group {at}", customers: group.customers, values })
+  }
+
+  built
+}
+
+// A market whose amounts and counts can be anything that a file may hold. It has too many menus for
+// the model to try.
+pub data WideMarket {
+  top_up: TopUp,
+  cost_per_gb: Amount,
+  cost_per_bundle: Amount,
+  steps: [Amount?; 6],  // For each size that's sold today, about how much dearer than the last.
+  rivals: [(Gb, Amount)?; 2],
+  groups: [(Customers, [Amount?; 6]); 4],
+}
+
+pub fn WideMarket.build(self) -> Market {
+  var built = Market {
+    top_up: @top_up,
+    cost_per_gb: @cost_per_gb,
+    cost_per_bundle: @cost_per_bundle,
+    groups: [],
+  }
+
+  var price: Money = 0
+  for at, step in @steps {
+    price += @top_up * ((step else continue).units / @top_up.units + 1)
+    built.bundles.push(Bundle { gb: at + 1, price })
+  }
+
+  for at, rival in @rivals {
+    (gb, amount) = rival else continue
+    built.rivals.push(Rival { name: "Rival {at}", gb, price: amount })
+  }
+
+  for at, (customers, per_gb) in @groups {
+    var values = List<Tier>()
+    for i, amount in per_gb {
+      values.push(Tier { up_to_gb: i + 1, per_gb: amount else continue })
+    }
+
+    built.groups.push(Group { name: "Group {at}", customers, values })
   }
 
   built
