@@ -26,6 +26,12 @@ pub fn make(market: Market, scope: Scope) -> Plan {
   }
 
   claim result.best.forecast.margin >= result.today.forecast.margin
+  claim if result.best.forecast.margin > result.today.forecast.margin {
+    search.smaller_menus_earn_less(
+      market, scope, result.best.menu.size, result.best.forecast.margin,
+    )
+  }
+
   claim result.best.forecast == demand.forecast(market, result.best.menu)
   claim result.today == outcome_of(market, market.bundles)
   claim result.scope == scope

@@ -61,7 +61,7 @@ type Problem { market: read Market, costs: List<BundleAmount>, appraisals: List<
 pub fn improve(edit best: Proposal, market: Market, ranges: [PriceRange]) {
   proved require has_rising_sizes(ranges)
   claim none_earns_more(market, ranges, best.margin)
-  claim best.margin >= old best.margin
+  claim best == old best or best.margin > old best.margin
   claim best == old best or (is_sound(market, best) and is_within(best.menu, ranges))
 
   problem = Problem {
@@ -86,7 +86,7 @@ fn appraise(market: Market, group: Group, ranges: [PriceRange]) -> Appraisal {
 fn Problem.explore(self, edit best: Proposal, given: [PriceRange]) {
   proved require @is_for(given)
   claim none_earns_more(@market, given, best.margin)
-  claim best.margin >= old best.margin
+  claim best == old best or best.margin > old best.margin
   claim best == old best or (is_sound(@market, best) and is_within(best.menu, given))
 
   ranges = lower_to_legal(given, @market.top_up) else return

@@ -35,6 +35,15 @@ pub spec fn has_size(menu: [Bundle], gb: Int) -> Bool {
   any bundle in menu { bundle.gb == gb }
 }
 
+// Every allowed menu with fewer bundles than this earns less than this margin.
+pub spec fn smaller_menus_earn_less(market: Market, scope: Scope, size: Int, margin: Int) -> Bool {
+  every other: List<Bundle> {
+    if is_allowed(market, scope, other) and other.size < size {
+      total_margin(market, other) < margin
+    }
+  }
+}
+
 // A size that the menu has to have, or may have.
 data Slot { range: PriceRange, is_required: Bool }
 
@@ -49,6 +58,11 @@ pub fn best_menu(market: Market, scope: Scope) -> Proposal {
 
   // The analyst is never told to make a change that loses money.
   claim result.margin >= total_margin(market, market.bundles)
+
+  // Nor one that gains nothing, or has more bundles than it needs.
+  claim result.menu == market.bundles
+    or (result.margin > total_margin(market, market.bundles)
+      and smaller_menus_earn_less(market, scope, result.menu.size, result.margin))
 
   slots = list_slots(market, scope.keep)
   prove every other: List<Bundle> {
@@ -68,6 +82,10 @@ pub fn best_menu(market: Market, scope: Scope) -> Proposal {
         total_margin(market, other) <= best.margin
       }
     }
+
+    invariant best.menu == market.bundles
+      or (best.margin > total_margin(market, market.bundles)
+        and smaller_menus_earn_less(market, scope, best.menu.size, best.margin))
 
     try_sizes(edit best, market, edit chosen, slots, count)
     proof completed_menu_is_allowed(market, scope, slots, best.menu, count)
@@ -134,7 +152,7 @@ fn try_sizes(
   count: Int,
 ) {
   proved require count >= 0 and is_in_order(chosen, slots)
-  claim chosen == old chosen and best.margin >= old best.margin
+  claim chosen == old chosen and (best == old best or best.margin > old best.margin)
   claim best == old best
     or (pricing.is_sound(market, best) and extends(best.menu, chosen, slots, count))
   claim every menu: List<Bundle> {
