@@ -1,6 +1,6 @@
 // These tests run the real main on a simulated machine.
 import json
-import server/scenarios { CommandResult, run_command }
+import server/scenarios { CommandResult, run_command, start_command }
 import ./audit
 import ./model
 import ./samples { SmallMarket, SmallScope, WideMarket }
@@ -46,8 +46,23 @@ test "input that can't be used is refused with a reason" with scenarios {
   })
 }
 
+test "a report that couldn't be written isn't a success" with scenarios {
+  with_tool(() => {
+    process = start_command("-", has_piped_output: true)
+    process.close_output()
+    process.type_bytes(example)
+    process.close_input()
+    expect process.wait_for_exit(1m) == 3
+    expect process.stderr().starts_with("bundles: the output is incomplete: ")
+  })
+}
+
 test "a name can't send control codes to the terminal" with scenarios {
-  input = example.replace("Zip", `Z\u001bip`).replace("Texters", `Text\u001bers`)
+  // Zip is only named in a table, and Orbit only in a temptation.
+  input = example
+    .replace("Zip", `Z\u001bip`)
+    .replace("Orbit", `Or\u001bbit`)
+    .replace("Texters", `Text\u001bers`)
   with_tool(() => {
     run = run_command("-", input: input)
     expect run.exit_code == 0 and not run.stdout.has(0x1b)
