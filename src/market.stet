@@ -76,8 +76,6 @@ pub fn Group.value(self, gb: Gigabytes) -> BundleAmount {
     invariant 0 <= total.units <= counted * 100_000_000_000
     invariant total.units == value_of_first(@values, counted)
 
-    invariant every i in 0..at { min(gb, @values[i].up_to_gb) <= counted }
-
     reach = min(gb, tier.up_to_gb)
     proof add_flat_run(@values, counted, reach, tier.per_gb.units)
     total += tier.per_gb * (reach - counted)

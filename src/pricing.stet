@@ -141,6 +141,8 @@ fn lower_to_legal(ranges: [PriceRange], top_up: TopUp) -> List<PriceRange>? {
   var lowered = copy ranges, limit = money.max_price
   for at in reverse 0..ranges.size {
     invariant limit == if at == ranges.size { money.max_price } else { lowered[at].high - 0.01 }
+
+    // The tops that are done already make a legal menu.
     invariant every i in at..ranges.size {
       lowered[i].low <= lowered[i].high
         and lowered[i].high.units % top_up.units == 0

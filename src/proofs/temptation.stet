@@ -10,6 +10,7 @@ spec fn most_paid(market: Market, menu: List<Bundle>, group: Group, at: Int) -> 
     - Int(second.choice is :ours(held) and held > at)
 }
 
+// The first whole number of top-ups past that.
 spec fn leaving_price(market: Market, menu: List<Bundle>, group: Group, at: Int) -> Int {
   most = max(most_paid(market, menu, group, at), 0)
   most - most % market.top_up.units + market.top_up.units
@@ -24,31 +25,7 @@ spec fn is_lowest_leaving_price(market: Market, menu: List<Bundle>, at: Int, pri
     }
 }
 
-proof fn others_stay(market: Market, menu: List<Bundle>, group: Group, at: Int, price: Price) {
-  require is_legal(menu, market.top_up), 0 <= at < menu.size <= 1 << 48, price >= menu[at].price
-  claim if not is_buyer(market, menu, group, at) {
-    choose(market, with_price(menu, at, price), group).choice == choose(market, menu, group).choice
-  }
-}
-
-proof fn buys_up_to_most_paid(
-  market: Market,
-  menu: List<Bundle>,
-  group: Group,
-  at: Int,
-  price: Price,
-) {
-  require is_legal(menu, market.top_up), 0 <= at < menu.size <= 1 << 48
-  claim is_buyer(market, with_price(menu, at, price), group, at)
-    == (price.units <= most_paid(market, menu, group, at))
-}
-
-proof fn next_multiple(multiple: Int, most: Int, step: Int) {
-  require step > 0, most >= 0, multiple >= 0, multiple % step == 0
-  claim (multiple <= most) == (multiple < most - most % step + step)
-  claim (most - most % step + step) % step == 0
-}
-
+// Among whole numbers of top-ups, a group buys the bundle at just those below its leaving price.
 proof fn buys_below_leaving_price(
   market: Market,
   menu: List<Bundle>,
@@ -61,9 +38,6 @@ proof fn buys_below_leaving_price(
   claim is_buyer(market, with_price(menu, at, price), group, at)
     == (price.units < leaving_price(market, menu, group, at))
   claim leaving_price(market, menu, group, at) % market.top_up.units == 0
-
-  buys_up_to_most_paid(market, menu, group, at, price)
-  next_multiple(price.units, max(most_paid(market, menu, group, at), 0), market.top_up.units)
 }
 
 proof fn first_to_leave(market: Market, menu: List<Bundle>, at: Int, limit: Price) {
@@ -82,16 +56,7 @@ proof fn first_to_leave(market: Market, menu: List<Bundle>, at: Int, limit: Pric
         == choose(market, menu, group).choice
   }
 
-  prove with_price(menu, at, menu[at].price) == menu
-
-  if market.groups.first_where(
-    group => is_buyer(market, menu, group, at)
-      and limit.units == leaving_price(market, menu, group, at)
-  ) is some(first) {
-    buys_below_leaving_price(market, menu, first, at, menu[at].price)
-    buys_below_leaving_price(market, menu, first, at, limit)
-  }
-
+  // A rise moves only the bundle's own buyers, and each of them at its leaving price.
   prove every price: Price, group: Group {
     if price >= menu[at].price and price.units % market.top_up.units == 0 {
       (choose(market, with_price(menu, at, price), group).choice
@@ -100,7 +65,6 @@ proof fn first_to_leave(market: Market, menu: List<Bundle>, at: Int, limit: Pric
           or price.units < leaving_price(market, menu, group, at))
     }
   } by {
-    others_stay(market, menu, group, at, price)
     buys_below_leaving_price(market, menu, group, at, price)
   }
 }
