@@ -69,12 +69,23 @@ The search is exact, so its time grows steeply with `--add`, and also with the n
 
 ## What's proved
 For every market, whenever the program gives an answer:
-- No group is assigned an offer when another, or buying nothing, would leave it better off.
-- Every customer is counted exactly once, and a bundle's buyers are the groups that chose it.
+- What a bundle is worth to a group, what it costs us, and the sizes that a new one may have, listed or by default, are as the table of fields says.
+- No group is assigned an offer when another, or buying nothing, would leave it better off. Ties go as NOTES.md says.
+- Every customer is counted exactly once, under what their group chose: one of our bundles, the rivals or nothing.
 - The menu that the search finds has prices that are whole multiples of the top-up, a larger bundle always costs more, and it stays within `--add`, `--keep` and `sizes`.
-- No other such menu earns more, so it never earns less than today's.
-- At a temptation's price, the groups that it names are exactly those that would choose differently, and their new choices and the change in margin are right.
+- No other such menu earns more, so it never earns less than today's. The search only gives up today's menu for one that earns more, and then no such menu with fewer bundles earns as much.
+- Each bundle of the best menu has a temptation exactly if somebody buys it. Its price is the lowest whole number of top-ups above the bundle's at which any group would choose differently.
+- The groups that a temptation names are exactly those that would, each once and each a buyer of that bundle. Their new choices and the change in margin are right.
+- The report is written from those results, for the market that was read and the options that were given.
+
+The proofs start from the market once it's been read, and stop before the results are put into words.
 
 **Checked on every run:** after the search, any bundle that nobody buys has its price moved back toward today's. The program stops if that breaks a rule or changes the margin.
 
-**Only tested:** that the search always gives an answer, that a temptation's price is the lowest that loses a buyer, which of several equally good menus is printed, a bundle's cost, the default sizes, reading the file, and the report's text. The tests compare small markets with a model that tries every menu.
+**Only tested:**
+- That the program always gives an answer. It's run on drawn markets of up to six sizes with any amounts, and on a few large ones.
+- The report's text. Each drawn market's report is read back, and every line is checked against a slow model. For small markets, the model also tries every menu.
+- That moving an unsold bundle's price changes no purchase, leaves today's menu alone if that's the best, and ends as near to today's price as it can. For small markets, it's compared with every other price.
+- Reading the file and the options, the exit codes, and the warning about a slow search.
+
+If several menus earn the most and have equally few bundles, nothing fixes which of them is printed, unless one is today's.
