@@ -1,4 +1,5 @@
 import ./model
+import ./money { Money }
 import ./samples { SmallMarket, SmallScope, flat_group }
 
 // Today we sell 10 GB to heavy users for all that it's worth to them, and light users buy nothing.
@@ -66,6 +67,20 @@ test "the sets of sizes are counted without listing them" {
   expect not has_more_sets_than(two_groups(1), everything, 1024)
   wide = Market { ..two_groups(1), groups: [flat_group("All", 1, 1, max_gigabytes)] }
   expect has_more_sets_than(wide, everything, u32.max_value())
+}
+
+test "a long menu for two groups is redesigned at once" {
+  market = Market {
+    top_up: 1,
+    cost_per_gb: 0.30,
+    bundles: [1, 2, 3, 5, 10, 20, 30, 50].map(gb => Bundle { gb, price: Money.units(100 * gb) }),
+    groups: [flat_group("Light", 1000, 3, 5), flat_group("Heavy", 500, 2, 50)],
+  }
+
+  scope = Scope { add: 0, keep: :nothing }
+  expect not has_more_sets_than(market, scope, 10_000)
+  expect best_menu(market, scope).menu
+    == [Bundle { gb: 5, price: 15 }, Bundle { gb: 50, price: 100 }]
 }
 
 test "no allowed menu earns more, or as much with fewer bundles" (
