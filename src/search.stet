@@ -152,6 +152,10 @@ fn try_sizes(
   count: Int,
 ) {
   proved require count >= 0 and is_in_order(chosen, slots)
+
+  // No time is spent on more optional bundles than there are groups to buy them.
+  proved require count <= market.groups.size
+
   claim chosen == old chosen and (best == old best or best.margin > old best.margin)
   claim best == old best
     or (pricing.is_sound(market, best) and extends(best.menu, chosen, slots, count))

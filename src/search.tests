@@ -69,6 +69,28 @@ test "the sets of sizes are counted without listing them" {
   expect has_more_sets_than(wide, everything, u32.max_value())
 }
 
+test "the only sets that count are those whose optional bundles could all sell" (
+  small: SmallMarket,
+  small_scope: SmallScope,
+) {
+  market = small.build()
+  scope = small_scope.build()
+  var sets: List<List<Int>> = [[]]
+  for gb in 1..=samples.max_gb { sets.append(sets.map(sizes => sizes + [gb])) }
+  todays = market.bundles.map(bundle => Int(bundle.gb))
+  required = if scope.keep is :nothing { List<Int>() } else { todays }
+  addable = model.new_sizes(market) + todays
+  worth_pricing = sets.count(sizes => {
+    sizes.all(gb => addable.has(gb))
+      and required.all(gb => sizes.has(gb))
+      and sizes.size <= todays.size + scope.add
+      and sizes.count(gb => not required.has(gb)) <= market.groups.size
+  })
+
+  expect has_more_sets_than(market, scope, u32(worth_pricing - 1))
+  expect not has_more_sets_than(market, scope, u32(worth_pricing))
+}
+
 test "a long menu for two groups is redesigned at once" {
   market = Market {
     top_up: 1,
