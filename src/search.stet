@@ -1,6 +1,6 @@
 // Finds the menu with the greatest margin, by pricing every set of sizes that the analyst allows.
 import ./demand { total_margin }
-import ./market { Bundle, Gigabytes, Market, max_gigabytes }
+import ./market { Bundle, Gigabytes, Group, Market, max_gigabytes }
 import ./menu { is_legal }
 import ./money
 import ./pricing { PriceRange, Proposal }
@@ -91,12 +91,20 @@ pub fn best_menu(market: Market, scope: Scope) -> Proposal {
     proof completed_menu_is_allowed(market, scope, slots, best.menu, count)
   }
 
+  prove every other: List<Bundle> {
+    if is_allowed(market, scope, other) { total_margin(market, other) <= best.margin }
+  } by {
+    longer_menu_earns_no_more(market, scope, slots, other, best.margin)
+  }
+
   best
 }
 
-// How many sizes the search may choose, beyond those that are required.
+// How many sizes the search chooses at most, beyond those that are required. Each group buys one
+// bundle, so any more than one for each group would go unsold.
 fn free_choices(market: Market, scope: Scope, slots: [Slot]) -> Int {
-  market.bundles.size + scope.add - slots.count(slot => slot.is_required)
+  allowed = market.bundles.size + scope.add - slots.count(slot => slot.is_required)
+  min(allowed, market.groups.size)
 }
 
 // Whether `best_menu` would price more sets of sizes than this.

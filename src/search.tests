@@ -58,15 +58,20 @@ test "the sizes that are tried are today's, and those that the model would add" 
   expect Set.of(list_slots(market, keep).map(slot => Int(slot.range.gb))) == Set.of(expected)
 }
 
+fn a_group_for_each_size(sizes: Int) -> Market {
+  groups = List.filled_by(sizes, i => flat_group("Group {i}", 1, 1, sizes))
+  Market { top_up: 1, cost_per_gb: 0, groups }
+}
+
 test "the sets of sizes are counted without listing them" {
   scope = Scope { add: 2, keep: :sizes }  // None, one or two of nine sizes: 1 + 9 + 36.
   expect has_more_sets_than(two_groups(1), scope, 45)
   expect not has_more_sets_than(two_groups(1), scope, 46)
 
   everything = Scope { add: max_gigabytes, keep: :nothing }
-  expect not has_more_sets_than(two_groups(1), everything, 1024)
-  wide = Market { ..two_groups(1), groups: [flat_group("All", 1, 1, max_gigabytes)] }
-  expect has_more_sets_than(wide, everything, u32.max_value())
+  expect has_more_sets_than(a_group_for_each_size(10), everything, 1023)
+  expect not has_more_sets_than(a_group_for_each_size(10), everything, 1024)
+  expect has_more_sets_than(a_group_for_each_size(max_gigabytes), everything, u32.max_value())
 }
 
 test "the only sets that count are those whose optional bundles could all sell" (

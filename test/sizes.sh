@@ -44,11 +44,14 @@ awk 'BEGIN {
 grep -Eq '^  Total +100,000 ' out
 expect_line "The best menu earns"
 
-# Three of 100 sizes make 166,751 sets, which is enough for a warning. The answer still comes.
+# Three groups, and so three of 100 sizes, make 166,751 sets, which is enough for a warning. The
+# answer still comes.
 cat > wide.json <<END
 {"top_up": 1, "cost_per_gb": 1,
- "groups": [{"name": "A", "customers": 1, "values": [{"up_to_gb": 100, "per_gb": 3}]}]}
+ "groups": [{"name": "A", "customers": 1, "values": [{"up_to_gb": 100, "per_gb": 3}]},
+            {"name": "B", "customers": 1, "values": [{"up_to_gb": 100, "per_gb": 3}]},
+            {"name": "C", "customers": 1, "values": [{"up_to_gb": 100, "per_gb": 3}]}]}
 END
 "$PROGRAM" wide.json --add 3 > out 2> err
-expect_line "earns 200.00,"
+expect_line "earns 600.00,"
 grep -qF "over 100,000 sets of sizes" err

@@ -1,4 +1,4 @@
-// Why the sets of sizes that the search tries are exactly the allowed ones.
+// Why the search only tries allowed sets of sizes, and needn't try any more than it does.
 part of search
 
 spec fn holds(range: PriceRange, bundle: Bundle) -> Bool {
@@ -115,4 +115,77 @@ proof fn completed_menu_is_allowed(
   claim if completes(menu, 0, slots, count) { is_allowed(market, scope, menu) }
 
   if completes(menu, 0, slots, count) { completed_menu_pairs_up(menu, 0, slots, count) }
+}
+
+// A menu with more optional bundles than groups earns the same with one of them left out.
+proof fn longer_menu_earns_no_more(
+  market: Market,
+  scope: Scope,
+  slots: [Slot],
+  menu: List<Bundle>,
+  margin: Int,
+) {
+  require is_legal(market.bundles, market.top_up), is_allowed(market, scope, menu)
+  require lists_slots(market, scope.keep, slots, max_gigabytes + 1), menu.size <= 1 << 48
+  require every other: List<Bundle> {
+    if is_allowed(market, scope, other)
+        and other.size <= required_count(slots) + market.groups.size {
+      total_margin(market, other) <= margin
+    }
+  }
+
+  claim total_margin(market, menu) <= margin
+  decreases menu.size
+
+  if menu.size > required_count(slots) + market.groups.size {
+    some_bundle_is_spare(market, slots, menu)
+    if menu.find_where(bundle => is_spare(market, slots, menu, bundle)) is some(at) {
+      unsold_bundle_earns_nothing(market, menu, at)
+      spare_bundle_may_go(market, scope, slots, menu, at)
+      longer_menu_earns_no_more(market, scope, slots, menu.without(at), margin)
+    }
+  }
+}
+
+// The bundle isn't required, and nobody buys it.
+spec fn is_spare(market: Market, slots: [Slot], menu: [Bundle], bundle: Bundle) -> Bool {
+  (every slot in slots { not slot.is_required or slot.range.gb != bundle.gb })
+    and every group in market.groups { not demand.buys(market, menu, group, bundle) }
+}
+
+spec fn size_bought(market: Market, menu: [Bundle], group: Group) -> Int {
+  menu.first_where(bundle => demand.buys(market, menu, group, bundle))?.gb else 0
+}
+
+proof fn some_bundle_is_spare(market: Market, slots: [Slot], menu: [Bundle]) {
+  require is_legal(menu, market.top_up), menu.size > required_count(slots) + market.groups.size
+  claim any bundle in menu { is_spare(market, slots, menu, bundle) }
+
+  required = slots.filter(slot => slot.is_required).map(slot => Int(slot.range.gb))
+  bought = market.groups.map(group => size_bought(market, menu, group))
+  if every bundle in menu { not is_spare(market, slots, menu, bundle) } {
+    pigeonhole(menu, bundle => Int(bundle.gb), required + bought)
+  }
+}
+
+proof fn spare_bundle_may_go(market: Market, scope: Scope, slots: [Slot], menu: [Bundle], at: Int) {
+  require is_legal(market.bundles, market.top_up), is_allowed(market, scope, menu)
+  require lists_slots(market, scope.keep, slots, max_gigabytes + 1)
+  require 0 <= at < menu.size, is_spare(market, slots, menu, menu[at])
+  claim is_allowed(market, scope, menu.without(at))
+}
+
+proof fn unsold_bundle_earns_nothing(market: Market, menu: [Bundle], at: Int) {
+  require is_legal(menu, market.top_up), 0 <= at < menu.size <= 1 << 48
+  require every group in market.groups { not demand.buys(market, menu, group, menu[at]) }
+  claim total_margin(market, menu.without(at)) == total_margin(market, menu)
+
+  prove every group in market.groups {
+    demand.margin_from(market, menu.without(at), group) == demand.margin_from(market, menu, group)
+  } by {
+    if demand.choose(market, menu, group).choice is :ours(chosen) {
+      prove menu.without(at).has(menu[chosen])
+      prove demand.buys(market, menu.without(at), group, menu[chosen])
+    }
+  }
 }
