@@ -43,6 +43,15 @@ test "a price can be held down by the next bundle's" {
   )
 }
 
+test "an unsold bundle that was only moved out of the way isn't blamed for a price" {
+  text = report_on([light(100)], [Bundle { gb: 10, price: 5 }], add: 1, keep: :sizes, cost: 0.50)
+  expect text.contains("  10 GB at 7.00: nobody buys it.\n")
+  expect text.contains(
+    "  3 GB at 6.00: at 7.00, the margin would fall by 450.00.\n"
+      + "    Light (100) would buy nothing.\n"
+  )
+}
+
 test "driving away buyers who are served at a loss would raise the margin" {
   text = report_on([light(5)], [Bundle { gb: 3, price: 4 }], add: 0, keep: :prices, cost: 2)
   expect text.contains("  3 GB      4.00  6.00          5  -10.00\n")
