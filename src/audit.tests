@@ -114,12 +114,15 @@ fn check_temptations(market: Market, scope: Scope, menu: [Bundle], lines: [Str])
       expect price == bundle.price + market.top_up and (change <= 0 or not is_legal)
     }
 
-    effect = if not is_legal {
+    // If a rise would lose margin anyway, then it isn't the order of prices that prevents it.
+    effect = if change < 0 {
+      "the margin would fall by {amount(-change)}"
+    } else if not is_legal {
       "it would cost as much as {menu[at + 1].gb} GB, which isn't allowed"
     } else if change == 0 {
       "the margin would stay the same"
     } else {
-      "the margin would {if change > 0 { "rise" } else { "fall" }} by {amount(change.abs())}"
+      "the margin would rise by {amount(change)}"
     }
 
     expected.push("{heading}: at {amount(price.units)}, {effect}.")
