@@ -85,7 +85,11 @@ fn explain_price(market: Market, plan: Plan, at: Size) -> Text {
   heading =
     "  {menu[at].gb} GB {if is_kept { "kept at" } else { "at" }} {money.format(menu[at].price)}"
   temptation = plan.temptations[at] else return "{heading}: nobody buys it.\n"
-  effect = if menu.get(at + 1) is some(larger) and temptation.price >= larger.price {
+
+  // The order of prices only holds this one down if the rise wouldn't lose margin anyway.
+  effect = if temptation.margin_change >= 0
+      and menu.get(at + 1) is some(larger)
+      and temptation.price >= larger.price {
     "it would cost as much as {larger.gb} GB, which isn't allowed"
   } else {
     "the margin would {change_in_words(temptation.margin_change)}"
