@@ -45,6 +45,13 @@ test "a wrong value is refused with its place" {
   expect refusal(file().replace("]}", "")) == "line 2: must be JSON, but ends too soon"
 }
 
+test "a mistake inside a group has its line named once" {
+  expect refusal(file().replace(`customers": `, "customer\":\n"))
+    == `"groups[0]": line 2: customer isn't allowed here. Did you mean customers?`
+  expect refusal(file().replace("10,", "10"))
+    == "must be JSON, but has a syntax error at line 2, column 46"
+}
+
 test "a damaged file is read or refused, and nothing worse" (position: u16, new_byte: u8?) {
   var source = file(`"bundles": [{"gb": 5, "price": 9.5}, {"gb": 1, "price": 3}],`).into_bytes()
   at = Int(position) % source.size
