@@ -56,5 +56,15 @@ test "a damaged file is read or refused, and nothing worse" (position: u16, new_
   var source = file(`"bundles": [{"gb": 5, "price": 9.5}, {"gb": 1, "price": 3}],`).into_bytes()
   at = Int(position) % source.size
   if new_byte is some(byte) { source[at] = byte } else { source.truncate(at) }
-  expect not refusal(source.utf8_lossy()).is_empty()
+  message = refusal(source.utf8_lossy())
+  expect not message.is_empty() and message.count("line ") <= 1
+}
+
+test "an unknown field at any depth is refused with its own line, and no other" {
+  source =
+    file(`"bundles": [{"gb": 5, "price": 9}], "rivals": [{"name": "Zip", "gb": 5, "price": 9}],`)
+  lines = source.replace("\n", "").replace("\{", "\{\n").lines()
+  at = each(1..lines.size)
+  message = refusal("{lines[..at].join("\n")}\n\"extra\":\n1,{lines[at..].join("\n")}")
+  expect message.contains("line {at + 1}:") and message.count("line ") == 1
 }
