@@ -36,7 +36,9 @@ fn check_groups(read: Market) {
 
 fn describe_json_error(source: Str, error: json.Error) -> Text {
   message = "{error}"
-  if message.starts_with("line ") { return message }  // An unknown name comes with its line.
+
+  // An unknown name comes with its line, and so does a syntax error past the first.
+  if "{error.reason}".contains("line ") { return message }
   offset = error.offset else return message
   "line {scan.position(source, offset).line}: {message}"
 }
