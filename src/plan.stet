@@ -32,6 +32,16 @@ pub fn make(market: Market, scope: Scope) -> Plan {
     )
   }
 
+  // The analyst is never told to change the menu for no gain.
+  claim result.best.menu == market.bundles
+    or result.best.forecast.margin > result.today.forecast.margin
+
+  // Nor to launch a bundle that nobody would buy.
+  claim every bundle in result.best.menu {
+    search.has_size(market.bundles, bundle.gb)
+      or any group in market.groups { demand.buys(market, result.best.menu, group, bundle) }
+  }
+
   claim result.best.forecast == demand.forecast(market, result.best.menu)
   claim result.today == outcome_of(market, market.bundles)
   claim result.scope == scope
@@ -47,6 +57,13 @@ pub fn make(market: Market, scope: Scope) -> Plan {
   if best.forecast.margin != found.margin
       or not is_fair_repricing(market, scope, found.menu, best.menu) {
     panic("settling the unsold bundles' prices changes neither the margin nor what's allowed")
+  }
+
+  prove every at in 0..best.menu.size {
+    search.has_size(market.bundles, best.menu[at].gb)
+      or any group in market.groups { demand.buys(market, best.menu, group, best.menu[at]) }
+  } by {
+    if best.menu != market.bundles { search.new_bundle_sells(market, scope, best.menu, at) }
   }
 
   temptations =

@@ -189,3 +189,17 @@ proof fn unsold_bundle_earns_nothing(market: Market, menu: [Bundle], at: Int) {
     }
   }
 }
+
+// If no smaller menu earns as much, somebody buys each bundle of a new size.
+pub proof fn new_bundle_sells(market: Market, scope: Scope, menu: List<Bundle>, at: Int) {
+  require is_allowed(market, scope, menu), 0 <= at < menu.size <= 1 << 48
+  require smaller_menus_earn_less(market, scope, menu.size, total_margin(market, menu))
+  claim has_size(market.bundles, menu[at].gb)
+    or any group in market.groups { demand.buys(market, menu, group, menu[at]) }
+
+  if not has_size(market.bundles, menu[at].gb)
+      and every group in market.groups { not demand.buys(market, menu, group, menu[at]) } {
+    unsold_bundle_earns_nothing(market, menu, at)
+    prove is_allowed(market, scope, menu.without(at))
+  }
+}
