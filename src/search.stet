@@ -83,6 +83,7 @@ pub fn best_menu(market: Market, scope: Scope) -> Proposal {
       }
     }
 
+    // Smaller menus are tried first, and only a strict gain replaces the best.
     invariant best.menu == market.bundles
       or (best.margin > total_margin(market, market.bundles)
         and smaller_menus_earn_less(market, scope, best.menu.size, best.margin))
@@ -91,6 +92,7 @@ pub fn best_menu(market: Market, scope: Scope) -> Proposal {
     proof completed_menu_is_allowed(market, scope, slots, best.menu, count)
   }
 
+  // The loop left out the menus with more optional bundles than groups.
   prove every other: List<Bundle> {
     if is_allowed(market, scope, other) { total_margin(market, other) <= best.margin }
   } by {

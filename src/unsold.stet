@@ -13,8 +13,6 @@ pub fn settle_prices(market: Market, menu: [Bundle]) -> List<Bundle> {
   forecast = demand.forecast(market, menu)
   var settled = copy menu
   for today in market.bundles {
-    invariant if menu == market.bundles { settled == menu }
-
     at = menu.find_where(bundle => bundle.gb == today.gb) else continue
     if forecast.buyers[at] > 0 { continue }
     price = max(today.price, lowest_unsold_price(market, settled, forecast, at))

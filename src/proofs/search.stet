@@ -141,7 +141,6 @@ proof fn longer_menu_earns_no_more(
     some_bundle_is_spare(market, slots, menu)
     if menu.find_where(bundle => is_spare(market, slots, menu, bundle)) is some(at) {
       unsold_bundle_earns_nothing(market, menu, at)
-      spare_bundle_may_go(market, scope, slots, menu, at)
       longer_menu_earns_no_more(market, scope, slots, menu.without(at), margin)
     }
   }
@@ -168,13 +167,6 @@ proof fn some_bundle_is_spare(market: Market, slots: [Slot], menu: [Bundle]) {
   }
 }
 
-proof fn spare_bundle_may_go(market: Market, scope: Scope, slots: [Slot], menu: [Bundle], at: Int) {
-  require is_legal(market.bundles, market.top_up), is_allowed(market, scope, menu)
-  require lists_slots(market, scope.keep, slots, max_gigabytes + 1)
-  require 0 <= at < menu.size, is_spare(market, slots, menu, menu[at])
-  claim is_allowed(market, scope, menu.without(at))
-}
-
 proof fn unsold_bundle_earns_nothing(market: Market, menu: [Bundle], at: Int) {
   require is_legal(menu, market.top_up), 0 <= at < menu.size <= 1 << 48
   require every group in market.groups { not demand.buys(market, menu, group, menu[at]) }
@@ -185,7 +177,6 @@ proof fn unsold_bundle_earns_nothing(market: Market, menu: [Bundle], at: Int) {
   } by {
     if demand.choose(market, menu, group).choice is :ours(chosen) {
       prove menu.without(at).has(menu[chosen])
-      prove demand.buys(market, menu.without(at), group, menu[chosen])
     }
   }
 }
@@ -200,6 +191,5 @@ pub proof fn new_bundle_sells(market: Market, scope: Scope, menu: List<Bundle>, 
   if not has_size(market.bundles, menu[at].gb)
       and every group in market.groups { not demand.buys(market, menu, group, menu[at]) } {
     unsold_bundle_earns_nothing(market, menu, at)
-    prove is_allowed(market, scope, menu.without(at))
   }
 }

@@ -65,6 +65,7 @@ proof fn first_to_leave(market: Market, menu: List<Bundle>, at: Int, limit: Pric
           or price.units < leaving_price(market, menu, group, at))
     }
   } by {
+    // This lemma is the reason, though the prover can also find it alone.
     buys_below_leaving_price(market, menu, group, at, price)
   }
 }
