@@ -58,22 +58,27 @@ It's JSON, as in [examples/market.json](examples/market.json). Pass `-` to read 
 Sizes are whole gigabytes, up to 10,000. Amounts have at most two decimal places, and go up to a billion (our own prices to 10^14). A group has from 1 to ten billion customers.
 
 ## How long it takes
-The search is exact, so its time grows steeply with `--add`, and also with the number of groups and of bundles to reprice. If it's slow, list fewer `sizes` or lower `--add`. These were timed with 50 sizes:
+The search is exact, so its time grows steeply with `--add`, and also with the number of groups and of bundles to reprice. With `--keep nothing`, each of today's bundles counts like an added one, up to one for each group. If it's slow, list fewer `sizes` or lower `--add`. These were timed with 50 sizes:
 
-| Groups | Bundles today | `--add` | Time |
-|-:|-:|-:|-:|
-| 20 | 4 | 1 | 0.1 s |
-| 20 | 4 | 3 | 6 s |
-| 30 | 10 | 1 | 3 s |
-| 1,000 | 3 | 1 | 15 s |
+| Groups | Bundles today | `--add` | `--keep` | Time |
+|-:|-:|-:|-|-:|
+| 20 | 4 | 1 | sizes | 0.1 s |
+| 20 | 4 | 3 | sizes | 6 s |
+| 30 | 10 | 1 | sizes | 3 s |
+| 30 | 15 | 1 | sizes | 2 min |
+| 1,000 | 3 | 1 | sizes | 15 s |
+| 3 | 8 | 1 | nothing | 0.02 s |
+| 5 | 8 | 1 | nothing | 14 s |
+| 8 | 6 | 1 | nothing | stopped after 150 s |
 
 ## What's proved
 For every market, whenever the program gives an answer:
 - What a bundle is worth to a group, what it costs us, and the sizes that a new one may have, listed or by default, are as the table of fields says.
-- No group is assigned an offer when another, or buying nothing, would leave it better off. Ties go as NOTES.md says.
+- No group is assigned an offer when another single offer, or buying nothing, would leave it better off. Buying several bundles isn't considered. Ties go as NOTES.md says.
 - Every customer is counted exactly once, under what their group chose: one of our bundles, the rivals or nothing.
 - The menu that the search finds has prices that are whole multiples of the top-up, a larger bundle always costs more, and it stays within `--add`, `--keep` and `sizes`.
-- No other such menu earns more, so it never earns less than today's. The search only gives up today's menu for one that earns more, and then no such menu with fewer bundles earns as much.
+- No other such menu earns more, so it never earns less than today's. The best menu only differs from today's if it earns more, and then no such menu with fewer bundles earns as much.
+- Somebody buys each bundle of a new size.
 - Each bundle of the best menu has a temptation exactly if somebody buys it. Its price is the lowest whole number of top-ups above the bundle's at which any group would choose differently.
 - The groups that a temptation names are exactly those that would, each once and each a buyer of that bundle. Their new choices and the change in margin are right.
 - The report is written from those results, for the market that was read and the options that were given.
@@ -85,7 +90,7 @@ The proofs start from the market once it's been read, and stop before the result
 **Only tested:**
 - That the program always gives an answer. It's run on drawn markets of up to six sizes with any amounts, and on a few large ones.
 - The report's text. Each drawn market's report is read back, and every line is checked against a slow model. For small markets, the model also tries every menu.
-- That moving an unsold bundle's price changes no purchase, leaves today's menu alone if that's the best, and ends as near to today's price as it can. For small markets, it's compared with every other price.
+- That moving an unsold bundle's price changes no purchase, and ends as near to today's price as it can. For small markets, it's compared with every other price.
 - Reading the file and the options, the exit codes, and the warning about a slow search.
 
 If several menus earn the most and have equally few bundles, nothing fixes which of them is printed, unless one is today's.
