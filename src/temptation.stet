@@ -6,7 +6,15 @@ import ./money { Money, Price, Total }
 
 part proofs/temptation
 
-pub data Departure { group: Size, to: Choice }
+// Without the bundles that nobody buys, the lowest price at which a group would leave, and where
+// it would go. A choice of ours is still a position in the whole menu.
+pub data Fallback { price: Price, to: Choice }
+
+pub data Departure {
+  group: Size,
+  to: Choice,
+  fallback: Fallback? = none,  // Only if `to` is a bundle that nobody buys.
+}
 
 pub data Temptation {
   price: Price,  // The lowest price at which the bundle would lose a buyer.
@@ -78,9 +86,13 @@ spec fn is_truthful(
 ) -> Bool {
   found.margin_change == total_margin(market, raised) - total_margin(market, menu)
     and every i: Size, to: Choice {
-      found.departures.has(Departure { group: i, to })
+      has_departure(found.departures, i, to)
         == (i < market.groups.size and moves_to(market, menu, raised, market.groups[i], to))
     }
+}
+
+spec fn has_departure(departures: [Departure], group: Int, to: Choice) -> Bool {
+  any departure in departures { departure.group == group and departure.to == to }
 }
 
 spec fn moves_to(
@@ -105,12 +117,19 @@ pub fn find(market: Market, menu: [Bundle], forecast: Forecast, at: Size) -> Tem
   var departures = List<Departure>()
   for group, decision in forecast.decisions {
     invariant every i: Size, to: Choice {
-      departures.has(Departure { group: i, to })
+      has_departure(departures, i, to)
         == (i < group and to == after.decisions[i].choice and to != forecast.decisions[i].choice)
     }
 
     to = after.decisions[group].choice
-    if to != decision.choice { departures.push(Departure { group, to }) }
+    if to == decision.choice { continue }
+    fallback = if to is :ours(other) and forecast.buyers[other] == 0 {
+      find_fallback(market, withdraw_unsold(menu, forecast), at, market.groups[group])
+    } else {
+      none
+    }
+
+    departures.push(Departure { group, to, fallback })
   }
 
   Temptation { price, departures, margin_change: after.margin - forecast.margin }
@@ -148,6 +167,20 @@ fn breaking_price(market: Market, menu: [Bundle], forecast: Forecast, at: Size) 
   }
 
   prices.min()
+}
+
+// Prices each bundle that nobody buys out of reach, so that the others keep their positions.
+fn withdraw_unsold(menu: [Bundle], forecast: Forecast) -> List<Bundle> {
+  List.filled_by(menu.size, at => Bundle {
+    gb: menu[at].gb,
+    price: if forecast.buyers[at] == 0 { money.max_price } else { menu[at].price },
+  })
+}
+
+fn find_fallback(market: Market, offered: [Bundle], at: Size, group: Group) -> Fallback {
+  second_best = choose(market, repriced(offered, at, money.max_price), group)
+  price = demand.walk_away_price(market, offered, at, group, second_best)
+  Fallback { price, to: second_best.choice }
 }
 
 pub fn repriced(menu: [Bundle], at: Size, price: Price) -> List<Bundle> {
