@@ -38,6 +38,16 @@ The best menu earns 934,000.00, which is 409,600.00 more than today's.
 
 A group's surplus is what its purchase is worth to one customer, less the price. Each temptation is at the lowest price that would lose a buyer, with the other prices unchanged.
 
+If a group would go to a bundle that nobody buys, one more line says what lies behind that:
+
+```text
+  5 GB at 10.00: at 11.00, the margin would fall by 600.00.
+    Browsers (100) would trade down to our 1 GB.
+      Without the bundles that nobody buys, at 11.00 they would buy nothing.
+```
+
+It takes all of the unsold bundles off the best menu, even those that `--keep` holds, and gives the lowest price at which that group would then leave, and where it would go. The same price as in the heading means that the unsold bundles aren't what holds that group's price down. A higher one means that they are, though other groups may leave sooner, and the price is given even if it reaches a larger bundle's.
+
 The exit code is 0 for a report, 2 for a wrong option or file, and 3 if the output couldn't be written.
 
 ## The market file

@@ -95,16 +95,16 @@ fn check_temptations(market: Market, scope: Scope, menu: [Bundle], lines: [Str])
     is_kept = scope.keep is :prices and market.bundles.any(today => today.gb == bundle.gb)
     heading =
       "  {bundle.gb} GB {if is_kept { "kept at" } else { "at" }} {amount(bundle.price.units)}"
-    if customers_who(market, menu, offer => name_of(offer) == "our {bundle.gb} GB") == 0 {
+    if not sells(market, menu, bundle.gb) {
       expected.push("{heading}: nobody buys it.")
       continue
     }
 
     // Somebody leaves at the printed price, and nobody does a top-up below it.
     price = read_money(headings[at].split_text(": at ").list()[1].cut_text(", ").0)
-    leavers = departures(market, menu, at, price)
+    leavers = who_leaves(market, menu, at, price)
     expect price > bundle.price and price.units % market.top_up.units == 0
-    expect not leavers.is_empty() and departures(market, menu, at, price - market.top_up).is_empty()
+    expect not leavers.is_empty() and who_leaves(market, menu, at, price - market.top_up).is_empty()
 
     // A price that's free to rise is as high as it can be, and raising it would gain nothing.
     raised = with_price(menu, at, price)
@@ -126,33 +126,60 @@ fn check_temptations(market: Market, scope: Scope, menu: [Bundle], lines: [Str])
     }
 
     expected.push("{heading}: at {amount(price.units)}, {effect}.")
-    expected.append(leavers)
+    for group in leavers {
+      after = model.purchase(market, raised, group)
+      expected.push(
+        "    {group.name} ({group.customers.with_commas()}) would {move_from(bundle, after)}."
+      )
+
+      if after.margin is not none and not sells(market, menu, after.gb) {
+        expected.push(line_without_unsold(market, menu, bundle, group))
+      }
+    }
   }
 
   expect lines.join("\n") == expected.join("\n")
 }
 
-// A line for each group that would choose differently if one bundle had this price.
-fn departures(market: Market, menu: [Bundle], at: Size, price: Money) -> List<Text> {
-  var lines = List<Text>()
-  for group in market.groups {
-    before = model.purchase(market, menu, group)
-    after = model.purchase(market, with_price(menu, at, price), group)
-    if name_of(after) == name_of(before) { continue }
-    action = if after.margin is not none {
-      if after.gb < before.gb { "trade down to" } else { "trade up to" }
-    } else if after.rival is not none {
-      "switch to"
-    } else {
-      "buy"
-    }
+// The groups that would choose differently if one bundle had this price.
+fn who_leaves(market: Market, menu: [Bundle], at: Size, price: Money) -> List<Group> {
+  market.groups.filter(group => {
+    name_of(model.purchase(market, with_price(menu, at, price), group))
+      != name_of(model.purchase(market, menu, group))
+  })
+}
 
-    lines.push(
-      "    {group.name} ({group.customers.with_commas()}) would {action} {name_of(after)}."
-    )
+// Takes the unsold bundles off the menu, and finds the group's leaving price by bisection, since
+// there may be too many top-ups to try each.
+fn line_without_unsold(market: Market, menu: [Bundle], bundle: Bundle, group: Group) -> Text {
+  sold = menu.filter(each => sells(market, menu, each.gb))
+  at = sold.find(bundle) else panic("a bundle with a temptation sells")
+  var stays = 0, leaves = money.max_price.units / market.top_up.units
+  while leaves - stays > 1 {
+    middle = (stays + leaves) / 2
+    offer = model.purchase(market, with_price(sold, at, market.top_up * middle), group)
+    if name_of(offer) == "our {bundle.gb} GB" { stays = middle } else { leaves = middle }
   }
 
-  lines
+  price = market.top_up * leaves
+  action = move_from(bundle, model.purchase(market, with_price(sold, at, price), group))
+  "      Without the bundles that nobody buys, at {amount(price.units)} they would {action}."
+}
+
+fn move_from(bundle: Bundle, to: Offer) -> Text {
+  action = if to.margin is not none {
+    if to.gb < bundle.gb { "trade down to" } else { "trade up to" }
+  } else if to.rival is not none {
+    "switch to"
+  } else {
+    "buy"
+  }
+
+  "{action} {name_of(to)}"
+}
+
+fn sells(market: Market, menu: [Bundle], gb: Int) -> Bool {
+  customers_who(market, menu, offer => name_of(offer) == "our {gb} GB") > 0
 }
 
 fn with_price(menu: [Bundle], at: Size, price: Money) -> List<Bundle> {

@@ -98,18 +98,28 @@ fn explain_price(market: Market, plan: Plan, at: Size) -> Text {
   var text = "{heading}: at {money.format(temptation.price)}, {effect}.\n"
   for departure in temptation.departures {
     group = market.groups[departure.group]
-    action = match departure.to {
-      :ours(to) => "trade {if to < at { "down" } else { "up" }} to"
-      :rival(_) => "switch to"
-      :nothing => "buy"
-    }
-
-    offer = offer_name(market, menu, departure.to)
     name = replace_control_chars(group.name)
-    text.add("    {name} ({group.customers.with_commas()}) would {action} {offer}.\n")
+    action = move_in_words(market, menu, at, departure.to)
+    text.add("    {name} ({group.customers.with_commas()}) would {action}.\n")
+    if departure.fallback is some(fallback) {
+      text.add(
+        "      Without the bundles that nobody buys, at {money.format(fallback.price)} they would "
+          + "{move_in_words(market, menu, at, fallback.to)}.\n"
+      )
+    }
   }
 
   text
+}
+
+fn move_in_words(market: Market, menu: [Bundle], from: Size, to: Choice) -> Text {
+  action = match to {
+    :ours(at) => "trade {if at < from { "down" } else { "up" }} to"
+    :rival(_) => "switch to"
+    :nothing => "buy"
+  }
+
+  "{action} {offer_name(market, menu, to)}"
 }
 
 fn change_in_words(change: Total) -> Text {

@@ -40,6 +40,7 @@ test "a price can be held down by the next bundle's" {
   expect text.contains(
     "at 5.00, it would cost as much as 10 GB, which isn't allowed.\n"
       + "    Light (1) would trade up to our 10 GB.\n"
+      + "      Without the bundles that nobody buys, at 7.00 they would buy nothing.\n"
   )
 }
 
