@@ -91,6 +91,7 @@ For every market, whenever the program gives an answer:
 - Somebody buys each bundle of a new size.
 - Each bundle of the best menu has a temptation exactly if somebody buys it. Its price is the lowest whole number of top-ups above the bundle's at which any group would choose differently.
 - The groups that a temptation names are exactly those that would, each once and each a buyer of that bundle. Their new choices and the change in margin are right.
+- A group that's named gets a second price and choice exactly if it would go to a bundle that nobody buys. With all such bundles off the menu, it would make that choice at that price, and would stay at every lower whole number of top-ups. That price is a whole number of top-ups, and never below the temptation's.
 - The report is written from those results, for the market that was read and the options that were given.
 
 The proofs start from the market once it's been read, and stop before the results are put into words.
@@ -99,7 +100,7 @@ The proofs start from the market once it's been read, and stop before the result
 
 **Only tested:**
 - That the program always gives an answer. It's run on drawn markets of up to six sizes with any amounts, and on a few large ones.
-- The report's text. Each drawn market's report is read back, and every line is checked against a slow model. For small markets, the model also tries every menu.
+- The report's text, including that the line about unsold bundles is printed where it's due. Each drawn market's report is read back, and every line is checked against a slow model. For small markets, the model also tries every menu.
 - That moving an unsold bundle's price changes no purchase, and ends as near to today's price as it can. For small markets, it's compared with every other price.
 - Reading the file and the options, the exit codes, and the warning about a slow search.
 

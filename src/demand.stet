@@ -149,8 +149,17 @@ pub spec fn is_forecast_for(market: Market, menu: [Bundle], forecast: Forecast) 
     and every at, group in market.groups { forecast.decisions[at] == choose(market, menu, group) }
 }
 
+// A bundle's count of buyers is zero exactly if no group chooses it.
+pub spec fn shows_unsold(market: Market, menu: [Bundle], buyers: [Int]) -> Bool {
+  buyers.size == menu.size <= 1 << 48 and every at in 0..menu.size {
+    (buyers[at] == 0)
+      == every group in market.groups { choose(market, menu, group).choice != :ours(at) }
+  }
+}
+
 pub fn forecast(market: Market, menu: [Bundle]) -> Forecast {
   claim is_forecast_for(market, menu, result) and result.buyers.size == menu.size
+  claim shows_unsold(market, menu, result.buyers)
 
   // Every customer is counted exactly once, and under the offer that their group chose.
   claim every at in 0..menu.size {

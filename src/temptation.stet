@@ -38,6 +38,9 @@ pub spec fn is_temptation_for(
     and changes_nothing_below(market, menu, at, temptation.price)
     and names_only_buyers(market, menu, at, temptation.departures)
     and is_truthful(market, menu, with_price(menu, at, temptation.price), temptation)
+    and every departure in temptation.departures {
+      has_right_fallback(market, menu, at, temptation.price, departure)
+    }
 }
 
 spec fn with_price(menu: List<Bundle>, at: Int, price: Price) -> List<Bundle> {
@@ -105,14 +108,78 @@ spec fn moves_to(
   to == choose(market, raised, group).choice and to != choose(market, menu, group).choice
 }
 
+spec fn sells(market: Market, menu: List<Bundle>, gb: Int) -> Bool {
+  any group in market.groups {
+    choose(market, menu, group).choice is :ours(at) and menu[at].gb == gb
+  }
+}
+
+// A group has a fallback exactly if it would go to a bundle that nobody buys. Taking such bundles
+// away never makes it leave sooner.
+spec fn has_right_fallback(
+  market: Market,
+  menu: List<Bundle>,
+  at: Int,
+  raised_to: Price,
+  departure: Departure,
+) -> Bool {
+  if departure.group >= market.groups.size { return false }
+  goes_to_unsold =
+    departure.to is :ours(to) and to < menu.size and not sells(market, menu, menu[to].gb)
+  fallback = departure.fallback else return not goes_to_unsold
+  goes_to_unsold
+    and fallback.price >= raised_to
+    and is_fallback_for(market, menu, at, market.groups[departure.group], fallback)
+}
+
+// Without the unsold bundles, the group leaves at the fallback's price, for the offer that it
+// names, and stays at every lower whole number of top-ups.
+spec fn is_fallback_for(
+  market: Market,
+  menu: List<Bundle>,
+  at: Int,
+  group: Group,
+  fallback: Fallback,
+) -> Bool {
+  0 <= at < menu.size <= 1 << 48
+    and fallback.price.units % market.top_up.units == 0
+    and fallback.to != :ours(at)
+    and chooses_among_sold(market, menu, with_price(menu, at, fallback.price), group, fallback.to)
+    and every price: Price {
+      if price < fallback.price and price.units % market.top_up.units == 0 {
+        chooses_among_sold(market, menu, with_price(menu, at, price), group, :ours(at))
+      }
+    }
+}
+
+// The group makes this choice once the bundles that nobody buys from `menu` are taken off `raised`.
+spec fn chooses_among_sold(
+  market: Market,
+  menu: List<Bundle>,
+  raised: List<Bundle>,
+  group: Group,
+  to: Choice,
+) -> Bool {
+  offered = raised.filter(bundle => sells(market, menu, bundle.gb))
+  if offered.size > 1 << 48 { return false }
+  choice = choose(market, offered, group).choice
+  if choice is :ours(chosen) {
+    to is :ours(at) and at < raised.size and raised[at] == offered[chosen]
+  } else {
+    to == choice
+  }
+}
+
 // Every other price stays as it is. Returns none if nobody buys the bundle.
 pub fn find(market: Market, menu: [Bundle], forecast: Forecast, at: Size) -> Temptation? {
   proved require demand.is_forecast_for(market, menu, forecast) and at < menu.size
+  proved require demand.shows_unsold(market, menu, forecast.buyers)
   proved require is_legal(menu, market.top_up)
   claim is_temptation_for(market, menu, at, result)
 
   price = try breaking_price(market, menu, forecast, at)
   proof first_to_leave(market, menu, at, price)
+  proof unsold_means_no_buyers(market, menu, forecast.buyers)
   after = demand.forecast(market, repriced(menu, at, price))
   var departures = List<Departure>()
   for group, decision in forecast.decisions {
@@ -121,10 +188,14 @@ pub fn find(market: Market, menu: [Bundle], forecast: Forecast, at: Size) -> Tem
         == (i < group and to == after.decisions[i].choice and to != forecast.decisions[i].choice)
     }
 
+    invariant every departure in departures {
+      has_right_fallback(market, menu, at, price, departure)
+    }
+
     to = after.decisions[group].choice
     if to == decision.choice { continue }
     fallback = if to is :ours(other) and forecast.buyers[other] == 0 {
-      find_fallback(market, withdraw_unsold(menu, forecast), at, market.groups[group])
+      find_fallback(market, menu, forecast, at, market.groups[group])
     } else {
       none
     }
@@ -169,18 +240,36 @@ fn breaking_price(market: Market, menu: [Bundle], forecast: Forecast, at: Size) 
   prices.min()
 }
 
+fn find_fallback(
+  market: Market,
+  menu: [Bundle],
+  forecast: Forecast,
+  at: Size,
+  group: Group,
+) -> Fallback {
+  proved require demand.shows_unsold(market, menu, forecast.buyers)
+    and is_legal(menu, market.top_up)
+  proved require at < menu.size and sells(market, menu, menu[at].gb)
+  claim is_fallback_for(market, menu, at, group, result)
+  claim result.price.units >= leaving_price(market, menu, group, at)
+
+  offered = withdraw_unsold(menu, forecast)
+  proof unsold_means_no_buyers(market, menu, forecast.buyers)
+  prove is_withdrawal(market, menu, menu, offered)
+  second_best = choose(market, repriced(offered, at, money.max_price), group)
+  price = demand.walk_away_price(market, offered, at, group, second_best)
+  prove price.units == leaving_price(market, offered, group, at)
+  proof falls_back(market, menu, offered, at, group, Fallback { price, to: second_best.choice })
+  proof leaves_no_sooner(market, menu, offered, at, group)
+  Fallback { price, to: second_best.choice }
+}
+
 // Prices each bundle that nobody buys out of reach, so that the others keep their positions.
 fn withdraw_unsold(menu: [Bundle], forecast: Forecast) -> List<Bundle> {
   List.filled_by(menu.size, at => Bundle {
     gb: menu[at].gb,
     price: if forecast.buyers[at] == 0 { money.max_price } else { menu[at].price },
   })
-}
-
-fn find_fallback(market: Market, offered: [Bundle], at: Size, group: Group) -> Fallback {
-  second_best = choose(market, repriced(offered, at, money.max_price), group)
-  price = demand.walk_away_price(market, offered, at, group, second_best)
-  Fallback { price, to: second_best.choice }
 }
 
 pub fn repriced(menu: [Bundle], at: Size, price: Price) -> List<Bundle> {

@@ -1,4 +1,5 @@
-// Why the lowest price at which some buyer walks away is the first at which anything changes.
+// Why the lowest price at which some buyer walks away is the first at which anything changes, and
+// why pricing the unsold bundles out of reach finds what a group would do without them.
 part of temptation
 
 // The most that a buyer would pay for the bundle, before it took its second choice.
@@ -25,6 +26,12 @@ spec fn is_lowest_leaving_price(market: Market, menu: List<Bundle>, at: Int, pri
     }
 }
 
+spec fn sizes_rise(menu: List<Bundle>) -> Bool {
+  every i in 0..menu.size {
+    every j in i + 1..menu.size { menu[i].gb < menu[j].gb }
+  }
+}
+
 // Among whole numbers of top-ups, a group buys the bundle at just those below its leaving price.
 proof fn buys_below_leaving_price(
   market: Market,
@@ -33,7 +40,7 @@ proof fn buys_below_leaving_price(
   at: Int,
   price: Price,
 ) {
-  require is_legal(menu, market.top_up), 0 <= at < menu.size <= 1 << 48
+  require sizes_rise(menu), 0 <= at < menu.size <= 1 << 48
   require price.units % market.top_up.units == 0
   claim is_buyer(market, with_price(menu, at, price), group, at)
     == (price.units < leaving_price(market, menu, group, at))
@@ -68,4 +75,82 @@ proof fn first_to_leave(market: Market, menu: List<Bundle>, at: Int, limit: Pric
     // This lemma is the reason, though the prover can also find it alone.
     buys_below_leaving_price(market, menu, group, at, price)
   }
+}
+
+proof fn unsold_means_no_buyers(market: Market, menu: List<Bundle>, buyers: List<Int>) {
+  require sizes_rise(menu), demand.shows_unsold(market, menu, buyers)
+  claim every at in 0..menu.size { (buyers[at] == 0) == not sells(market, menu, menu[at].gb) }
+}
+
+// `offered` is `raised`, with each bundle that nobody buys from `menu` priced out of reach.
+spec fn is_withdrawal(
+  market: Market,
+  menu: List<Bundle>,
+  raised: List<Bundle>,
+  offered: List<Bundle>,
+) -> Bool {
+  offered.size == raised.size <= 1 << 48 and every at in 0..raised.size {
+    offered[at].gb == raised[at].gb
+      and offered[at].price
+        == if sells(market, menu, raised[at].gb) { raised[at].price } else { money.max_price }
+  }
+}
+
+// Pricing a bundle out of reach is the same as taking it off the menu.
+proof fn out_of_reach_is_absent(
+  market: Market,
+  menu: List<Bundle>,
+  raised: List<Bundle>,
+  offered: List<Bundle>,
+  group: Group,
+) {
+  require sizes_rise(raised), is_withdrawal(market, menu, raised, offered)
+  claim chooses_among_sold(market, menu, raised, group, choose(market, offered, group).choice)
+}
+
+proof fn falls_back(
+  market: Market,
+  menu: List<Bundle>,
+  offered: List<Bundle>,
+  at: Int,
+  group: Group,
+  fallback: Fallback,
+) {
+  require sizes_rise(menu), is_withdrawal(market, menu, menu, offered)
+  require 0 <= at < menu.size, sells(market, menu, menu[at].gb)
+  require fallback.price.units == leaving_price(market, offered, group, at)
+  require fallback.to == choose(market, with_price(offered, at, money.max_price), group).choice
+  claim is_fallback_for(market, menu, at, group, fallback)
+
+  prove every price: Price {
+    if price.units % market.top_up.units == 0 {
+      chooses_among_sold(
+        market,
+        menu,
+        with_price(menu, at, price),
+        group,
+        if price < fallback.price { :ours(at) } else { fallback.to },
+      )
+    }
+  } by {
+    buys_below_leaving_price(market, offered, group, at, price)
+    out_of_reach_is_absent(
+      market,
+      menu,
+      with_price(menu, at, price),
+      with_price(offered, at, price),
+      group,
+    )
+  }
+}
+
+proof fn leaves_no_sooner(
+  market: Market,
+  menu: List<Bundle>,
+  offered: List<Bundle>,
+  at: Int,
+  group: Group,
+) {
+  require sizes_rise(menu), is_withdrawal(market, menu, menu, offered), 0 <= at < menu.size
+  claim leaving_price(market, offered, group, at) >= leaving_price(market, menu, group, at)
 }
