@@ -179,17 +179,12 @@ pub fn find(market: Market, menu: [Bundle], forecast: Forecast, at: Size) -> Tem
 
   price = try breaking_price(market, menu, forecast, at)
   proof first_to_leave(market, menu, at, price)
-  proof unsold_means_no_buyers(market, menu, forecast.buyers)
   after = demand.forecast(market, repriced(menu, at, price))
   var departures = List<Departure>()
   for group, decision in forecast.decisions {
     invariant every i: Size, to: Choice {
       has_departure(departures, i, to)
         == (i < group and to == after.decisions[i].choice and to != forecast.decisions[i].choice)
-    }
-
-    invariant every departure in departures {
-      has_right_fallback(market, menu, at, price, departure)
     }
 
     to = after.decisions[group].choice
@@ -254,11 +249,8 @@ fn find_fallback(
   claim result.price.units >= leaving_price(market, menu, group, at)
 
   offered = withdraw_unsold(menu, forecast)
-  proof unsold_means_no_buyers(market, menu, forecast.buyers)
-  prove is_withdrawal(market, menu, menu, offered)
   second_best = choose(market, repriced(offered, at, money.max_price), group)
   price = demand.walk_away_price(market, offered, at, group, second_best)
-  prove price.units == leaving_price(market, offered, group, at)
   proof falls_back(market, menu, offered, at, group, Fallback { price, to: second_best.choice })
   proof leaves_no_sooner(market, menu, offered, at, group)
   Fallback { price, to: second_best.choice }

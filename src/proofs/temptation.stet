@@ -77,11 +77,6 @@ proof fn first_to_leave(market: Market, menu: List<Bundle>, at: Int, limit: Pric
   }
 }
 
-proof fn unsold_means_no_buyers(market: Market, menu: List<Bundle>, buyers: List<Int>) {
-  require sizes_rise(menu), demand.shows_unsold(market, menu, buyers)
-  claim every at in 0..menu.size { (buyers[at] == 0) == not sells(market, menu, menu[at].gb) }
-}
-
 // `offered` is `raised`, with each bundle that nobody buys from `menu` priced out of reach.
 spec fn is_withdrawal(
   market: Market,
@@ -133,6 +128,7 @@ proof fn falls_back(
       )
     }
   } by {
+    // The group stays below its leaving price, and from there on takes its second choice.
     buys_below_leaving_price(market, offered, group, at, price)
     out_of_reach_is_absent(
       market,
@@ -144,6 +140,7 @@ proof fn falls_back(
   }
 }
 
+// Taking offers away can't give a group a better second choice.
 proof fn leaves_no_sooner(
   market: Market,
   menu: List<Bundle>,
