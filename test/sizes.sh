@@ -27,6 +27,21 @@ awk 'BEGIN {
 "$PROGRAM" longest.json > out
 expect_line "earns 100,000.00,"
 
+# The longest menu again, at the largest values. A hundred groups buy the largest bundle, and would
+# each trade down to one of the 9,999 that nobody buys.
+awk 'BEGIN {
+  printf "{\"top_up\": 0.01, \"cost_per_gb\": 0, \"bundles\": ["
+  for (gb = 1; gb <= 10000; gb++) printf "%s{\"gb\": %d, \"price\": %d}", (gb > 1 ? "," : ""), gb, gb
+  print "], \"groups\": ["
+  for (i = 0; i < 100; i++) {
+    printf "%s{\"name\": \"Group %d\", \"customers\": 10000000000,", (i ? "," : ""), i
+    print "\"values\": [{\"up_to_gb\": 10000, \"per_gb\": 1000000000}]}"
+  }
+  print "]}"
+}' > unsold.json
+"$PROGRAM" unsold.json --add 0 --keep prices > out
+[ "$(grep -cF "nobody buys, at 10,000,000,000,000.01 they would buy nothing." out)" = 100 ]
+
 # A hundred varied groups, with five bundles today and about 45 sizes for a sixth.
 awk 'BEGIN {
   printf "{\"top_up\": 0.5, \"cost_per_gb\": 0.25, \"bundles\": ["
