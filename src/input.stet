@@ -20,6 +20,7 @@ pub fn read_market(source: Str) -> Market {
   }
 
   check_groups(read)
+  check_scenario_names(read)
   read
 }
 
@@ -34,8 +35,25 @@ fn check_groups(read: Market) {
   }
 }
 
+// The report has a row for each scenario, and two of its own.
+fn check_scenario_names(read: Market) {
+  var names = Set<Text>()
+  for scenario in read.scenarios {
+    key = unicode.name_key(scenario.name)
+    if ["Estimate", "Expected"].any(taken => unicode.name_key(taken) == key) {
+      fail Invalid { message: "a scenario can't be named \"{scenario.name}\"" }
+    }
+
+    if not names.add(key) {
+      fail Invalid { message: "the scenario \"{scenario.name}\" is listed twice" }
+    }
+  }
+}
+
 fn describe_json_error(source: Str, error: json.Error) -> Text {
-  message = "{error}"
+  // The library's own message can leave an unknown name out of the path.
+  is_in_scenario = error.path.starts_with("scenarios[")
+  message = if is_in_scenario { "\"{error.path}\": {error.reason}" } else { "{error}" }
 
   // An unknown name comes with its line, and so does a syntax error past the first.
   if "{error.reason}".contains("line ") { return message }

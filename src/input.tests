@@ -1,4 +1,4 @@
-import ./market { Bundle }
+import ./market { Bundle, Variation }
 
 const one_group = `{"name": "Light", "customers": 10, "values": [{"up_to_gb": 2, "per_gb": 3}]}`
 
@@ -67,4 +67,59 @@ test "an unknown field at any depth is refused with its own line, and no other" 
   at = each(1..lines.size)
   message = refusal("{lines[..at].join("\n")}\n\"extra\":\n1,{lines[at..].join("\n")}")
   expect message.contains("line {at + 1}:") and message.count("line ") == 1
+}
+
+fn with_scenarios(scenarios: Str) -> Text { file("\"scenarios\": [{scenarios}],") }
+
+test "a scenario needs only a name and a chance, and an empty list of rivals is kept" {
+  read = read_market(
+    with_scenarios(
+      `{"name": "Same", "chance": 1}, `
+        + `{"name": "Alone", "chance": 98, "values_percent": 200, "rivals": [], "cost_per_gb": 0}`
+    )
+  )
+
+  expect read.scenarios == [
+    Variation { name: "Same", chance: 1, values_percent: 100, rivals: none, cost_per_gb: none },
+    Variation { name: "Alone", chance: 98, values_percent: 200, rivals: [], cost_per_gb: 0 },
+  ]
+
+  expect read_market(with_scenarios("")) == read_market(file())
+}
+
+test "the scenarios have to leave the estimate a chance" {
+  expect refusal(with_scenarios(`{"name": "A", "chance": 60}, {"name": "B", "chance": 40}`))
+    == `line 1: "scenarios": must have chances that add up to at most 99`
+}
+
+test "a scenario's name is its own" {
+  expect refusal(with_scenarios(`{"name": "War", "chance": 1}, {"name": " WAR", "chance": 1}`))
+    == `the scenario " WAR" is listed twice`
+  name = each("Estimate", "Expected", " estimate", "EXPECTED ")
+  expect refusal(with_scenarios(`{"name": "?", "chance": 1}`.replace("?", name)))
+    == "a scenario can't be named \"{name}\""
+}
+
+test "a wrong or missing field of a scenario is refused by its name" {
+  (field, fields) = each(
+    ("name", `"chance": 1`),
+    ("name", `"name": " ", "chance": 1`),
+    ("chance", `"name": "A"`),
+    ("chance", `"name": "A", "chance": 0`),
+    ("chance", `"name": "A", "chance": 100`),
+    ("chance", `"name": "A", "chance": 1.5`),
+    ("values_percent", `"name": "A", "chance": 1, "values_percent": 0`),
+    ("values_percent", `"name": "A", "chance": 1, "values_percent": 201`),
+    ("values_percent", `"name": "A", "chance": 1, "values_percent": 99.5`),
+    ("values_percent", `"name": "A", "chance": 1, "values_percent": null`),
+    ("rivals", `"name": "A", "chance": 1, "rivals": null`),
+    ("price", `"name": "A", "chance": 1, "rivals": [{"name": "Zip", "gb": 1, "price": -1}]`),
+    ("cost_per_gb", `"name": "A", "chance": 1, "cost_per_gb": 0.001`),
+    ("cost_per_gb", `"name": "A", "chance": 1, "cost_per_gb": null`),
+    ("cost_per_bundle", `"name": "A", "chance": 1, "cost_per_bundle": 1`),
+    ("brand", `"name": "A", "chance": 1, "rivals": [{"brand": "Zip"}]`),
+  )
+
+  message = refusal(with_scenarios("\{{fields}}"))
+  expect message.contains(field) and message.count("line 1") == 1
 }

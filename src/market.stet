@@ -7,6 +7,8 @@ pub const max_gigabytes = 10_000
 pub type Gigabytes = Int where 1 <= it <= max_gigabytes
 pub type Customers = Int where 1 <= it <= 10_000_000_000
 pub type Name = Text where not it.is_blank(), "can't be blank"
+pub type Chance = Int where 1 <= it <= 99
+pub type ValuesPercent = Int where 1 <= it <= 200
 
 // The value or the cost of one bundle.
 pub type BundleAmount = Money where 0 <= it <= 10_001_000_000_000
@@ -23,6 +25,20 @@ pub type Tiers = List<Tier>
 
 pub data Group { name: Name, customers: Customers, values: Tiers }
 
+// How a scenario differs from the market as written.
+pub data Variation {
+  name: Name,
+  chance: Chance,
+  values_percent: ValuesPercent = 100,
+  rivals: List<Rival>? = none,
+  cost_per_gb: Amount? = none,
+}
+
+pub Variation is Json { null_is_none = false }
+
+pub type Variations = List<Variation>
+  where it.sum(each => each.chance) <= 99, "must have chances that add up to at most 99"
+
 pub data Market {
   top_up: TopUp,
   cost_per_gb: Amount,
@@ -31,6 +47,7 @@ pub data Market {
   sizes: List<Gigabytes>? = none,  // The sizes that a new bundle may have.
   rivals: List<Rival> = [],
   groups: List<Group>,
+  scenarios: Variations = [],
 }
 
 pub Market is Json
