@@ -123,3 +123,7 @@ test "a wrong or missing field of a scenario is refused by its name" {
   message = refusal(with_scenarios("\{{fields}}"))
   expect message.contains(field) and message.count("line 1") == 1
 }
+
+test "a group can't have a percentage of its own" {
+  expect refusal(file().replace("10,", `10, "values_percent": 50,`)).contains("isn't allowed here")
+}

@@ -1,6 +1,6 @@
 // bundles FILE [--add N] [--keep prices|sizes|nothing]
 //
-// Reads a market, and prints the menu with the greatest margin.
+// Reads a market, and prints the menu with the greatest expected margin.
 import cli
 import io
 import system
@@ -9,19 +9,24 @@ import ./market { Market }
 import ./plan
 import ./report
 import ./search { Scope }
+import ./study { Study }
 
 // Past this, even a small market takes several seconds, and each added bundle multiplies that.
 const many_sets = 100_000
 
 // The plan is for the market that was read and the options that were given, and it's that plan's
 // report that's printed.
-claim before plan.make(market, scope) {
-  any cli.read<Options>(_, _, _, _, _) returned options {
-    scope.add == options.add and scope.keep == options.keep and load(options.file) returned market
+claim before Study.new(market) {
+  any cli.read<Options>(_, _, _, _, _) returned options { load(options.file) returned market }
+}
+
+claim before plan.make(studied, scope) {
+  Study.new(_) returned studied and any cli.read<Options>(_, _, _, _, _) returned options {
+    scope.add == options.add and scope.keep == options.keep
   }
 }
 
-claim before report.write(market, made) { plan.make(market, _) returned made }
+claim before report.write(studied, made) { plan.make(studied, _) returned made }
 
 claim before io.write_stdout(printed) {
   any report.write(_, _) returned text { printed == text.bytes }
@@ -50,15 +55,16 @@ fn main() -> u8 {
     return io.report(2, "bundles: {system.unquoted_line(e.message)}")
   }
 
+  study = Study(loaded)
   scope = Scope { add: options.add, keep: options.keep }
-  if search.has_more_sets_than(loaded, scope, many_sets) {
+  if search.has_more_sets_than(study, scope, many_sets) {
     io.print_error(
       "bundles: pricing over {many_sets.with_commas()} sets of sizes, which may be slow. "
         + "To speed it up, list fewer \"sizes\" or lower --add."
     )
   }
 
-  io.write_stdout(report.write(loaded, plan.make(loaded, scope))) catch e {
+  io.write_stdout(report.write(study, plan.make(study, scope))) catch e {
     return io.report(3, "bundles: the output is incomplete: {e}")
   }
 

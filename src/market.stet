@@ -11,7 +11,7 @@ pub type Chance = Int where 1 <= it <= 99
 pub type ValuesPercent = Int where 1 <= it <= 200
 
 // The value or the cost of one bundle.
-pub type BundleAmount = Money where 0 <= it <= 10_001_000_000_000
+pub type BundleAmount = Money where 0 <= it <= 20_000_000_000_000
 
 pub data Bundle { gb: Gigabytes, price: Price }
 pub data Rival { name: Name, gb: Gigabytes, price: Amount }
@@ -23,7 +23,14 @@ pub type Tiers = List<Tier>
   where every i in 1..it.size { it[i - 1].up_to_gb < it[i].up_to_gb },
     "must be in rising order of up_to_gb"
 
-pub data Group { name: Name, customers: Customers, values: Tiers }
+pub data Group {
+  name: Name,
+  customers: Customers,
+  values: Tiers,
+  values_percent: ValuesPercent = 100,  // Only a scenario changes this.
+}
+
+pub Group is Json { skip values_percent }
 
 // How a scenario differs from the market as written.
 pub data Variation {
@@ -82,10 +89,11 @@ spec fn value_of_first(tiers: [Tier], gb: Int) -> Int {
   if gb <= 0 { 0 } else { value_of_first(tiers, gb - 1) + value_of_nth(tiers, gb) }
 }
 
-// What a bundle is worth to one customer, whoever sells it.
+// What a bundle is worth to one customer, whoever sells it. The percentage is taken of the whole
+// bundle's worth, and rounded down.
 pub fn Group.value(self, gb: Gigabytes) -> BundleAmount {
   claim never panics
-  claim result.units == value_of_first(@values, gb)
+  claim result.units == value_of_first(@values, gb) * @values_percent / 100
 
   var total: Money = 0, counted = 0
   for at, tier in @values {
@@ -100,7 +108,7 @@ pub fn Group.value(self, gb: Gigabytes) -> BundleAmount {
   }
 
   prove every nth in counted + 1..gb + 1 { value_of_nth(@values, nth) == 0 }
-  total
+  Money.units(total.units * @values_percent / 100)
 }
 
 proof fn add_flat_run(tiers: [Tier], from: Int, to: Int, per_gb: Int) {

@@ -9,3 +9,9 @@ test "a bundle's cost has a fixed part, and a part for each gigabyte" {
   market = Market { top_up: 1, cost_per_gb: 0.25, cost_per_bundle: 0.40, groups: [] }
   expect market.cost(10) == 2.90
 }
+
+test "a percentage is taken of a bundle's whole worth, and rounded down" {
+  values: Tiers = [Tier { up_to_gb: 1, per_gb: 4 }, Tier { up_to_gb: 5, per_gb: 1.55 }]
+  group = Group { name: "Browsers", customers: 1, values, values_percent: 98 }
+  expect group.value(1) == 3.92 and group.value(5) == 9.99
+}

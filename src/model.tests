@@ -14,7 +14,7 @@ pub fn surplus(group: Group, offer: Offer) -> Int {
     }
   }
 
-  value - offer.price
+  value * group.values_percent / 100 - offer.price
 }
 
 pub fn cost(market: Market, gb: Int) -> Int {
@@ -42,10 +42,49 @@ pub fn margin(market: Market, menu: [Bundle]) -> i128 {
   market.groups.sum(group => i128(group.customers) * (purchase(market, menu, group).margin else 0))
 }
 
+pub data Scenario { name: Text, chance: Int, market: Market }
+
+pub fn scenarios(market: Market) -> List<Scenario> {
+  var found: List<Scenario> = [Scenario { name: "Estimate", chance: 100, market }]
+  for listed in market.scenarios {
+    var varied = copy market
+    for edit group in varied.groups { group.values_percent = listed.values_percent }
+    if listed.rivals is some(rivals) { varied.rivals = rivals }
+    if listed.cost_per_gb is some(cost_per_gb) { varied.cost_per_gb = cost_per_gb }
+    found[0].chance -= listed.chance
+    found.push(Scenario { name: listed.name, chance: listed.chance, market: varied })
+  }
+
+  found
+}
+
+// This is in ten-thousandths.
+pub fn expected_margin(market: Market, menu: [Bundle]) -> i128 {
+  scenarios(market).sum(scenario => margin(scenario.market, menu) * scenario.chance)
+}
+
+// The first scenario in which a menu earns less than today's would.
+pub fn first_shortfall(market: Market, menu: [Bundle]) -> Text? {
+  for scenario in scenarios(market) {
+    if margin(scenario.market, menu) < margin(scenario.market, market.bundles) {
+      return scenario.name
+    }
+  }
+
+  none
+}
+
+pub fn sells(market: Market, menu: [Bundle], gb: Int) -> Bool {
+  scenarios(market).any(scenario => scenario.market.groups.any(group => {
+    offer = purchase(scenario.market, menu, group)
+    offer.margin is not none and offer.gb == gb
+  }))
+}
+
 // Every legal menu of these sizes, up to prices at which even the smallest bundle can't sell.
 pub fn menus(market: Market, sizes: [Int]) -> List<List<Bundle>> {
   var highest_value = 0
-  for group in market.groups {
+  for group in scenarios(market).flat_map(scenario => scenario.market.groups) {
     for gb in sizes {
       highest_value = max(highest_value, surplus(group, Offer { gb, price: 0, margin: none }))
     }

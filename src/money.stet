@@ -8,7 +8,7 @@ pub type Amount = Money where 0 <= it <= 1_000_000_000
 
 pub type TopUp = Money where 0 < it <= 1_000_000_000
 
-// This is ten times the most that a bundle can be worth, so there's always room to price every
+// This is five times the most that a bundle can be worth, so there's always room to price every
 // bundle of a menu out of reach.
 pub const max_price: Money = 100_000_000_000_000
 
@@ -25,6 +25,9 @@ pub fn round_down(amount: Money, top_up: TopUp) -> Money {
 
 // A sum over many customers, in hundredths. It can be too large for Money.
 pub type Total = i128
+
+// Totals that have each been multiplied by a percentage chance, so in ten-thousandths.
+pub type Expected = i128
 
 pub fn times(each: Money, customers: Int) -> Total { i128(each.units) * customers }
 

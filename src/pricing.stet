@@ -2,17 +2,19 @@
 //
 // Each bundle has a range of prices left to try. The search tries the top of every range, and works
 // out a ceiling on what any prices in those ranges could earn. If the ceiling is above the best
-// margin so far, it cuts one range in two and searches both halves.
+// expected margin so far, and in no scenario below today's margin, it cuts one range in two and
+// searches both halves.
 import ./demand { margin_from, total_margin }
 import ./market { Bundle, BundleAmount, Gigabytes, Group, Market }
 import ./menu { is_legal }
-import ./money { Money, Price, TopUp, Total }
+import ./money { Expected, Money, Price, TopUp, Total }
+import ./study { Study, expected_margin, is_safe }
 
 part proofs/pricing
 
 pub data PriceRange { gb: Gigabytes, low: Price, high: Price }
 
-pub data Proposal { menu: List<Bundle>, margin: Total }
+pub data Proposal { menu: List<Bundle>, expected_margin: Expected }
 
 pub spec fn is_within(menu: [Bundle], ranges: [PriceRange]) -> Bool {
   menu.size == ranges.size and every at in 0..menu.size {
@@ -26,25 +28,33 @@ pub spec fn has_rising_sizes(ranges: [PriceRange]) -> Bool {
   }
 }
 
-// No legal menu in these ranges earns more than this margin.
-pub spec fn none_earns_more(market: Market, ranges: [PriceRange], margin: Int) -> Bool {
+// No legal and safe menu in these ranges has a greater expected margin than this.
+pub spec fn none_earns_more(study: Study, ranges: [PriceRange], margin: Int) -> Bool {
   every menu: List<Bundle> {
-    if is_legal(menu, market.top_up) and is_within(menu, ranges) {
-      total_margin(market, menu) <= margin
+    if is_legal(menu, study.market.top_up) and is_within(menu, ranges) and is_safe(study, menu) {
+      expected_margin(study, menu) <= margin
     }
   }
 }
 
-// The proposal is a legal menu, with its true margin.
-pub spec fn is_sound(market: Market, proposal: Proposal) -> Bool {
-  is_legal(proposal.menu, market.top_up) and proposal.margin == total_margin(market, proposal.menu)
+// The proposal is a legal and safe menu, with its true expected margin.
+pub spec fn is_sound(study: Study, proposal: Proposal) -> Bool {
+  is_legal(proposal.menu, study.market.top_up)
+    and is_safe(study, proposal.menu)
+    and proposal.expected_margin == expected_margin(study, proposal.menu)
 }
 
-pub fn propose(market: Market, take menu: List<Bundle>) -> Proposal {
-  claim result.menu == old menu and result.margin == total_margin(market, result.menu)
+// Returns none if the menu would earn less than today's in some scenario.
+fn propose(study: Study, take menu: List<Bundle>) -> Proposal? {
+  claim if result is some(proposal) {
+    proposal.menu == old menu
+      and is_safe(study, proposal.menu)
+      and proposal.expected_margin == expected_margin(study, proposal.menu)
+  }
 
-  margin = demand.forecast(market, menu).margin
-  Proposal { menu, margin }
+  outcome = study.outcome(menu)
+  if study.first_shortfall(outcome) is not none { return none }
+  Proposal { menu: outcome.menu, expected_margin: outcome.expected_margin }
 }
 
 // What the search needs to know about a group, which doesn't depend on our prices.
@@ -54,23 +64,32 @@ type Appraisal {
   surplus_elsewhere: Money,
 }
 
-type Problem { market: read Market, costs: List<BundleAmount>, appraisals: List<Appraisal> }
+// The same for a whole scenario.
+type Appraisals { market: read Market, costs: List<BundleAmount>, groups: List<Appraisal> }
 
-// Replaces `best` if any prices in these ranges earn more. The ranges go from the smallest bundle
-// to the largest.
-pub fn improve(edit best: Proposal, market: Market, ranges: [PriceRange]) {
+type Problem { study: read Study, scenarios: List<Appraisals> }
+
+// Replaces `best` if any safe prices in these ranges earn more. The ranges go from the smallest
+// bundle to the largest.
+pub fn improve(edit best: Proposal, study: Study, ranges: [PriceRange]) {
   proved require has_rising_sizes(ranges)
-  claim none_earns_more(market, ranges, best.margin)
-  claim best == old best or best.margin > old best.margin
-  claim best == old best or (is_sound(market, best) and is_within(best.menu, ranges))
+  claim none_earns_more(study, ranges, best.expected_margin)
+  claim best == old best or best.expected_margin > old best.expected_margin
+  claim best == old best or (is_sound(study, best) and is_within(best.menu, ranges))
 
-  problem = Problem {
+  scenarios = study.scenarios.map(scenario => appraise_all(scenario.market, ranges))
+  Problem { study, scenarios }.explore(edit best, ranges)
+}
+
+fn appraise_all(market: Market, ranges: [PriceRange]) -> Appraisals {
+  proved require has_rising_sizes(ranges)
+  claim result.market == market and result.is_for(ranges)
+
+  Appraisals {
     market,
     costs: ranges.map(range => market.cost(range.gb)),
-    appraisals: market.groups.map(group => appraise(market, group, ranges)),
+    groups: market.groups.map(group => appraise(market, group, ranges)),
   }
-
-  problem.explore(edit best, ranges)
 }
 
 fn appraise(market: Market, group: Group, ranges: [PriceRange]) -> Appraisal {
@@ -85,19 +104,19 @@ fn appraise(market: Market, group: Group, ranges: [PriceRange]) -> Appraisal {
 
 fn Problem.explore(self, edit best: Proposal, given: [PriceRange]) {
   proved require @is_for(given)
-  claim none_earns_more(@market, given, best.margin)
-  claim best == old best or best.margin > old best.margin
-  claim best == old best or (is_sound(@market, best) and is_within(best.menu, given))
+  claim none_earns_more(@study, given, best.expected_margin)
+  claim best == old best or best.expected_margin > old best.expected_margin
+  claim best == old best or (is_sound(@study, best) and is_within(best.menu, given))
 
-  ranges = lower_to_legal(given, @market.top_up) else return
-  survey = @survey(ranges)
-  if survey.margin_at_top > best.margin {
-    top = propose(@market, top_menu(ranges))
-    if top.margin != survey.margin_at_top { panic("the survey and the forecast agree") }
+  ranges = lower_to_legal(given, @study.market.top_up) else return
+  survey = @survey(ranges) else return
+  if survey.is_safe_at_top and survey.margin_at_top > best.expected_margin {
+    top = propose(@study, top_menu(ranges)) else panic("the survey and the forecast agree")
+    if top.expected_margin != survey.margin_at_top { panic("the survey and the forecast agree") }
     best = top
   }
 
-  if survey.ceiling <= best.margin { return }
+  if survey.ceiling <= best.expected_margin { return }
 
   // The cheaper half wins a buyer at once, so searching it first keeps the recursion shallow.
   (at, price) = survey.best_cut()
@@ -106,7 +125,7 @@ fn Problem.explore(self, edit best: Proposal, given: [PriceRange]) {
   dearer = with_range(ranges, at, PriceRange { ..ranges[at], low: price + 0.01 })
   @explore(edit best, cheaper)
   @explore(edit best, dearer)
-  proof halves_cover(@market, ranges, cheaper, dearer, at, best.margin)
+  proof halves_cover(@study, ranges, cheaper, dearer, at, best.expected_margin)
 }
 
 fn top_menu(ranges: [PriceRange]) -> List<Bundle> {
@@ -165,22 +184,63 @@ fn lower_to_legal(ranges: [PriceRange], top_up: TopUp) -> List<PriceRange>? {
 }
 
 // The groups that would earn us more if one bundle's price came down far enough to attract them.
-data Prospects { gain: Total = 0, lowest_price: Money = money.max_price, highest_price: Money = 0 }
+data Prospects {
+  gain: Expected = 0,
+  lowest_price: Money = money.max_price,
+  highest_price: Money = 0,
+}
 
 data Survey {
-  margin_at_top: Total,
-  ceiling: Total,
+  margin_at_top: Expected = 0,
+  is_safe_at_top: Bool = true,
+  ceiling: Expected = 0,
   prospects: List<Prospects>,  // One for each bundle.
 }
 
-// The ceiling lets each group have whichever prices would earn us the most from it.
-fn Problem.survey(self, ranges: [PriceRange]) -> Survey {
+// Returns none if some scenario can't earn today's margin at any prices in these ranges.
+fn Problem.survey(self, ranges: [PriceRange]) -> Survey? {
   proved require @is_for(ranges)
-  claim none_earns_more(@market, ranges, result.ceiling)
+  claim every menu: List<Bundle> {
+    if is_legal(menu, @study.market.top_up) and is_within(menu, ranges) and is_safe(@study, menu) {
+      result is some(survey) and expected_margin(@study, menu) <= survey.ceiling
+    }
+  }
+
+  var survey = Survey { prospects: List.filled(ranges.size, Prospects {}) }
+  for done, scenario in @study.scenarios {
+    invariant every menu: List<Bundle> {
+      if is_legal(menu, @study.market.top_up) and is_within(menu, ranges) {
+        expected_from_first(@study, menu, done) <= survey.ceiling
+      }
+    }
+
+    (at_top, ceiling) = @scenarios[done].survey(ranges, scenario.chance, edit survey.prospects)
+    if ceiling < scenario.todays_margin { return none }
+    if at_top < scenario.todays_margin { survey.is_safe_at_top = false }
+    survey.margin_at_top += at_top * scenario.chance
+    survey.ceiling += ceiling * scenario.chance
+  }
+
+  survey
+}
+
+// Returns one scenario's margin at the top prices and its ceiling, and adds its prospects. The
+// ceiling lets each group have whichever prices would earn us the most from it.
+fn Appraisals.survey(
+  self,
+  ranges: [PriceRange],
+  chance: Int,
+  edit prospects: List<Prospects>,
+) -> (Total, Total) {
+  proved require @is_for(ranges)
+  claim every menu: List<Bundle> {
+    if is_legal(menu, @market.top_up) and is_within(menu, ranges) {
+      total_margin(@market, menu) <= result.1
+    }
+  }
 
   var margin_at_top: Total = 0, ceiling: Total = 0
-  var prospects = List.filled(ranges.size, Prospects {})
-  for done, appraisal in @appraisals {
+  for done, appraisal in @groups {
     invariant every menu: List<Bundle> {
       if is_legal(menu, @market.top_up) and is_within(menu, ranges) {
         margin_from_first(@market, menu, done) <= ceiling
@@ -192,15 +252,16 @@ fn Problem.survey(self, ranges: [PriceRange]) -> Survey {
     margin_at_top += money.times(outlook.margin_at_top, appraisal.group.customers)
     ceiling += money.times(outlook.ceiling, appraisal.group.customers)
     if outlook.lure is some((at, price)) {
-      gain = money.times(outlook.ceiling - outlook.margin_at_top, appraisal.group.customers)
+      gain =
+        money.times(outlook.ceiling - outlook.margin_at_top, appraisal.group.customers * chance)
       prospects[at].add(gain, price)
     }
   }
 
-  Survey { margin_at_top, ceiling, prospects }
+  (margin_at_top, ceiling)
 }
 
-fn Prospects.add(edit self, gain: Total, price: Money) {
+fn Prospects.add(edit self, gain: Expected, price: Money) {
   @gain += gain
   @lowest_price = min(@lowest_price, price)
   @highest_price = max(@highest_price, price)
@@ -224,7 +285,7 @@ data Outlook {
 
 // Lower prices can only add to a group's surplus. So it will only move to a bundle whose price
 // leaves it at least the surplus that it has at the top prices.
-fn Problem.outlook(self, appraisal: Appraisal, ranges: [PriceRange]) -> Outlook {
+fn Appraisals.outlook(self, appraisal: Appraisal, ranges: [PriceRange]) -> Outlook {
   proved require @is_for(ranges) and is_appraisal_for(@market, appraisal, ranges)
   claim every menu: List<Bundle> {
     if is_legal(menu, @market.top_up) and is_within(menu, ranges) {

@@ -1,9 +1,11 @@
 import ./model
 import ./samples { SmallMarket, flat_group }
 
+// Today's menu is left out, so that any sizes have prices that earn as much.
 fn best_prices(market: Market, sizes: [Int]) -> Proposal {
-  var best = Proposal { menu: [], margin: i128.min_value() }
-  improve(edit best, market, sizes.map(gb => PriceRange { gb, low: 0.01, high: money.max_price }))
+  var best = Proposal { menu: [], expected_margin: i128.min_value() }
+  study = Study(Market { ..market, bundles: [] })
+  improve(edit best, study, sizes.map(gb => PriceRange { gb, low: 0.01, high: money.max_price }))
   best
 }
 
@@ -12,13 +14,13 @@ test "the large bundle is discounted just enough to stop heavy users trading dow
   groups = [flat_group("Light", 100, 2, up_to_gb: 2), flat_group("Heavy", 100, 3, up_to_gb: 5)]
   best = best_prices(Market { top_up: 0.50, cost_per_gb: 0, groups }, [2, 5])
   expect best.menu == [Bundle { gb: 2, price: 4 }, Bundle { gb: 5, price: 13 }]
-  expect best.margin == 1_700_00
+  expect best.expected_margin == 1_700_0000
 }
 
 test "a few light users are given up when serving them would cost more than it earns" {
   groups = [flat_group("Light", 10, 2, up_to_gb: 2), flat_group("Heavy", 100, 3, up_to_gb: 5)]
   best = best_prices(Market { top_up: 0.50, cost_per_gb: 0, groups }, [2, 5])
-  expect best.menu[1].price == 15 and best.margin == 1_500_00
+  expect best.menu[1].price == 15 and best.expected_margin == 1_500_0000
 }
 
 test "no prices earn more than the ones that are found" (small: SmallMarket, skipped: samples.Gb) {
@@ -26,6 +28,7 @@ test "no prices earn more than the ones that are found" (small: SmallMarket, ski
   sizes = List.filled_by(samples.max_gb, i => i + 1).filter(gb => gb != skipped)
   best = best_prices(market, sizes)
   expect model.is_legal(market, best.menu) and best.menu.map(bundle => bundle.gb) == sizes
-  expect best.margin == model.margin(market, best.menu)
-  expect model.menus(market, sizes).all(menu => model.margin(market, menu) <= best.margin)
+  expect best.expected_margin == model.expected_margin(market, best.menu)
+  expect model.menus(market, sizes)
+    .all(menu => model.expected_margin(market, menu) <= best.expected_margin)
 }

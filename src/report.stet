@@ -4,9 +4,11 @@ import unicode
 import ./demand { Choice }
 import ./market { Bundle, Market }
 import ./money { Total }
-import ./plan { Outcome, Plan }
+import ./plan { Plan }
+import ./study { Outcome, Study }
 
-pub fn write(market: Market, plan: Plan) -> Text {
+pub fn write(study: Study, plan: Plan) -> Text {
+  market = study.market
   var sections = List<Text>()
   sections.push("Today's menu\n{menu_table(market, plan.today)}")
   sections.push("Best menu\n{menu_table(market, plan.best)}")
@@ -21,7 +23,7 @@ pub fn write(market: Market, plan: Plan) -> Text {
 }
 
 fn menu_table(market: Market, outcome: Outcome) -> Text {
-  forecast = outcome.forecast
+  forecast = outcome.forecasts[0]
   var rows: List<List<Text>> = [["Bundle", "Price", "Cost", "Customers", "Margin"]]
   for at, bundle in outcome.menu {
     cost = market.cost(bundle.gb)
@@ -50,8 +52,8 @@ fn difference_from_today(market: Market, bundle: Bundle) -> Text {
 fn buyers_table(market: Market, plan: Plan) -> Text {
   var rows: List<List<Text>> = [["Group", "Customers", "Today", "Best menu", "Surplus"]]
   for at, group in market.groups {
-    before = plan.today.forecast.decisions[at].choice
-    after = plan.best.forecast.decisions[at]
+    before = plan.today.forecasts[0].decisions[at].choice
+    after = plan.best.forecasts[0].decisions[at]
     rows.push([
       group.name,
       group.customers.with_commas(),
@@ -129,8 +131,8 @@ fn change_in_words(change: Total) -> Text {
 
 fn verdict(plan: Plan) -> Text {
   if plan.best.menu == plan.today.menu { return "No allowed menu earns more than today's.\n" }
-  margin = plan.best.forecast.margin
-  gain = money.format_total(margin - plan.today.forecast.margin)
+  margin = plan.best.forecasts[0].margin
+  gain = money.format_total(margin - plan.today.forecasts[0].margin)
   "The best menu earns {money.format_total(margin)}, which is {gain} more than today's.\n"
 }
 

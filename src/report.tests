@@ -11,7 +11,7 @@ fn report_on(
   cost: money.Amount = 0,
 ) -> Text {
   market = Market { top_up: 1, cost_per_gb: cost, bundles: today, groups }
-  write(market, plan.make(market, Scope { add, keep }))
+  write(Study(market), plan.make(Study(market), Scope { add, keep }))
 }
 
 fn light(customers: Int) -> Group { flat_group("Light", customers, per_gb: 2, up_to_gb: 3) }
@@ -86,7 +86,7 @@ test "if nothing can be sold at a profit, the menu stays empty" {
 // Returns what keeps each price from rising, once the whole report has been checked by the model.
 fn reasons(market: Market, add: Int, keep: Keep) -> Text {
   scope = Scope { add, keep }
-  text = write(market, plan.make(market, scope))
+  text = write(Study(market), plan.make(Study(market), scope))
   _ = audit.check_report(market, scope, text)
   text.split_text("\n\n").list()[3].lines()[1..].map(line => line.trim_prefix("  ")).join("\n")
 }

@@ -1,6 +1,8 @@
 // Markets for tests. In a small one the numbers are few and close together, so that ties are
 // common.
-import ./market { Bundle, Customers, Gigabytes, Group, Market, Rival, Tier }
+import ./market {
+  Bundle, Customers, Gigabytes, Group, Market, Rival, Tier, ValuesPercent, Variation,
+}
 import ./money { Amount, Money, TopUp }
 import ./search { Keep, Scope }
 
@@ -61,6 +63,34 @@ pub fn SmallMarket.build(self) -> Market {
   }
 
   built
+}
+
+pub data SmallVariation {
+  chance: Int where 1 <= it <= 49,
+  values_percent: ValuesPercent?,
+  rivals: [(Gb, Cents)?; 2]?,
+  cost_per_gb: Cents?,
+}
+
+pub data SmallScenarios { first: SmallVariation, second: SmallVariation? }
+
+pub fn SmallScenarios.add_to(self, market: Market) -> Market {
+  var scenarios: List<Variation> = [@first.build("First")]
+  if @second is some(second) { scenarios.push(second.build("Second")) }
+  Market { ..market, scenarios }
+}
+
+fn SmallVariation.build(self, name: Str) -> Variation {
+  Variation {
+    name,
+    chance: @chance,
+    values_percent: @values_percent else 100,
+    rivals: @rivals.map(drawn => drawn.filter_map(rival => {
+      (gb, cents) = try rival
+      Rival { name: "{name} rival {cents}", gb, price: Money.units(cents + gb) }
+    })),
+    cost_per_gb: @cost_per_gb.map(cents => Money.units(cents / 2)),
+  }
 }
 
 // A market whose amounts and counts can be anything that a file may hold. It has too many menus for

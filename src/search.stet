@@ -1,9 +1,11 @@
-// Finds the menu with the greatest margin, by pricing every set of sizes that the analyst allows.
+// Finds the menu with the greatest expected margin, by pricing every set of sizes that the analyst
+// allows.
 import ./demand { total_margin }
 import ./market { Bundle, Gigabytes, Group, Market, max_gigabytes }
 import ./menu { is_legal }
 import ./money
 import ./pricing { PriceRange, Proposal }
+import ./study { Study, expected_margin, is_safe }
 
 part proofs/search
 
@@ -16,7 +18,11 @@ pub data Scope { add: Count, keep: Keep }
 pub type Count = Int where 0 <= it <= max_gigabytes
 
 // The menus that the search chooses among.
-pub spec fn is_allowed(market: Market, scope: Scope, menu: [Bundle]) -> Bool {
+pub spec fn is_allowed(study: Study, scope: Scope, menu: [Bundle]) -> Bool {
+  is_in_scope(study.market, scope, menu) and is_safe(study, menu)
+}
+
+pub spec fn is_in_scope(market: Market, scope: Scope, menu: [Bundle]) -> Bool {
   is_legal(menu, market.top_up)
     and menu.size <= market.bundles.size + scope.add
     and (every bundle in menu {
@@ -35,11 +41,18 @@ pub spec fn has_size(menu: [Bundle], gb: Int) -> Bool {
   any bundle in menu { bundle.gb == gb }
 }
 
+// Some group buys the bundle, in some scenario.
+pub spec fn is_bought(study: Study, menu: [Bundle], bundle: Bundle) -> Bool {
+  any scenario in study.scenarios {
+    any group in scenario.market.groups { demand.buys(scenario.market, menu, group, bundle) }
+  }
+}
+
 // Every allowed menu with fewer bundles than this earns less than this margin.
-pub spec fn smaller_menus_earn_less(market: Market, scope: Scope, size: Int, margin: Int) -> Bool {
+pub spec fn smaller_menus_earn_less(study: Study, scope: Scope, size: Int, margin: Int) -> Bool {
   every other: List<Bundle> {
-    if is_allowed(market, scope, other) and other.size < size {
-      total_margin(market, other) < margin
+    if is_allowed(study, scope, other) and other.size < size {
+      expected_margin(study, other) < margin
     }
   }
 }
@@ -48,73 +61,77 @@ pub spec fn smaller_menus_earn_less(market: Market, scope: Scope, size: Int, mar
 data Slot { range: PriceRange, is_required: Bool }
 
 // Today's menu is only given up for a better one, and a menu only grows if that earns more.
-pub fn best_menu(market: Market, scope: Scope) -> Proposal {
-  proved require is_legal(market.bundles, market.top_up)
-  claim is_allowed(market, scope, result.menu)
-  claim result.margin == total_margin(market, result.menu)
+pub fn best_menu(study: Study, scope: Scope) -> Proposal {
+  proved require is_legal(study.market.bundles, study.market.top_up)
+  claim is_allowed(study, scope, result.menu)
+  claim result.expected_margin == expected_margin(study, result.menu)
   claim every other: List<Bundle> {
-    if is_allowed(market, scope, other) { total_margin(market, other) <= result.margin }
+    if is_allowed(study, scope, other) { expected_margin(study, other) <= result.expected_margin }
   }
 
   // The analyst is never told to make a change that loses money.
-  claim result.margin >= total_margin(market, market.bundles)
+  claim result.expected_margin >= expected_margin(study, study.market.bundles)
 
   // Nor one that gains nothing, or has more bundles than it needs.
-  claim result.menu == market.bundles
-    or (result.margin > total_margin(market, market.bundles)
-      and smaller_menus_earn_less(market, scope, result.menu.size, result.margin))
+  claim result.menu == study.market.bundles
+    or (result.expected_margin > expected_margin(study, study.market.bundles)
+      and smaller_menus_earn_less(study, scope, result.menu.size, result.expected_margin))
 
-  slots = list_slots(market, scope.keep)
+  slots = list_slots(study.market, scope.keep)
   prove every other: List<Bundle> {
-    if is_allowed(market, scope, other) {
+    if is_allowed(study, scope, other) {
       extends(other, [], slots, other.size - required_count(slots))
     }
   } by {
-    allowed_menu_completes(market, scope, slots, other)
+    allowed_menu_completes(study.market, scope, slots, other)
   }
 
-  var best = pricing.propose(market, market.bundles), chosen = List<PriceRange>()
-  for count in 0..min(free_choices(market, scope, slots), slots.size) + 1 {
-    invariant is_allowed(market, scope, best.menu)
-      and best.margin == total_margin(market, best.menu)
+  today = study.outcome(study.market.bundles)
+  var best = Proposal { menu: today.menu, expected_margin: today.expected_margin }
+  var chosen = List<PriceRange>()
+  for count in 0..min(free_choices(study, scope, slots), slots.size) + 1 {
+    invariant is_allowed(study, scope, best.menu)
+      and best.expected_margin == expected_margin(study, best.menu)
     invariant every other: List<Bundle> {
-      if is_allowed(market, scope, other) and other.size - required_count(slots) < count {
-        total_margin(market, other) <= best.margin
+      if is_allowed(study, scope, other) and other.size - required_count(slots) < count {
+        expected_margin(study, other) <= best.expected_margin
       }
     }
 
     // Smaller menus are tried first, and only a strict gain replaces the best.
-    invariant best.menu == market.bundles
-      or (best.margin > total_margin(market, market.bundles)
-        and smaller_menus_earn_less(market, scope, best.menu.size, best.margin))
+    invariant best.menu == study.market.bundles
+      or (best.expected_margin > expected_margin(study, study.market.bundles)
+        and smaller_menus_earn_less(study, scope, best.menu.size, best.expected_margin))
 
-    try_sizes(edit best, market, edit chosen, slots, count)
-    proof completed_menu_is_allowed(market, scope, slots, best.menu, count)
+    try_sizes(edit best, study, edit chosen, slots, count)
+    proof completed_menu_is_allowed(study.market, scope, slots, best.menu, count)
   }
 
-  // The loop left out the menus with more optional bundles than groups.
+  // The loop left out the menus with more optional bundles than could sell.
   prove every other: List<Bundle> {
-    if is_allowed(market, scope, other) { total_margin(market, other) <= best.margin }
+    if is_allowed(study, scope, other) { expected_margin(study, other) <= best.expected_margin }
   } by {
-    longer_menu_earns_no_more(market, scope, slots, other, best.margin)
+    longer_menu_earns_no_more(study, scope, slots, other, best.expected_margin)
   }
 
   best
 }
 
-// How many sizes the search chooses at most, beyond those that are required. Each group buys one
-// bundle, so any more than one for each group would go unsold.
-fn free_choices(market: Market, scope: Scope, slots: [Slot]) -> Int {
-  allowed = market.bundles.size + scope.add - slots.count(slot => slot.is_required)
-  min(allowed, market.groups.size)
+// How many sizes the search chooses at most, beyond those that are required.
+fn free_choices(study: Study, scope: Scope, slots: [Slot]) -> Int {
+  allowed = study.market.bundles.size + scope.add - slots.count(slot => slot.is_required)
+  min(allowed, possible_purchases(study))
 }
 
+// Each group buys one bundle in each scenario, so any more bundles than this would go unsold.
+fn possible_purchases(study: Study) -> Int { study.market.groups.size * study.scenarios.size }
+
 // Whether `best_menu` would price more sets of sizes than this.
-pub fn has_more_sets_than(market: Market, scope: Scope, limit: u32) -> Bool {
-  slots = list_slots(market, scope.keep)
+pub fn has_more_sets_than(study: Study, scope: Scope, limit: u32) -> Bool {
+  slots = list_slots(study.market, scope.keep)
   optional = slots.count(slot => not slot.is_required)
   var total = 0, of_this_count = 1
-  for count in 0..=min(free_choices(market, scope, slots), optional) {
+  for count in 0..=min(free_choices(study, scope, slots), optional) {
     total += of_this_count
     if total > limit { return true }
     of_this_count = of_this_count * (optional - count) / (count + 1)
@@ -156,32 +173,35 @@ fn slot_for(market: Market, keep: Keep, gb: Gigabytes) -> Slot? {
 // Prices each menu that has the chosen sizes, the required slots, and `count` of the other slots.
 fn try_sizes(
   edit best: Proposal,
-  market: Market,
+  study: Study,
   edit chosen: List<PriceRange>,
   slots: [Slot],
   count: Int,
 ) {
   proved require count >= 0 and is_in_order(chosen, slots)
 
-  // No time is spent on more optional bundles than there are groups to buy them.
-  proved require count <= market.groups.size
+  // No time is spent on more optional bundles than could sell.
+  proved require count <= possible_purchases(study)
 
-  claim chosen == old chosen and (best == old best or best.margin > old best.margin)
+  claim chosen == old chosen
+    and (best == old best or best.expected_margin > old best.expected_margin)
   claim best == old best
-    or (pricing.is_sound(market, best) and extends(best.menu, chosen, slots, count))
+    or (pricing.is_sound(study, best) and extends(best.menu, chosen, slots, count))
   claim every menu: List<Bundle> {
-    if is_legal(menu, market.top_up) and extends(menu, chosen, slots, count) {
-      total_margin(market, menu) <= best.margin
+    if is_legal(menu, study.market.top_up)
+        and is_safe(study, menu)
+        and extends(menu, chosen, slots, count) {
+      expected_margin(study, menu) <= best.expected_margin
     }
   }
 
   if count > slots.size { return }
-  slot = slots.first() else return pricing.improve(edit best, market, chosen)
+  slot = slots.first() else return pricing.improve(edit best, study, chosen)
   if slot.is_required or count > 0 {
     chosen.push(slot.range)
-    try_sizes(edit best, market, edit chosen, slots[1..], count - Int(not slot.is_required))
+    try_sizes(edit best, study, edit chosen, slots[1..], count - Int(not slot.is_required))
     _ = chosen.pop()
   }
 
-  if not slot.is_required { try_sizes(edit best, market, edit chosen, slots[1..], count) }
+  if not slot.is_required { try_sizes(edit best, study, edit chosen, slots[1..], count) }
 }

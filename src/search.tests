@@ -1,6 +1,7 @@
+import ./market { Rival, Tier, Variation }
 import ./model
 import ./money { Money }
-import ./samples { SmallMarket, SmallScope, flat_group }
+import ./samples { SmallMarket, SmallScenarios, SmallScope, flat_group }
 
 // Today we sell 10 GB to heavy users for all that it's worth to them, and light users buy nothing.
 fn two_groups(light_customers: Int) -> Market {
@@ -13,24 +14,25 @@ fn two_groups(light_customers: Int) -> Market {
 }
 
 test "a small bundle is added, and the large one is cut to keep its buyers" {
-  best = best_menu(two_groups(200), Scope { add: 1, keep: :sizes })
+  best = best_menu(Study(two_groups(200)), Scope { add: 1, keep: :sizes })
   expect best.menu == [Bundle { gb: 3, price: 6 }, Bundle { gb: 10, price: 27 }]
 }
 
 test "no bundle is added if it would only undercut the others" {
   market = two_groups(40)
-  expect best_menu(market, Scope { add: 1, keep: :sizes }).menu == market.bundles
-  expect best_menu(two_groups(200), Scope { add: 1, keep: :prices }).menu == market.bundles
+  expect best_menu(Study(market), Scope { add: 1, keep: :sizes }).menu == market.bundles
+  expect best_menu(Study(two_groups(200)), Scope { add: 1, keep: :prices }).menu == market.bundles
 }
 
 test "today's sizes can be given up" {
   market = Market { ..two_groups(1000), cost_per_gb: 1 }
-  expect best_menu(market, Scope { add: 0, keep: :nothing }).menu == [Bundle { gb: 3, price: 6 }]
+  expect best_menu(Study(market), Scope { add: 0, keep: :nothing }).menu
+    == [Bundle { gb: 3, price: 6 }]
 }
 
 test "a new bundle has one of the listed sizes" {
   market = Market { ..two_groups(200), sizes: [5, 2, 2] }
-  best = best_menu(market, Scope { add: 1, keep: :sizes })
+  best = best_menu(Study(market), Scope { add: 1, keep: :sizes })
   expect best.menu == [Bundle { gb: 2, price: 4 }, Bundle { gb: 10, price: 28 }]
 }
 
@@ -40,13 +42,14 @@ test "with no list, a new bundle may be as large as the highest tier of any grou
     flat_group("Heavy", 100, 3, 10),
     flat_group("Idle", 1, 0, 1),
   ]
-  best = best_menu(Market { top_up: 1, cost_per_gb: 0, groups }, Scope { add: 1, keep: :sizes })
+  best =
+    best_menu(Study(Market { top_up: 1, cost_per_gb: 0, groups }), Scope { add: 1, keep: :sizes })
   expect best.menu == [Bundle { gb: 10, price: 30 }]
 }
 
 test "an empty list of sizes allows no new bundle" {
   market = Market { ..two_groups(200), sizes: [] }
-  expect best_menu(market, Scope { add: 1, keep: :sizes }).menu == market.bundles
+  expect best_menu(Study(market), Scope { add: 1, keep: :sizes }).menu == market.bundles
 }
 
 test "the sizes that are tried are today's, and those that the model would add" (
@@ -65,21 +68,27 @@ fn a_group_for_each_size(sizes: Int) -> Market {
 
 test "the sets of sizes are counted without listing them" {
   scope = Scope { add: 2, keep: :sizes }  // None, one or two of nine sizes: 1 + 9 + 36.
-  expect has_more_sets_than(two_groups(1), scope, 45)
-  expect not has_more_sets_than(two_groups(1), scope, 46)
+  expect has_more_sets_than(Study(two_groups(1)), scope, 45)
+  expect not has_more_sets_than(Study(two_groups(1)), scope, 46)
 
   everything = Scope { add: max_gigabytes, keep: :nothing }
-  expect has_more_sets_than(a_group_for_each_size(10), everything, 1023)
-  expect not has_more_sets_than(a_group_for_each_size(10), everything, 1024)
-  expect has_more_sets_than(a_group_for_each_size(max_gigabytes), everything, u32.max_value())
+  expect has_more_sets_than(Study(a_group_for_each_size(10)), everything, 1023)
+  expect not has_more_sets_than(Study(a_group_for_each_size(10)), everything, 1024)
+  expect has_more_sets_than(
+    Study(a_group_for_each_size(max_gigabytes)),
+    everything,
+    u32.max_value(),
+  )
 }
 
 test "the only sets that count are those whose optional bundles could all sell" (
   small: SmallMarket,
+  scenarios: SmallScenarios,
   small_scope: SmallScope,
 ) {
-  market = small.build()
+  market = each(small.build(), scenarios.add_to(small.build()))
   scope = small_scope.build()
+  purchases = market.groups.size * model.scenarios(market).size
   var sets: List<List<Int>> = [[]]
   for gb in 1..=samples.max_gb { sets.append(sets.map(sizes => sizes + [gb])) }
   todays = market.bundles.map(bundle => Int(bundle.gb))
@@ -89,11 +98,11 @@ test "the only sets that count are those whose optional bundles could all sell" 
     sizes.all(gb => addable.has(gb))
       and required.all(gb => sizes.has(gb))
       and sizes.size <= todays.size + scope.add
-      and sizes.count(gb => not required.has(gb)) <= market.groups.size
+      and sizes.count(gb => not required.has(gb)) <= purchases
   })
 
-  expect has_more_sets_than(market, scope, u32(worth_pricing - 1))
-  expect not has_more_sets_than(market, scope, u32(worth_pricing))
+  expect has_more_sets_than(Study(market), scope, u32(worth_pricing - 1))
+  expect not has_more_sets_than(Study(market), scope, u32(worth_pricing))
 }
 
 test "a long menu for two groups is redesigned at once" {
@@ -105,25 +114,66 @@ test "a long menu for two groups is redesigned at once" {
   }
 
   scope = Scope { add: 0, keep: :nothing }
-  expect not has_more_sets_than(market, scope, 10_000)
-  expect best_menu(market, scope).menu
+  expect not has_more_sets_than(Study(market), scope, 10_000)
+  expect best_menu(Study(market), scope).menu
     == [Bundle { gb: 5, price: 15 }, Bundle { gb: 50, price: 100 }]
+}
+
+fn expect_best_of_all(market: Market, scope: Scope) {
+  best = best_menu(Study(market), scope)
+  expect model.is_legal(market, best.menu) and model.is_in_scope(market, scope, best.menu)
+  expect model.first_shortfall(market, best.menu) is none
+  expect best.expected_margin == model.expected_margin(market, best.menu)
+  is_today_best = model.expected_margin(market, market.bundles) == best.expected_margin
+  if is_today_best { expect best.menu == market.bundles }
+  for menu in model.allowed_menus(market, scope, samples.max_gb) {
+    margin = model.expected_margin(market, menu)
+    if margin < best.expected_margin or model.first_shortfall(market, menu) is not none { continue }
+    expect margin == best.expected_margin
+    if not is_today_best { expect menu.size >= best.menu.size }
+  }
 }
 
 test "no allowed menu earns more, or as much with fewer bundles" (
   small: SmallMarket,
-  small_scope: SmallScope,
+  scope: SmallScope,
 ) {
-  market = small.build()
-  scope = small_scope.build()
-  best = best_menu(market, scope)
-  expect model.is_legal(market, best.menu) and model.is_in_scope(market, scope, best.menu)
-  expect best.margin == model.margin(market, best.menu)
-  is_today_best = model.margin(market, market.bundles) == best.margin
-  if is_today_best { expect best.menu == market.bundles }
-  for menu in model.allowed_menus(market, scope, samples.max_gb) {
-    margin = model.margin(market, menu)
-    expect margin <= best.margin
-    if margin == best.margin and not is_today_best { expect menu.size >= best.menu.size }
+  expect_best_of_all(small.build(), scope.build())
+}
+
+test "nor does one across several scenarios" (
+  small: SmallMarket,
+  scenarios: SmallScenarios,
+  scope: SmallScope,
+) {
+  expect_best_of_all(scenarios.add_to(small.build()), scope.build())
+}
+
+test "an unlikely scenario holds a price down, if a higher one would earn less there than today" {
+  market = Market {
+    top_up: 1,
+    cost_per_gb: 0.20,
+    bundles: [Bundle { gb: 5, price: 7 }],
+    groups: [flat_group("Browsers", 100, 2, 5)],
+    scenarios: [
+      Variation { name: "War", chance: 1, rivals: [Rival { name: "Zip", gb: 5, price: 8 }] },
+    ],
   }
+
+  best = best_menu(Study(market), Scope { add: 0, keep: :sizes })
+  expect best.menu == [Bundle { gb: 5, price: 8 }]
+}
+
+test "one group can be worth a new bundle in each scenario" {
+  values: List<Tier> = [Tier { up_to_gb: 1, per_gb: 6 }, Tier { up_to_gb: 4, per_gb: 2 }]
+  market = Market {
+    top_up: 1,
+    cost_per_gb: 1.75,
+    sizes: [1, 4],
+    groups: [Group { name: "Commuters", customers: 100, values }],
+    scenarios: [Variation { name: "Slump", chance: 60, values_percent: 75 }],
+  }
+
+  best = best_menu(Study(market), Scope { add: 2, keep: :nothing })
+  expect best.menu == [Bundle { gb: 1, price: 4 }, Bundle { gb: 4, price: 10 }]
 }

@@ -2,6 +2,7 @@ import ./market { Rival }
 import ./model
 import ./samples { SmallMarket, SmallScope, flat_group }
 import ./search
+import ./study { Study }
 import ./unsold
 
 fn temptation_at(market: Market, menu: [Bundle], at: Size) -> Temptation? {
@@ -123,7 +124,7 @@ test "every free price on the best menu is one top-up from losing a buyer" (
 ) {
   market = small.build()
   scope = small_scope.build()
-  menu = unsold.settle_prices(market, search.best_menu(market, scope).menu)
+  menu = unsold.settle_prices(Study(market), search.best_menu(Study(market), scope).menu)
   for at, bundle in menu {
     if scope.keep is :prices and market.bundles.has(bundle) { continue }
     temptation = temptation_at(market, menu, at) else continue

@@ -1,22 +1,28 @@
-// Gives a sensible price to each of today's bundles that the best menu doesn't sell. Any price that
-// keeps its buyers away earns the same, so the search leaves it at an arbitrary one, often huge.
+// Gives a sensible price to each of today's bundles that the best menu sells in no scenario. Any
+// price that keeps its buyers away earns the same, so the search leaves it at an arbitrary one,
+// often huge.
 import ./demand { Forecast }
 import ./market { Bundle, Market }
 import ./menu { is_legal }
 import ./money { Money, TopUp }
+import ./study { Outcome, Study }
 
 // Moves each such price as near to today's as it can go without changing what anyone buys.
-pub fn settle_prices(market: Market, menu: [Bundle]) -> List<Bundle> {
-  proved require is_legal(menu, market.top_up)
-  claim if menu == market.bundles { result == menu }
+pub fn settle_prices(study: Study, menu: [Bundle]) -> List<Bundle> {
+  proved require is_legal(menu, study.market.top_up)
+  claim if menu == study.market.bundles { result == menu }
 
-  forecast = demand.forecast(market, menu)
+  outcome = study.outcome(menu)
   var settled = copy menu
-  for today in market.bundles {
+  for today in study.market.bundles {
     at = menu.find_where(bundle => bundle.gb == today.gb) else continue
-    if forecast.buyers[at] > 0 { continue }
-    price = max(today.price, lowest_unsold_price(market, settled, forecast, at))
-    settled[at].price = min(price, highest_legal_price(market, menu, forecast, at))
+    if outcome.is_sold(at) { continue }
+    var price: Money = today.price
+    for i, scenario in study.scenarios {
+      price = max(price, lowest_unsold_price(scenario.market, settled, outcome.forecasts[i], at))
+    }
+
+    settled[at].price = min(price, highest_legal_price(outcome, study.market.top_up, at))
   }
 
   settled
@@ -39,15 +45,17 @@ fn lowest_unsold_price(market: Market, menu: [Bundle], forecast: Forecast, at: S
 }
 
 // Leaves a top-up of room for each larger bundle, as far as the next one that sells.
-fn highest_legal_price(market: Market, menu: [Bundle], forecast: Forecast, at: Size) -> Money {
-  proved require is_legal(menu, market.top_up)
-    and at < menu.size
-    and forecast.buyers.size == menu.size
-  claim result >= menu[at].price
+fn highest_legal_price(outcome: Outcome, top_up: TopUp, at: Size) -> Money {
+  proved require is_legal(outcome.menu, top_up) and at < outcome.menu.size
+  claim result >= outcome.menu[at].price
 
-  gap = forecast.buyers[at..].find_where(buyers => buyers > 0) else return money.max_price
-  proof prices_are_a_top_up_apart(menu, market.top_up, at, gap)
-  menu[at + gap].price - market.top_up * gap
+  for larger in at..outcome.menu.size {
+    if not outcome.is_sold(larger) { continue }
+    proof prices_are_a_top_up_apart(outcome.menu, top_up, at, larger - at)
+    return outcome.menu[larger].price - top_up * (larger - at)
+  }
+
+  money.max_price
 }
 
 proof fn prices_are_a_top_up_apart(menu: [Bundle], top_up: TopUp, at: Int, gap: Int) {

@@ -1,12 +1,12 @@
 import ./model
-import ./samples { SmallMarket, SmallScope, flat_group }
+import ./samples { SmallMarket, SmallScenarios, SmallScope, flat_group }
 import ./search
 
 fn settled_prices(today: [Money], found: [Money]) -> List<Money> {
   bundles = List.filled_by(3, i => Bundle { gb: i + 1, price: today[i] })
   market = Market { top_up: 1, cost_per_gb: 0, bundles, groups: [flat_group("All", 1, 10, 3)] }
   menu = List.filled_by(3, i => Bundle { gb: i + 1, price: found[i] })
-  settle_prices(market, menu).map(bundle => Money(bundle.price))
+  settle_prices(Study(market), menu).map(bundle => Money(bundle.price))
 }
 
 test "an unsold bundle goes back to today's price if nobody would buy it there" {
@@ -21,25 +21,33 @@ test "it stays cheaper than the larger bundles" {
   expect settled_prices([40, 50, 60], found: [11, 21, 30]) == [28, 29, 30]
 }
 
-test "settling changes no purchase, and breaks no rule" (small: SmallMarket, scope: SmallScope) {
-  market = small.build()
-  found = search.best_menu(market, scope.build()).menu
-  settled = settle_prices(market, found)
+// What each group buys, in each scenario.
+fn purchases(market: Market, menu: [Bundle]) -> List<model.Offer> {
+  model.scenarios(market).flat_map(scenario => {
+    scenario.market.groups.map(group => model.purchase(scenario.market, menu, group))
+  })
+}
+
+test "settling changes no purchase, and breaks no rule" (
+  small: SmallMarket,
+  scenarios: SmallScenarios,
+  scope: SmallScope,
+) {
+  market = each(small.build(), scenarios.add_to(small.build()))
+  found = search.best_menu(Study(market), scope.build()).menu
+  settled = settle_prices(Study(market), found)
   expect model.is_legal(market, settled) and model.is_in_scope(market, scope.build(), settled)
   expect settled.all(bundle => bundle.price < 1)
   if found == market.bundles { expect settled == found }
-  for group in market.groups {
-    expect model.purchase(market, settled, group) == model.purchase(market, found, group)
-  }
+  expect purchases(market, settled) == purchases(market, found)
 }
 
 // Tries every other way to price the unsold bundles that keeps the rules and the purchases.
 fn expect_nearest_to_today(market: Market, found: [Bundle]) {
-  purchases = market.groups.map(group => model.purchase(market, found, group))
-  settled = settle_prices(market, found)
-  alternatives = model.menus(market, found.map(bundle => Int(bundle.gb))).filter(menu => {
-    market.groups.map(group => model.purchase(market, menu, group)) == purchases
-  })
+  bought = purchases(market, found)
+  settled = settle_prices(Study(market), found)
+  alternatives = model.menus(market, found.map(bundle => Int(bundle.gb)))
+    .filter(menu => { purchases(market, menu) == bought })
 
   expect alternatives.has(settled)
   for at, bundle in settled {
@@ -54,7 +62,7 @@ test "no unsold bundle of the best menu could be nearer to today's price" (
   scope: SmallScope,
 ) {
   market = small.build()
-  expect_nearest_to_today(market, search.best_menu(market, scope.build()).menu)
+  expect_nearest_to_today(market, search.best_menu(Study(market), scope.build()).menu)
 }
 
 // The search seldom leaves an unsold bundle squeezed under one that sells, but these menus do.
@@ -62,4 +70,13 @@ test "nor could one of any other menu of today's sizes" (small: SmallMarket, pos
   market = small.build()
   menus = model.menus(market, market.bundles.map(bundle => Int(bundle.gb)))
   expect_nearest_to_today(market, menus[Int(position) % menus.size])
+}
+
+test "nor could one across several scenarios" (
+  small: SmallMarket,
+  scenarios: SmallScenarios,
+  scope: SmallScope,
+) {
+  market = scenarios.add_to(small.build())
+  expect_nearest_to_today(market, search.best_menu(Study(market), scope.build()).menu)
 }

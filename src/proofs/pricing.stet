@@ -14,13 +14,22 @@ spec fn is_surplus_elsewhere(market: Market, group: Group, surplus: Money) -> Bo
     and not demand.beats_leaving(market, group, surplus.units - 1)
 }
 
-// The problem's tables describe bundles of these sizes.
+// The problem has tables for each scenario.
 spec fn Problem.is_for(self, ranges: [PriceRange]) -> Bool {
+  has_rising_sizes(ranges)
+    and @scenarios.size == @study.scenarios.size
+    and every at, appraisals in @scenarios {
+      appraisals.market == @study.scenarios[at].market and appraisals.is_for(ranges)
+    }
+}
+
+// The tables describe bundles of these sizes.
+spec fn Appraisals.is_for(self, ranges: [PriceRange]) -> Bool {
   has_rising_sizes(ranges)
     and @costs.size == ranges.size
     and (every at in 0..ranges.size { @costs[at] == @market.cost(ranges[at].gb) })
-    and @appraisals.size == @market.groups.size
-    and every i, appraisal in @appraisals {
+    and @groups.size == @market.groups.size
+    and every i, appraisal in @groups {
       appraisal.group == @market.groups[i] and is_appraisal_for(@market, appraisal, ranges)
     }
 }
@@ -51,7 +60,7 @@ spec fn Appraisal.has_at_top(self, ranges: [PriceRange], bought: Size?, surplus:
 }
 
 // No price in its range at which the bundle could attract the group earns more than the ceiling.
-spec fn Problem.caps(
+spec fn Appraisals.caps(
   self,
   ceiling: Money,
   appraisal: Appraisal,
@@ -74,7 +83,7 @@ proof fn rounding_keeps_multiples(multiple: Int, limit: Int, step: Int) {
 }
 
 proof fn ceiling_holds(
-  problem: Problem,
+  appraisals: Appraisals,
   appraisal: Appraisal,
   ranges: [PriceRange],
   bought: Size?,
@@ -82,25 +91,25 @@ proof fn ceiling_holds(
   ceiling: Money,
   menu: List<Bundle>,
 ) {
-  require problem.is_for(ranges), is_appraisal_for(problem.market, appraisal, ranges)
+  require appraisals.is_for(ranges), is_appraisal_for(appraisals.market, appraisal, ranges)
   require appraisal.has_at_top(ranges, bought, surplus)
   require bought is not none or ceiling >= 0
   require every at in 0..ranges.size {
-    problem.caps(ceiling, appraisal, ranges, bought, surplus, at)
+    appraisals.caps(ceiling, appraisal, ranges, bought, surplus, at)
   }
 
-  require is_legal(menu, problem.market.top_up), is_within(menu, ranges), menu.size <= 1 << 48
-  claim margin_from(problem.market, menu, appraisal.group) <= ceiling.units
+  require is_legal(menu, appraisals.market.top_up), is_within(menu, ranges), menu.size <= 1 << 48
+  claim margin_from(appraisals.market, menu, appraisal.group) <= ceiling.units
 
-  market = problem.market
+  market = appraisals.market
   if demand.choose(market, menu, appraisal.group).choice is :ours(at) {
     prove margin_from(market, menu, appraisal.group)
-      == menu[at].price.units - problem.costs[at].units
+      == menu[at].price.units - appraisals.costs[at].units
     limit = appraisal.values[at].units - surplus.units - Int(bought is some(held) and at < held)
     if bought is some(held) { prove menu[held].price <= ranges[held].high }
     prove menu[at].price.units <= limit
     rounding_keeps_multiples(menu[at].price.units, limit, market.top_up.units)
-    prove problem.caps(ceiling, appraisal, ranges, bought, surplus, at)
+    prove appraisals.caps(ceiling, appraisal, ranges, bought, surplus, at)
   } else {
     if bought is some(held) { prove menu[held].price <= ranges[held].high }
     prove bought is none
@@ -112,8 +121,13 @@ spec fn margin_from_first(market: Market, menu: [Bundle], count: Int) -> Int {
   market.groups[..count].sum(group => group.customers * margin_from(market, menu, group))
 }
 
+spec fn expected_from_first(study: Study, menu: [Bundle], count: Int) -> Int {
+  if count < 0 or count > study.scenarios.size { return 0 }
+  study.scenarios[..count].sum(scenario => scenario.chance * total_margin(scenario.market, menu))
+}
+
 proof fn halves_cover(
-  market: Market,
+  study: Study,
   whole: [PriceRange],
   cheaper: [PriceRange],
   dearer: [PriceRange],
@@ -128,6 +142,6 @@ proof fn halves_cover(
   require cheaper[at].gb == whole[at].gb, dearer[at].gb == whole[at].gb
   require cheaper[at].low == whole[at].low, dearer[at].high == whole[at].high
   require dearer[at].low.units == cheaper[at].high.units + 1
-  require none_earns_more(market, cheaper, margin), none_earns_more(market, dearer, margin)
-  claim none_earns_more(market, whole, margin)
+  require none_earns_more(study, cheaper, margin), none_earns_more(study, dearer, margin)
+  claim none_earns_more(study, whole, margin)
 }

@@ -95,11 +95,11 @@ proof fn completed_menu_pairs_up(menu: [Bundle], from: Int, slots: [Slot], count
 proof fn allowed_menu_completes(market: Market, scope: Scope, slots: [Slot], menu: [Bundle]) {
   require is_legal(market.bundles, market.top_up)
   require lists_slots(market, scope.keep, slots, max_gigabytes + 1)
-  claim if is_allowed(market, scope, menu) {
+  claim if is_in_scope(market, scope, menu) {
     completes(menu, 0, slots, menu.size - required_count(slots))
   }
 
-  if is_allowed(market, scope, menu) { paired_menu_completes(menu, 0, slots) }
+  if is_in_scope(market, scope, menu) { paired_menu_completes(menu, 0, slots) }
 }
 
 proof fn completed_menu_is_allowed(
@@ -112,62 +112,93 @@ proof fn completed_menu_is_allowed(
   require is_legal(market.bundles, market.top_up), is_legal(menu, market.top_up)
   require lists_slots(market, scope.keep, slots, max_gigabytes + 1)
   require count + required_count(slots) <= market.bundles.size + scope.add
-  claim if completes(menu, 0, slots, count) { is_allowed(market, scope, menu) }
+  claim if completes(menu, 0, slots, count) { is_in_scope(market, scope, menu) }
 
   if completes(menu, 0, slots, count) { completed_menu_pairs_up(menu, 0, slots, count) }
 }
 
-// A menu with more optional bundles than groups earns the same with one of them left out.
+// A menu with more optional bundles than could sell earns the same with one of them left out.
 proof fn longer_menu_earns_no_more(
-  market: Market,
+  study: Study,
   scope: Scope,
   slots: [Slot],
   menu: List<Bundle>,
   margin: Int,
 ) {
-  require is_legal(market.bundles, market.top_up), is_allowed(market, scope, menu)
-  require lists_slots(market, scope.keep, slots, max_gigabytes + 1), menu.size <= 1 << 48
+  require is_legal(study.market.bundles, study.market.top_up), is_allowed(study, scope, menu)
+  require lists_slots(study.market, scope.keep, slots, max_gigabytes + 1), menu.size <= 1 << 48
   require every other: List<Bundle> {
-    if is_allowed(market, scope, other)
-        and other.size <= required_count(slots) + market.groups.size {
-      total_margin(market, other) <= margin
+    if is_allowed(study, scope, other)
+        and other.size <= required_count(slots) + possible_purchases(study) {
+      expected_margin(study, other) <= margin
     }
   }
 
-  claim total_margin(market, menu) <= margin
+  claim expected_margin(study, menu) <= margin
   decreases menu.size
 
-  if menu.size > required_count(slots) + market.groups.size {
-    some_bundle_is_spare(market, slots, menu)
-    if menu.find_where(bundle => is_spare(market, slots, menu, bundle)) is some(at) {
-      unsold_bundle_earns_nothing(market, menu, at)
-      longer_menu_earns_no_more(market, scope, slots, menu.without(at), margin)
+  if menu.size > required_count(slots) + possible_purchases(study) {
+    some_bundle_is_spare(study, slots, menu)
+    if menu.find_where(bundle => is_spare(study, slots, menu, bundle)) is some(at) {
+      unsold_bundle_earns_nothing(study, menu, at)
+      longer_menu_earns_no_more(study, scope, slots, menu.without(at), margin)
     }
   }
 }
 
 // The bundle isn't required, and nobody buys it.
-spec fn is_spare(market: Market, slots: [Slot], menu: [Bundle], bundle: Bundle) -> Bool {
+spec fn is_spare(study: Study, slots: [Slot], menu: [Bundle], bundle: Bundle) -> Bool {
   (every slot in slots { not slot.is_required or slot.range.gb != bundle.gb })
-    and every group in market.groups { not demand.buys(market, menu, group, bundle) }
+    and not is_bought(study, menu, bundle)
 }
 
 spec fn size_bought(market: Market, menu: [Bundle], group: Group) -> Int {
   menu.first_where(bundle => demand.buys(market, menu, group, bundle))?.gb else 0
 }
 
-proof fn some_bundle_is_spare(market: Market, slots: [Slot], menu: [Bundle]) {
-  require is_legal(menu, market.top_up), menu.size > required_count(slots) + market.groups.size
-  claim any bundle in menu { is_spare(market, slots, menu, bundle) }
+// What each group buys in each of the first `count` scenarios.
+spec fn sizes_bought(study: Study, menu: [Bundle], count: Int) -> [Int] {
+  decreases count
+  claim if 0 <= count <= study.scenarios.size {
+    result.size == study.market.groups.size * count and every at in 0..count {
+      every group in study.scenarios[at].market.groups {
+        result.has(size_bought(study.scenarios[at].market, menu, group))
+      }
+    }
+  }
+
+  if count <= 0 or count > study.scenarios.size { return [] }
+  market = study.scenarios[count - 1].market
+  sizes_bought(study, menu, count - 1)
+    + market.groups.map(group => size_bought(market, menu, group))
+}
+
+proof fn some_bundle_is_spare(study: Study, slots: [Slot], menu: [Bundle]) {
+  require is_legal(menu, study.market.top_up)
+  require menu.size > required_count(slots) + possible_purchases(study)
+  claim any bundle in menu { is_spare(study, slots, menu, bundle) }
 
   required = slots.filter(slot => slot.is_required).map(slot => Int(slot.range.gb))
-  bought = market.groups.map(group => size_bought(market, menu, group))
-  if every bundle in menu { not is_spare(market, slots, menu, bundle) } {
+  bought = sizes_bought(study, menu, study.scenarios.size)
+  if every bundle in menu { not is_spare(study, slots, menu, bundle) } {
     pigeonhole(menu, bundle => Int(bundle.gb), required + bought)
   }
 }
 
-proof fn unsold_bundle_earns_nothing(market: Market, menu: [Bundle], at: Int) {
+proof fn unsold_bundle_earns_nothing(study: Study, menu: [Bundle], at: Int) {
+  require is_legal(menu, study.market.top_up), 0 <= at < menu.size <= 1 << 48
+  require not is_bought(study, menu, menu[at])
+  claim expected_margin(study, menu.without(at)) == expected_margin(study, menu)
+  claim is_safe(study, menu.without(at)) == is_safe(study, menu)
+
+  prove every scenario in study.scenarios {
+    total_margin(scenario.market, menu.without(at)) == total_margin(scenario.market, menu)
+  } by {
+    unsold_bundle_earns_nothing_in(scenario.market, menu, at)
+  }
+}
+
+proof fn unsold_bundle_earns_nothing_in(market: Market, menu: [Bundle], at: Int) {
   require is_legal(menu, market.top_up), 0 <= at < menu.size <= 1 << 48
   require every group in market.groups { not demand.buys(market, menu, group, menu[at]) }
   claim total_margin(market, menu.without(at)) == total_margin(market, menu)
@@ -182,14 +213,12 @@ proof fn unsold_bundle_earns_nothing(market: Market, menu: [Bundle], at: Int) {
 }
 
 // If no smaller menu earns as much, somebody buys each bundle of a new size.
-pub proof fn new_bundle_sells(market: Market, scope: Scope, menu: List<Bundle>, at: Int) {
-  require is_allowed(market, scope, menu), 0 <= at < menu.size <= 1 << 48
-  require smaller_menus_earn_less(market, scope, menu.size, total_margin(market, menu))
-  claim has_size(market.bundles, menu[at].gb)
-    or any group in market.groups { demand.buys(market, menu, group, menu[at]) }
+pub proof fn new_bundle_sells(study: Study, scope: Scope, menu: List<Bundle>, at: Int) {
+  require is_allowed(study, scope, menu), 0 <= at < menu.size <= 1 << 48
+  require smaller_menus_earn_less(study, scope, menu.size, expected_margin(study, menu))
+  claim has_size(study.market.bundles, menu[at].gb) or is_bought(study, menu, menu[at])
 
-  if not has_size(market.bundles, menu[at].gb)
-      and every group in market.groups { not demand.buys(market, menu, group, menu[at]) } {
-    unsold_bundle_earns_nothing(market, menu, at)
+  if not has_size(study.market.bundles, menu[at].gb) and not is_bought(study, menu, menu[at]) {
+    unsold_bundle_earns_nothing(study, menu, at)
   }
 }
