@@ -36,7 +36,14 @@ pub fn format_total(total: Total) -> Text {
   "{sign}{total.abs() / 100}.{Int(total.abs() % 100).zero_pad(2)}".with_commas()
 }
 
+// Rounds to a hundredth, with halves away from zero.
+pub fn format_expected(expected: Expected) -> Text {
+  format_total((expected + if expected < 0 { -50 } else { 50 }) / 100)
+}
+
 pub fn format(amount: Money) -> Text { format_total(amount.units) }
 
 expect format(0) == "0.00" and format(-0.05) == "-0.05" and format(-1234.50) == "-1,234.50"
 expect format_total(times(max_price, 10_000_000_000)) == "1,000,000,000,000,000,000,000,000.00"
+expect format_expected(51_6250) == "51.63" and format_expected(51_6249) == "51.62"
+expect format_expected(-50) == "-0.01" and format_expected(-49) == "0.00"

@@ -49,7 +49,7 @@ pub fn make(study: Study, scope: Scope) -> Plan {
   // Each bundle of the best menu has its own temptation.
   claim result.temptations.size == result.best.menu.size
   claim every at, found in result.temptations {
-    temptation.is_temptation_for(study.market, result.best.menu, at, found)
+    temptation.is_temptation_for(study, result.best.menu, at, found)
   }
 
   market = study.market
@@ -68,8 +68,7 @@ pub fn make(study: Study, scope: Scope) -> Plan {
     if best.menu != market.bundles { search.new_bundle_sells(study, scope, best.menu, at) }
   }
 
-  temptations =
-    List.filled_by(best.menu.size, at => temptation.find(market, best.menu, best.forecasts[0], at))
+  temptations = List.filled_by(best.menu.size, at => temptation.find(study, best, at))
   Plan { scope, today: study.outcome(market.bundles), best, temptations }
 }
 

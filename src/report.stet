@@ -3,9 +3,10 @@ import printf { replace_control_chars }
 import unicode
 import ./demand { Choice }
 import ./market { Bundle, Market }
-import ./money { Total }
+import ./money { Expected }
 import ./plan { Plan }
 import ./study { Outcome, Study }
+import ./temptation { Departure, Temptation }
 
 pub fn write(study: Study, plan: Plan) -> Text {
   market = study.market
@@ -14,7 +15,7 @@ pub fn write(study: Study, plan: Plan) -> Text {
   sections.push("Best menu\n{menu_table(market, plan.best)}")
   sections.push("Who buys what\n{buyers_table(market, plan)}")
   if not plan.best.menu.is_empty() {
-    reasons = List.filled_by(plan.best.menu.size, at => explain_price(market, plan, at))
+    reasons = List.filled_by(plan.best.menu.size, at => explain_price(study, plan, at))
     sections.push("What keeps each price from rising\n{reasons.join("")}")
   }
 
@@ -81,37 +82,49 @@ fn movement(gb_before: Int?, gb_after: Int?) -> Str {
   }
 }
 
-fn explain_price(market: Market, plan: Plan, at: Size) -> Text {
+fn explain_price(study: Study, plan: Plan, at: Size) -> Text {
   menu = plan.best.menu
   is_kept = plan.scope.keep is :prices and plan.today.menu.has(menu[at])
   heading =
     "  {menu[at].gb} GB {if is_kept { "kept at" } else { "at" }} {money.format(menu[at].price)}"
   temptation = plan.temptations[at] else return "{heading}: nobody buys it.\n"
-
-  // The order of prices only holds this one down if the rise wouldn't lose margin anyway.
-  effect = if temptation.margin_change >= 0
-      and menu.get(at + 1) is some(larger)
-      and temptation.price >= larger.price {
-    "it would cost as much as {larger.gb} GB, which isn't allowed"
-  } else {
-    "the margin would {change_in_words(temptation.margin_change)}"
-  }
-
+  effect = effect_in_words(study, menu.get(at + 1), temptation)
   var text = "{heading}: at {money.format(temptation.price)}, {effect}.\n"
-  for departure in temptation.departures {
-    group = market.groups[departure.group]
-    name = replace_control_chars(group.name)
-    action = move_in_words(market, menu, at, departure.to)
-    text.add("    {name} ({group.customers.with_commas()}) would {action}.\n")
-    if departure.fallback is some(fallback) {
-      text.add(
-        "      Without the bundles that nobody buys, at {money.format(fallback.price)} they would "
-          + "{move_in_words(market, menu, at, fallback.to)}.\n"
-      )
+  for i, scenario in study.scenarios {
+    label = if study.has_scenarios() { "{replace_control_chars(scenario.name)}: " } else { "" }
+    for departure in temptation.departures[i] {
+      text.add("    {label}{departure_in_words(scenario.market, menu, at, departure)}")
     }
   }
 
   text
+}
+
+fn effect_in_words(study: Study, next_bundle: read Bundle?, temptation: Temptation) -> Text {
+  // A rule only holds this price down if the rise wouldn't lose margin anyway.
+  if temptation.margin_change >= 0 {
+    if next_bundle is some(larger) and temptation.price >= larger.price {
+      return "it would cost as much as {larger.gb} GB, which isn't allowed"
+    }
+
+    if temptation.shortfall is some(at) {
+      name = replace_control_chars(study.scenarios[at].name)
+      return "{name} would earn less than today, which isn't allowed"
+    }
+  }
+
+  margin = if study.has_scenarios() { "expected margin" } else { "margin" }
+  "the {margin} would {change_in_words(temptation.margin_change)}"
+}
+
+fn departure_in_words(market: Market, menu: [Bundle], from: Size, departure: Departure) -> Text {
+  group = market.groups[departure.group]
+  name = replace_control_chars(group.name)
+  action = move_in_words(market, menu, from, departure.to)
+  line = "{name} ({group.customers.with_commas()}) would {action}.\n"
+  fallback = departure.fallback else return line
+  "{line}      Without the bundles that nobody buys, at {money.format(fallback.price)} they would "
+    + "{move_in_words(market, menu, from, fallback.to)}.\n"
 }
 
 fn move_in_words(market: Market, menu: [Bundle], from: Size, to: Choice) -> Text {
@@ -124,9 +137,9 @@ fn move_in_words(market: Market, menu: [Bundle], from: Size, to: Choice) -> Text
   "{action} {offer_name(market, menu, to)}"
 }
 
-fn change_in_words(change: Total) -> Text {
+fn change_in_words(change: Expected) -> Text {
   if change == 0 { return "stay the same" }
-  "{if change < 0 { "fall" } else { "rise" }} by {money.format_total(change.abs())}"
+  "{if change < 0 { "fall" } else { "rise" }} by {money.format_expected(change.abs())}"
 }
 
 fn verdict(plan: Plan) -> Text {

@@ -1,8 +1,9 @@
 // Finds what keeps a price from rising: the first buyers who would leave, and where they'd go.
-import ./demand { Choice, Forecast, choose, total_margin }
+import ./demand { Choice, Forecast, choose }
 import ./market { Bundle, Group, Market }
 import ./menu { is_legal }
-import ./money { Money, Price, Total }
+import ./money { Expected, Money, Price }
+import ./study { Outcome, Study, expected_margin, is_first_shortfall, is_outcome_for }
 
 part proofs/temptation
 
@@ -17,30 +18,62 @@ pub data Departure {
 }
 
 pub data Temptation {
-  price: Price,  // The lowest price at which the bundle would lose a buyer.
-  departures: List<Departure>,
-  margin_change: Total,
+  price: Price,  // The lowest price at which the bundle would lose a buyer, in any scenario.
+  departures: List<List<Departure>>,  // For each scenario.
+  margin_change: Expected,
+  shortfall: Size?,  // The first scenario that would then earn less than today.
 }
 
 // A bundle has a temptation exactly if it sells. That's at the lowest whole number of top-ups above
 // its price at which anyone would choose differently.
 pub spec fn is_temptation_for(
-  market: Market,
+  study: Study,
   menu: List<Bundle>,
   at: Int,
   found: Temptation?,
 ) -> Bool {
   if at < 0 or at >= menu.size or menu.size > 1 << 48 { return false }
-  temptation = found
-    else return every group in market.groups { not is_buyer(market, menu, group, at) }
+  temptation = found else return has_no_buyer(study, menu, at)
+  raised = with_price(menu, at, temptation.price)
   temptation.price > menu[at].price
-    and temptation.price.units % market.top_up.units == 0
-    and changes_nothing_below(market, menu, at, temptation.price)
-    and names_only_buyers(market, menu, at, temptation.departures)
-    and is_truthful(market, menu, with_price(menu, at, temptation.price), temptation)
-    and every departure in temptation.departures {
-      has_right_fallback(market, menu, at, temptation.price, departure)
+    and temptation.price.units % study.market.top_up.units == 0
+    and temptation.margin_change == expected_margin(study, raised) - expected_margin(study, menu)
+    and is_first_shortfall(study, raised, temptation.shortfall)
+    and temptation.departures.size == study.scenarios.size
+    and (any departures in temptation.departures { departures.size > 0 })
+    and every i, scenario in study.scenarios {
+      changes_nothing_below(scenario.market, menu, at, temptation.price)
+        and are_departures_for(
+          study,
+          scenario.market,
+          menu,
+          at,
+          temptation.price,
+          temptation.departures[i],
+        )
     }
+}
+
+// These are the groups of one scenario's market that would leave at this price.
+spec fn are_departures_for(
+  study: Study,
+  market: Market,
+  menu: List<Bundle>,
+  at: Int,
+  price: Price,
+  departures: [Departure],
+) -> Bool {
+  names_only_buyers(market, menu, at, departures)
+    and is_truthful(market, menu, with_price(menu, at, price), departures)
+    and every departure in departures {
+      has_right_fallback(study, market, menu, at, price, departure)
+    }
+}
+
+spec fn has_no_buyer(study: Study, menu: List<Bundle>, at: Int) -> Bool {
+  every scenario in study.scenarios {
+    every group in scenario.market.groups { not is_buyer(scenario.market, menu, group, at) }
+  }
 }
 
 spec fn with_price(menu: List<Bundle>, at: Int, price: Price) -> List<Bundle> {
@@ -64,15 +97,14 @@ spec fn changes_nothing_below(market: Market, menu: List<Bundle>, at: Int, limit
   }
 }
 
-// At least one group is named, none is named twice, and each of them buys this bundle.
+// No group is named twice, and each of them buys this bundle.
 spec fn names_only_buyers(
   market: Market,
   menu: List<Bundle>,
   at: Int,
   departures: [Departure],
 ) -> Bool {
-  departures.size > 0
-    and (every i in 1..departures.size { departures[i - 1].group < departures[i].group })
+  (every i in 1..departures.size { departures[i - 1].group < departures[i].group })
     and every departure in departures {
       departure.group < market.groups.size
         and is_buyer(market, menu, market.groups[departure.group], at)
@@ -80,18 +112,17 @@ spec fn names_only_buyers(
 }
 
 // The departures are exactly the groups that choose differently from the raised menu, each with its
-// new choice, and the change in margin is the real one.
+// new choice.
 spec fn is_truthful(
   market: Market,
   menu: List<Bundle>,
   raised: List<Bundle>,
-  found: Temptation,
+  departures: [Departure],
 ) -> Bool {
-  found.margin_change == total_margin(market, raised) - total_margin(market, menu)
-    and every i: Size, to: Choice {
-      has_departure(found.departures, i, to)
-        == (i < market.groups.size and moves_to(market, menu, raised, market.groups[i], to))
-    }
+  every i: Size, to: Choice {
+    has_departure(departures, i, to)
+      == (i < market.groups.size and moves_to(market, menu, raised, market.groups[i], to))
+  }
 }
 
 spec fn has_departure(departures: [Departure], group: Int, to: Choice) -> Bool {
@@ -108,15 +139,18 @@ spec fn moves_to(
   to == choose(market, raised, group).choice and to != choose(market, menu, group).choice
 }
 
-spec fn sells(market: Market, menu: List<Bundle>, gb: Int) -> Bool {
-  any group in market.groups {
-    choose(market, menu, group).choice is :ours(at) and menu[at].gb == gb
+spec fn sells(study: Study, menu: List<Bundle>, gb: Int) -> Bool {
+  any scenario in study.scenarios {
+    any group in scenario.market.groups {
+      choose(scenario.market, menu, group).choice is :ours(at) and menu[at].gb == gb
+    }
   }
 }
 
 // A group has a fallback exactly if it would go to a bundle that nobody buys. Taking such bundles
 // away never makes it leave sooner.
 spec fn has_right_fallback(
+  study: Study,
   market: Market,
   menu: List<Bundle>,
   at: Int,
@@ -125,16 +159,17 @@ spec fn has_right_fallback(
 ) -> Bool {
   if departure.group >= market.groups.size { return false }
   goes_to_unsold =
-    departure.to is :ours(to) and to < menu.size and not sells(market, menu, menu[to].gb)
+    departure.to is :ours(to) and to < menu.size and not sells(study, menu, menu[to].gb)
   fallback = departure.fallback else return not goes_to_unsold
   goes_to_unsold
     and fallback.price >= raised_to
-    and is_fallback_for(market, menu, at, market.groups[departure.group], fallback)
+    and is_fallback_for(study, market, menu, at, market.groups[departure.group], fallback)
 }
 
 // Without the unsold bundles, the group leaves at the fallback's price, for the offer that it
 // names, and stays at every lower whole number of top-ups.
 spec fn is_fallback_for(
+  study: Study,
   market: Market,
   menu: List<Bundle>,
   at: Int,
@@ -144,23 +179,31 @@ spec fn is_fallback_for(
   0 <= at < menu.size <= 1 << 48
     and fallback.price.units % market.top_up.units == 0
     and fallback.to != :ours(at)
-    and chooses_among_sold(market, menu, with_price(menu, at, fallback.price), group, fallback.to)
+    and chooses_among_sold(
+      study,
+      market,
+      menu,
+      with_price(menu, at, fallback.price),
+      group,
+      fallback.to,
+    )
     and every price: Price {
       if price < fallback.price and price.units % market.top_up.units == 0 {
-        chooses_among_sold(market, menu, with_price(menu, at, price), group, :ours(at))
+        chooses_among_sold(study, market, menu, with_price(menu, at, price), group, :ours(at))
       }
     }
 }
 
 // The group makes this choice once the bundles that nobody buys from `menu` are taken off `raised`.
 spec fn chooses_among_sold(
+  study: Study,
   market: Market,
   menu: List<Bundle>,
   raised: List<Bundle>,
   group: Group,
   to: Choice,
 ) -> Bool {
-  offered = raised.filter(bundle => sells(market, menu, bundle.gb))
+  offered = raised.filter(bundle => sells(study, menu, bundle.gb))
   if offered.size > 1 << 48 { return false }
   choice = choose(market, offered, group).choice
   if choice is :ours(chosen) {
@@ -171,26 +214,62 @@ spec fn chooses_among_sold(
 }
 
 // Every other price stays as it is. Returns none if nobody buys the bundle.
-pub fn find(market: Market, menu: [Bundle], forecast: Forecast, at: Size) -> Temptation? {
-  proved require demand.is_forecast_for(market, menu, forecast) and at < menu.size
-  proved require demand.shows_unsold(market, menu, forecast.buyers)
-  proved require is_legal(menu, market.top_up)
-  claim is_temptation_for(market, menu, at, result)
+pub fn find(study: Study, outcome: Outcome, at: Size) -> Temptation? {
+  proved require is_outcome_for(study, outcome) and at < outcome.menu.size
+  proved require is_legal(outcome.menu, study.market.top_up)
+  claim is_temptation_for(study, outcome.menu, at, result)
 
-  price = try breaking_price(market, menu, forecast, at)
-  proof first_to_leave(market, menu, at, price)
-  after = demand.forecast(market, repriced(menu, at, price))
+  price = try lowest_breaking_price(study, outcome, at)
+  proof first_to_leave(study, outcome.menu, at, price)
+  raised = study.outcome(repriced(outcome.menu, at, price))
+  Temptation {
+    price,
+    departures: List.filled_by(
+      study.scenarios.size,
+      i => list_departures(study, i, outcome, raised, at),
+    ),
+    margin_change: raised.expected_margin - outcome.expected_margin,
+    shortfall: study.first_shortfall(raised),
+  }
+}
+
+// The groups of one scenario that choose differently once the price has been raised.
+fn list_departures(
+  study: Study,
+  scenario: Size,
+  outcome: Outcome,
+  raised: Outcome,
+  at: Size,
+) -> List<Departure> {
+  proved require is_outcome_for(study, outcome) and is_outcome_for(study, raised)
+  proved require is_legal(outcome.menu, study.market.top_up) and scenario < study.scenarios.size
+  proved require at < outcome.menu.size == raised.menu.size
+    and raised.menu == with_price(outcome.menu, at, raised.menu[at].price)
+    and is_lowest_in_any(study, outcome.menu, at, raised.menu[at].price.units)
+  claim are_departures_for(
+    study,
+    study.scenarios[scenario].market,
+    outcome.menu,
+    at,
+    raised.menu[at].price,
+    result,
+  )
+
+  market = study.scenarios[scenario].market
+  before = outcome.forecasts[scenario].decisions
+  after = raised.forecasts[scenario].decisions
+  proof first_to_leave(study, outcome.menu, at, raised.menu[at].price)
   var departures = List<Departure>()
-  for group, decision in forecast.decisions {
+  for group, decision in before {
     invariant every i: Size, to: Choice {
       has_departure(departures, i, to)
-        == (i < group and to == after.decisions[i].choice and to != forecast.decisions[i].choice)
+        == (i < group and to == after[i].choice and to != before[i].choice)
     }
 
-    to = after.decisions[group].choice
+    to = after[group].choice
     if to == decision.choice { continue }
-    fallback = if to is :ours(other) and forecast.buyers[other] == 0 {
-      find_fallback(market, menu, forecast, at, market.groups[group])
+    fallback = if to is :ours(other) and not outcome.is_sold(other) {
+      find_fallback(study, market, outcome, at, market.groups[group])
     } else {
       none
     }
@@ -198,7 +277,24 @@ pub fn find(market: Market, menu: [Bundle], forecast: Forecast, at: Size) -> Tem
     departures.push(Departure { group, to, fallback })
   }
 
-  Temptation { price, departures, margin_change: after.margin - forecast.margin }
+  departures
+}
+
+fn lowest_breaking_price(study: Study, outcome: Outcome, at: Size) -> Money? {
+  proved require is_outcome_for(study, outcome) and at < outcome.menu.size
+  claim if result is some(price) {
+    is_lowest_in_any(study, outcome.menu, at, price.units)
+  } else {
+    has_no_buyer(study, outcome.menu, at)
+  }
+
+  var lowest: Money? = none
+  for i, scenario in study.scenarios {
+    price = breaking_price(scenario.market, outcome.menu, outcome.forecasts[i], at) else continue
+    lowest = min(price, lowest else price)
+  }
+
+  lowest
 }
 
 fn breaking_price(market: Market, menu: [Bundle], forecast: Forecast, at: Size) -> Money? {
@@ -236,31 +332,31 @@ fn breaking_price(market: Market, menu: [Bundle], forecast: Forecast, at: Size) 
 }
 
 fn find_fallback(
+  study: Study,
   market: Market,
-  menu: [Bundle],
-  forecast: Forecast,
+  outcome: Outcome,
   at: Size,
   group: Group,
 ) -> Fallback {
-  proved require demand.shows_unsold(market, menu, forecast.buyers)
-    and is_legal(menu, market.top_up)
-  proved require at < menu.size and sells(market, menu, menu[at].gb)
-  claim is_fallback_for(market, menu, at, group, result)
-  claim result.price.units >= leaving_price(market, menu, group, at)
+  proved require is_outcome_for(study, outcome) and is_legal(outcome.menu, market.top_up)
+  proved require at < outcome.menu.size and sells(study, outcome.menu, outcome.menu[at].gb)
+  claim is_fallback_for(study, market, outcome.menu, at, group, result)
+  claim result.price.units >= leaving_price(market, outcome.menu, group, at)
 
-  offered = withdraw_unsold(menu, forecast)
+  offered = withdraw_unsold(outcome)
   second_best = choose(market, repriced(offered, at, money.max_price), group)
   price = demand.walk_away_price(market, offered, at, group, second_best)
-  proof falls_back(market, menu, offered, at, group, Fallback { price, to: second_best.choice })
-  proof leaves_no_sooner(market, menu, offered, at, group)
-  Fallback { price, to: second_best.choice }
+  fallback = Fallback { price, to: second_best.choice }
+  proof falls_back(study, market, outcome.menu, offered, at, group, fallback)
+  proof leaves_no_sooner(study, market, outcome.menu, offered, at, group)
+  fallback
 }
 
 // Prices each bundle that nobody buys out of reach, so that the others keep their positions.
-fn withdraw_unsold(menu: [Bundle], forecast: Forecast) -> List<Bundle> {
-  List.filled_by(menu.size, at => Bundle {
-    gb: menu[at].gb,
-    price: if forecast.buyers[at] == 0 { money.max_price } else { menu[at].price },
+fn withdraw_unsold(outcome: Outcome) -> List<Bundle> {
+  List.filled_by(outcome.menu.size, at => Bundle {
+    gb: outcome.menu[at].gb,
+    price: if outcome.is_sold(at) { outcome.menu[at].price } else { money.max_price },
   })
 }
 

@@ -1,12 +1,12 @@
 import ./market { Rival }
 import ./model
-import ./samples { SmallMarket, SmallScope, flat_group }
+import ./samples { SmallMarket, SmallScenarios, SmallScope, flat_group }
 import ./search
-import ./study { Study }
 import ./unsold
 
 fn temptation_at(market: Market, menu: [Bundle], at: Size) -> Temptation? {
-  find(market, menu, demand.forecast(market, menu), at)
+  study = Study(market)
+  find(study, study.outcome(menu), at)
 }
 
 test "light users would stop buying, and heavy users would trade down or go to a rival" {
@@ -15,14 +15,16 @@ test "light users would stop buying, and heavy users would trade down or go to a
   menu = [Bundle { gb: 2, price: 4 }, Bundle { gb: 5, price: 10 }, Bundle { gb: 9, price: 20 }]
   expect temptation_at(market, menu, 0) == Temptation {
     price: 4.50,
-    departures: [Departure { group: 0, to: :nothing }],
-    margin_change: -400_00,
+    departures: [[Departure { group: 0, to: :nothing }]],
+    margin_change: -400_0000,
+    shortfall: none,
   }
 
   expect temptation_at(market, menu, 1) == Temptation {
     price: 13.50,
-    departures: [Departure { group: 1, to: :ours(0) }],
-    margin_change: -60_00,
+    departures: [[Departure { group: 1, to: :ours(0) }]],
+    margin_change: -60_0000,
+    shortfall: none,
   }
 
   expect temptation_at(market, menu, 2) is none
@@ -30,8 +32,9 @@ test "light users would stop buying, and heavy users would trade down or go to a
   market.rivals.push(Rival { name: "Zip", gb: 5, price: 11.20 })
   expect temptation_at(market, menu, 1) == Temptation {
     price: 11.50,
-    departures: [Departure { group: 1, to: :rival(0) }],
-    margin_change: -100_00,
+    departures: [[Departure { group: 1, to: :rival(0) }]],
+    margin_change: -100_0000,
+    shortfall: none,
   }
 }
 
@@ -49,9 +52,10 @@ test "a group that's tempted by an unsold bundle falls back on one that sells" {
   expect temptation_at(market, menu, 3) == Temptation {
     price: 11.50,
     departures: [
-      Departure { group: 1, to: :ours(2), fallback: Fallback { price: 13.50, to: :ours(1) } },
+      [Departure { group: 1, to: :ours(2), fallback: Fallback { price: 13.50, to: :ours(1) } }],
     ],
-    margin_change: -20_00,
+    margin_change: -20_0000,
+    shortfall: none,
   }
 }
 
@@ -70,59 +74,75 @@ fn size_chosen(market: Market, choice: Choice) -> (Int, Bool) {
   }
 }
 
-test "raising a price a top-up at a time meets the same temptation" (small: SmallMarket) {
-  market = small.build()
-  before = sizes_bought(market, market.bundles)
+fn sizes_bought_in_each(market: Market, menu: [Bundle]) -> List<List<(Int, Bool)>> {
+  model.scenarios(market).map(scenario => sizes_bought(scenario.market, menu))
+}
+
+test "raising a price a top-up at a time meets the same temptation" (
+  small: SmallMarket,
+  drawn: SmallScenarios,
+) {
+  market = each(small.build(), drawn.add_to(small.build()))
+  scenarios = model.scenarios(market)
+  before = sizes_bought_in_each(market, market.bundles)
   for at, bundle in market.bundles {
     found = temptation_at(market, market.bundles, at)
-    expect (found is not none) == before.has((bundle.gb, true))
+    expect (found is not none) == model.sells(market, market.bundles, bundle.gb)
     temptation = found else continue
     var raised = copy market.bundles
-    while sizes_bought(market, raised) == before { raised[at].price += market.top_up }
+    while sizes_bought_in_each(market, raised) == before { raised[at].price += market.top_up }
     expect temptation.price == raised[at].price
     expect temptation.margin_change
-      == model.margin(market, raised) - model.margin(market, market.bundles)
+      == model.expected_margin(market, raised) - model.expected_margin(market, market.bundles)
+    expect temptation.shortfall.map(i => scenarios[i].name) == model.first_shortfall(market, raised)
 
     var after = copy before
-    for departure in temptation.departures {
-      expect before[departure.group] == (bundle.gb, true)
-      after[departure.group] = size_chosen(market, departure.to)
+    for i, scenario in scenarios {
+      for departure in temptation.departures[i] {
+        expect before[i][departure.group] == (bundle.gb, true)
+        after[i][departure.group] = size_chosen(scenario.market, departure.to)
+      }
     }
 
-    expect after == sizes_bought(market, raised)
+    expect after == sizes_bought_in_each(market, raised)
   }
 }
 
 test "on a menu of just the bundles that sell, a rising price meets the same fallback" (
   small: SmallMarket,
+  drawn: SmallScenarios,
 ) {
-  market = small.build()
-  before = sizes_bought(market, market.bundles)
+  market = each(small.build(), drawn.add_to(small.build()))
+  sold = market.bundles.filter(bundle => model.sells(market, market.bundles, bundle.gb))
   for at, bundle in market.bundles {
     temptation = temptation_at(market, market.bundles, at) else continue
-    for departure in temptation.departures {
-      tempting = size_chosen(market, departure.to)
-      expect (departure.fallback is not none) == (tempting.1 and not before.has(tempting))
-      fallback = departure.fallback else continue
+    for i, scenario in model.scenarios(market) {
+      for departure in temptation.departures[i] {
+        (gb, is_ours) = size_chosen(scenario.market, departure.to)
+        expect (departure.fallback is not none) == (is_ours and sold.all(each => each.gb != gb))
+        fallback = departure.fallback else continue
 
-      var sold = market.bundles.filter(each => before.has((each.gb, true)))
-      position = sold.find(bundle) else panic("a bundle with a temptation sells")
-      sold[position].price = market.top_up
-      while sizes_bought(market, sold)[departure.group] == (bundle.gb, true) {
-        sold[position].price += market.top_up
+        var raised = copy sold
+        position = sold.find(bundle) else panic("a bundle with a temptation sells")
+        raised[position].price = market.top_up
+        while sizes_bought(scenario.market, raised)[departure.group] == (bundle.gb, true) {
+          raised[position].price += market.top_up
+        }
+
+        expect fallback.price == raised[position].price and fallback.price >= temptation.price
+        expect size_chosen(scenario.market, fallback.to)
+          == sizes_bought(scenario.market, raised)[departure.group]
       }
-
-      expect fallback.price == sold[position].price and fallback.price >= temptation.price
-      expect size_chosen(market, fallback.to) == sizes_bought(market, sold)[departure.group]
     }
   }
 }
 
 test "every free price on the best menu is one top-up from losing a buyer" (
   small: SmallMarket,
+  drawn: SmallScenarios,
   small_scope: SmallScope,
 ) {
-  market = small.build()
+  market = each(small.build(), drawn.add_to(small.build()))
   scope = small_scope.build()
   menu = unsold.settle_prices(Study(market), search.best_menu(Study(market), scope).menu)
   for at, bundle in menu {

@@ -20,10 +20,18 @@ spec fn leaving_price(market: Market, menu: List<Bundle>, group: Group, at: Int)
 spec fn is_lowest_leaving_price(market: Market, menu: List<Bundle>, at: Int, price: Int) -> Bool {
   (any group in market.groups {
     is_buyer(market, menu, group, at) and price == leaving_price(market, menu, group, at)
-  })
-    and every group in market.groups {
-      if is_buyer(market, menu, group, at) { price <= leaving_price(market, menu, group, at) }
-    }
+  }) and none_leaves_below(market, menu, at, price)
+}
+
+spec fn none_leaves_below(market: Market, menu: List<Bundle>, at: Int, price: Int) -> Bool {
+  every group in market.groups {
+    if is_buyer(market, menu, group, at) { price <= leaving_price(market, menu, group, at) }
+  }
+}
+
+spec fn is_lowest_in_any(study: Study, menu: List<Bundle>, at: Int, price: Int) -> Bool {
+  (any scenario in study.scenarios { is_lowest_leaving_price(scenario.market, menu, at, price) })
+    and every scenario in study.scenarios { none_leaves_below(scenario.market, menu, at, price) }
 }
 
 spec fn sizes_rise(menu: List<Bundle>) -> Bool {
@@ -47,20 +55,62 @@ proof fn buys_below_leaving_price(
   claim leaving_price(market, menu, group, at) % market.top_up.units == 0
 }
 
-proof fn first_to_leave(market: Market, menu: List<Bundle>, at: Int, limit: Price) {
-  require is_legal(menu, market.top_up), 0 <= at < menu.size <= 1 << 48
-  require is_lowest_leaving_price(market, menu, at, limit.units)
-  claim limit > menu[at].price and limit.units % market.top_up.units == 0
-  claim changes_nothing_below(market, menu, at, limit)
-  claim any group in market.groups {
+// A rise to this price changes no choice but those of the bundle's own buyers.
+spec fn moves_only_buyers(market: Market, menu: List<Bundle>, at: Int, price: Price) -> Bool {
+  every group in market.groups {
     is_buyer(market, menu, group, at)
-      and not is_buyer(market, with_price(menu, at, limit), group, at)
+      or choose(market, with_price(menu, at, price), group).choice
+        == choose(market, menu, group).choice
+  }
+}
+
+spec fn loses_a_buyer(market: Market, menu: List<Bundle>, at: Int, price: Price) -> Bool {
+  any group in market.groups {
+    is_buyer(market, menu, group, at)
+      and not is_buyer(market, with_price(menu, at, price), group, at)
+  }
+}
+
+proof fn first_to_leave(study: Study, menu: List<Bundle>, at: Int, limit: Price) {
+  require is_legal(menu, study.market.top_up), 0 <= at < menu.size <= 1 << 48
+  require is_lowest_in_any(study, menu, at, limit.units)
+  claim limit > menu[at].price and limit.units % study.market.top_up.units == 0
+  claim any scenario in study.scenarios { loses_a_buyer(scenario.market, menu, at, limit) }
+  claim every scenario in study.scenarios {
+    changes_nothing_below(scenario.market, menu, at, limit)
+      and moves_only_buyers(scenario.market, menu, at, limit)
   }
 
-  claim every group in market.groups {
-    is_buyer(market, menu, group, at)
-      or choose(market, with_price(menu, at, limit), group).choice
-        == choose(market, menu, group).choice
+  prove every scenario in study.scenarios {
+    if is_lowest_leaving_price(scenario.market, menu, at, limit.units) {
+      limit > menu[at].price
+        and limit.units % study.market.top_up.units == 0
+        and loses_a_buyer(scenario.market, menu, at, limit)
+    }
+  } by {
+    first_to_leave_in(scenario.market, menu, at, limit)
+  }
+
+  prove every scenario in study.scenarios {
+    changes_nothing_below(scenario.market, menu, at, limit)
+      and moves_only_buyers(scenario.market, menu, at, limit)
+  } by {
+    first_to_leave_in(scenario.market, menu, at, limit)
+  }
+}
+
+proof fn first_to_leave_in(market: Market, menu: List<Bundle>, at: Int, limit: Price) {
+  require is_legal(menu, market.top_up), 0 <= at < menu.size <= 1 << 48
+  require none_leaves_below(market, menu, at, limit.units)
+  claim changes_nothing_below(market, menu, at, limit)
+  claim if limit > menu[at].price and limit.units % market.top_up.units == 0 {
+    moves_only_buyers(market, menu, at, limit)
+  }
+
+  claim if is_lowest_leaving_price(market, menu, at, limit.units) {
+    limit > menu[at].price
+      and limit.units % market.top_up.units == 0
+      and loses_a_buyer(market, menu, at, limit)
   }
 
   // A rise moves only the bundle's own buyers, and each of them at its leaving price.
@@ -79,7 +129,7 @@ proof fn first_to_leave(market: Market, menu: List<Bundle>, at: Int, limit: Pric
 
 // `offered` is `raised`, with each bundle that nobody buys from `menu` priced out of reach.
 spec fn is_withdrawal(
-  market: Market,
+  study: Study,
   menu: List<Bundle>,
   raised: List<Bundle>,
   offered: List<Bundle>,
@@ -87,23 +137,32 @@ spec fn is_withdrawal(
   offered.size == raised.size <= 1 << 48 and every at in 0..raised.size {
     offered[at].gb == raised[at].gb
       and offered[at].price
-        == if sells(market, menu, raised[at].gb) { raised[at].price } else { money.max_price }
+        == if sells(study, menu, raised[at].gb) { raised[at].price } else { money.max_price }
   }
 }
 
 // Pricing a bundle out of reach is the same as taking it off the menu.
 proof fn out_of_reach_is_absent(
+  study: Study,
   market: Market,
   menu: List<Bundle>,
   raised: List<Bundle>,
   offered: List<Bundle>,
   group: Group,
 ) {
-  require sizes_rise(raised), is_withdrawal(market, menu, raised, offered)
-  claim chooses_among_sold(market, menu, raised, group, choose(market, offered, group).choice)
+  require sizes_rise(raised), is_withdrawal(study, menu, raised, offered)
+  claim chooses_among_sold(
+    study,
+    market,
+    menu,
+    raised,
+    group,
+    choose(market, offered, group).choice,
+  )
 }
 
 proof fn falls_back(
+  study: Study,
   market: Market,
   menu: List<Bundle>,
   offered: List<Bundle>,
@@ -111,15 +170,16 @@ proof fn falls_back(
   group: Group,
   fallback: Fallback,
 ) {
-  require sizes_rise(menu), is_withdrawal(market, menu, menu, offered)
-  require 0 <= at < menu.size, sells(market, menu, menu[at].gb)
+  require sizes_rise(menu), is_withdrawal(study, menu, menu, offered)
+  require 0 <= at < menu.size, sells(study, menu, menu[at].gb)
   require fallback.price.units == leaving_price(market, offered, group, at)
   require fallback.to == choose(market, with_price(offered, at, money.max_price), group).choice
-  claim is_fallback_for(market, menu, at, group, fallback)
+  claim is_fallback_for(study, market, menu, at, group, fallback)
 
   prove every price: Price {
     if price.units % market.top_up.units == 0 {
       chooses_among_sold(
+        study,
         market,
         menu,
         with_price(menu, at, price),
@@ -131,6 +191,7 @@ proof fn falls_back(
     // The group stays below its leaving price, and from there on takes its second choice.
     buys_below_leaving_price(market, offered, group, at, price)
     out_of_reach_is_absent(
+      study,
       market,
       menu,
       with_price(menu, at, price),
@@ -142,12 +203,13 @@ proof fn falls_back(
 
 // Taking offers away can't give a group a better second choice.
 proof fn leaves_no_sooner(
+  study: Study,
   market: Market,
   menu: List<Bundle>,
   offered: List<Bundle>,
   at: Int,
   group: Group,
 ) {
-  require sizes_rise(menu), is_withdrawal(market, menu, menu, offered), 0 <= at < menu.size
+  require sizes_rise(menu), is_withdrawal(study, menu, menu, offered), 0 <= at < menu.size
   claim leaving_price(market, offered, group, at) >= leaving_price(market, menu, group, at)
 }
