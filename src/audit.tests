@@ -12,18 +12,26 @@ pub fn check_report(market: Market, scope: Scope, report: Str) -> List<Bundle> {
   best = check_menu(market, "Best menu", sections[1])
   expect today == market.bundles and model.is_in_scope(market, scope, best)
   check_buyers(market, best, sections[2])
-  expect sections.size == if best.is_empty() { 4 } else { 5 }
-  if not best.is_empty() { check_temptations(market, scope, best, sections[3]) }
+  expect model.first_shortfall(market, best) is none
+  tables = if market.scenarios.is_empty() { 3 } else { 5 }
+  if not market.scenarios.is_empty() {
+    check_margins(market, best, sections[3])
+    check_purchases(market, best, sections[4])
+  }
 
-  margin = model.margin(market, best)
-  gain = margin - model.margin(market, today)
+  expect sections.size == tables + if best.is_empty() { 1 } else { 2 }
+  if not best.is_empty() { check_temptations(market, scope, best, sections[tables]) }
+
+  margin = model.expected_margin(market, best)
+  gain = margin - model.expected_margin(market, today)
+  earns = if market.scenarios.is_empty() { "earns" } else { "earns an expected" }
   verdict = sections[sections.size - 1].join("\n")
   if best == today {
     expect verdict == "No allowed menu earns more than today's."
   } else {
     expect gain > 0
     expect verdict
-      == "The best menu earns {amount(margin)}, which is {amount(gain)} more than today's."
+      == "The best menu {earns} {rounded(margin)}, which is {rounded(gain)} more than today's."
   }
 
   best
@@ -87,53 +95,92 @@ fn movement(before: Offer, after: Offer) -> Str {
   }
 }
 
+fn check_margins(market: Market, best: [Bundle], lines: [Str]) {
+  var expected: List<Text> = ["Margin in each scenario", "Scenario|Chance|Today|Best menu|Gain"]
+  for scenario in model.scenarios(market) {
+    before = model.margin(scenario.market, market.bundles)
+    after = model.margin(scenario.market, best)
+    expected.push(
+      "{scenario.name}|{scenario.chance}%|{amount(before)}|{amount(after)}|{amount(after - before)}"
+    )
+  }
+
+  before = model.expected_margin(market, market.bundles)
+  after = model.expected_margin(market, best)
+  expected.push("Expected|100%|{rounded(before)}|{rounded(after)}|{rounded(after - before)}")
+  expect lines.map(line => cells(line)) == expected
+}
+
+fn check_purchases(market: Market, best: [Bundle], lines: [Str]) {
+  scenarios = model.scenarios(market)
+  var expected: List<Text> = ["Who buys what in each scenario"]
+  expected.push("Group|{scenarios.map(scenario => scenario.name).join("|")}")
+  for at, group in market.groups {
+    offers =
+      scenarios.map(each => name_of(model.purchase(each.market, best, each.market.groups[at])))
+    expected.push("{group.name}|{offers.join("|")}")
+  }
+
+  expect lines.map(line => cells(line)) == expected
+}
+
 fn check_temptations(market: Market, scope: Scope, menu: [Bundle], lines: [Str]) {
   headings = lines[1..].filter(line => not line.starts_with("    "))
   expect headings.size == menu.size
+  scenarios = model.scenarios(market)
+  margin = if market.scenarios.is_empty() { "the margin" } else { "the expected margin" }
   var expected: List<Text> = ["What keeps each price from rising"]
   for at, bundle in menu {
     is_kept = scope.keep is :prices and market.bundles.any(today => today.gb == bundle.gb)
     heading =
       "  {bundle.gb} GB {if is_kept { "kept at" } else { "at" }} {amount(bundle.price.units)}"
-    if not sells(market, menu, bundle.gb) {
+    if not model.sells(market, menu, bundle.gb) {
       expected.push("{heading}: nobody buys it.")
       continue
     }
 
     // Somebody leaves at the printed price, and nobody does a top-up below it.
     price = read_money(headings[at].split_text(": at ").list()[1].cut_text(", ").0)
-    leavers = who_leaves(market, menu, at, price)
     expect price > bundle.price and price.units % market.top_up.units == 0
-    expect not leavers.is_empty() and who_leaves(market, menu, at, price - market.top_up).is_empty()
+    expect scenarios.any(each => not who_leaves(each.market, menu, at, price).is_empty())
+    expect scenarios.all(
+      each => who_leaves(each.market, menu, at, price - market.top_up).is_empty()
+    )
 
     // A price that's free to rise is as high as it can be, and raising it would gain nothing.
     raised = with_price(menu, at, price)
-    change = model.margin(market, raised) - model.margin(market, menu)
+    change = model.expected_margin(market, raised) - model.expected_margin(market, menu)
     is_legal = model.is_legal(market, raised)
+    shortfall = model.first_shortfall(market, raised)
     if not is_kept {
-      expect price == bundle.price + market.top_up and (change <= 0 or not is_legal)
+      expect price == bundle.price + market.top_up
+      expect change <= 0 or not is_legal or shortfall is not none
     }
 
     // If a rise would lose margin anyway, then it isn't the order of prices that prevents it.
     effect = if change < 0 {
-      "the margin would fall by {amount(-change)}"
+      "{margin} would fall by {rounded(-change)}"
     } else if not is_legal {
       "it would cost as much as {menu[at + 1].gb} GB, which isn't allowed"
+    } else if shortfall is some(name) {
+      "{name} would earn less than today, which isn't allowed"
     } else if change == 0 {
-      "the margin would stay the same"
+      "{margin} would stay the same"
     } else {
-      "the margin would rise by {amount(change)}"
+      "{margin} would rise by {rounded(change)}"
     }
 
     expected.push("{heading}: at {amount(price.units)}, {effect}.")
-    for group in leavers {
-      after = model.purchase(market, raised, group)
-      expected.push(
-        "    {group.name} ({group.customers.with_commas()}) would {move_from(bundle, after)}."
-      )
-
-      if after.margin is not none and not sells(market, menu, after.gb) {
-        expected.push(line_without_unsold(market, menu, bundle, group))
+    sold = menu.filter(each => model.sells(market, menu, each.gb))
+    for scenario in scenarios {
+      label = if market.scenarios.is_empty() { "" } else { "{scenario.name}: " }
+      for group in who_leaves(scenario.market, menu, at, price) {
+        after = model.purchase(scenario.market, raised, group)
+        who = "{group.name} ({group.customers.with_commas()})"
+        expected.push("    {label}{who} would {move_from(bundle, after)}.")
+        if after.margin is not none and sold.all(each => each.gb != after.gb) {
+          expected.push(line_without_unsold(scenario.market, sold, bundle, group))
+        }
       }
     }
   }
@@ -149,10 +196,9 @@ fn who_leaves(market: Market, menu: [Bundle], at: Size, price: Money) -> List<Gr
   })
 }
 
-// Takes the unsold bundles off the menu, and finds the group's leaving price by bisection, since
-// there may be too many top-ups to try each.
-fn line_without_unsold(market: Market, menu: [Bundle], bundle: Bundle, group: Group) -> Text {
-  sold = menu.filter(each => sells(market, menu, each.gb))
+// Finds the group's leaving price among the bundles that sell by bisection, since there may be too
+// many top-ups to try each.
+fn line_without_unsold(market: Market, sold: [Bundle], bundle: Bundle, group: Group) -> Text {
   at = sold.find(bundle) else panic("a bundle with a temptation sells")
   var stays = 0, leaves = money.max_price.units / market.top_up.units
   while leaves - stays > 1 {
@@ -176,10 +222,6 @@ fn move_from(bundle: Bundle, to: Offer) -> Text {
   }
 
   "{action} {name_of(to)}"
-}
-
-fn sells(market: Market, menu: [Bundle], gb: Int) -> Bool {
-  customers_who(market, menu, offer => name_of(offer) == "our {gb} GB") > 0
 }
 
 fn with_price(menu: [Bundle], at: Size, price: Money) -> List<Bundle> {
@@ -214,6 +256,11 @@ fn read_bundle(row: Str) -> Bundle {
 
 fn read_money(text: Str) -> Money {
   Money.units(text.replace(",", "").replace(".", "").to_int() else panic("a price is a number"))
+}
+
+fn rounded(ten_thousandths: i128) -> Text {
+  nearest = ten_thousandths.abs() / 100 + Int(ten_thousandths.abs() % 100 >= 50)
+  amount(if ten_thousandths < 0 { -nearest } else { nearest })
 }
 
 // Writes hundredths from the last digit to the first, which isn't how the program does it.

@@ -3,7 +3,7 @@ import json
 import server/scenarios { CommandResult, run_command, start_command }
 import ./audit
 import ./model
-import ./samples { SmallMarket, SmallScope, WideMarket }
+import ./samples { SmallMarket, SmallScenarios, SmallScope, WideMarket }
 
 const example: [u8] = embed "../examples/market.json"
 const example_report: [u8] = embed "../examples/market.txt"
@@ -69,12 +69,18 @@ test "a name can't send control codes to the terminal" with scenarios {
   })
 }
 
-test "a small market's report agrees with the model, and no allowed menu earns more" (
-  small: SmallMarket,
-  small_scope: SmallScope,
-) with scenarios {
-  market = small.build()
-  scope = small_scope.build()
+test "nor can a scenario's name, or its rival's" with scenarios {
+  input = `{"top_up": 1, "cost_per_gb": 0, "bundles": [{"gb": 5, "price": 8}],`
+    + `"groups": [{"name": "A", "customers": 1, "values": [{"up_to_gb": 5, "per_gb": 2}]}],`
+    + `"scenarios": [{"name": "W\u001bar", "chance": 1,`
+    + `"rivals": [{"name": "Z\u001bip", "gb": 5, "price": 8}]}]}`
+  with_tool(() => {
+    run = run_command("-", input: input)
+    expect run.stdout.contains("would earn less than today") and not run.stdout.has(0x1b)
+  })
+}
+
+fn expect_best_report(market: Market, scope: Scope) {
   with_tool(() => {
     run = run_on(market, scope)
     if market.groups.is_empty() {
@@ -83,10 +89,26 @@ test "a small market's report agrees with the model, and no allowed menu earns m
     }
 
     expect run.exit_code == 0 and run.stderr == ""
-    best = model.margin(market, audit.check_report(market, scope, run.stdout))
-    expect model.allowed_menus(market, scope, samples.max_gb)
-      .all(menu => model.margin(market, menu) <= best)
+    best = model.expected_margin(market, audit.check_report(market, scope, run.stdout))
+    expect model.allowed_menus(market, scope, samples.max_gb).all(menu => {
+      model.expected_margin(market, menu) <= best or model.first_shortfall(market, menu) is not none
+    })
   })
+}
+
+test "a small market's report agrees with the model, and no allowed menu earns more" (
+  small: SmallMarket,
+  scope: SmallScope,
+) with scenarios {
+  expect_best_report(small.build(), scope.build())
+}
+
+test "so does its report with scenarios" (
+  small: SmallMarket,
+  drawn: SmallScenarios,
+  scope: SmallScope,
+) with scenarios {
+  expect_best_report(drawn.add_to(small.build()), scope.build())
 }
 
 test "a market with any amounts gets a report, which agrees with the model" (

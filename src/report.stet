@@ -14,12 +14,17 @@ pub fn write(study: Study, plan: Plan) -> Text {
   sections.push("Today's menu\n{menu_table(market, plan.today)}")
   sections.push("Best menu\n{menu_table(market, plan.best)}")
   sections.push("Who buys what\n{buyers_table(market, plan)}")
+  if study.has_scenarios() {
+    sections.push("Margin in each scenario\n{margins_table(study, plan)}")
+    sections.push("Who buys what in each scenario\n{purchases_table(study, plan.best)}")
+  }
+
   if not plan.best.menu.is_empty() {
     reasons = List.filled_by(plan.best.menu.size, at => explain_price(study, plan, at))
     sections.push("What keeps each price from rising\n{reasons.join("")}")
   }
 
-  sections.push(verdict(plan))
+  sections.push(verdict(study, plan))
   sections.join("\n")
 }
 
@@ -82,6 +87,36 @@ fn movement(gb_before: Int?, gb_after: Int?) -> Str {
   }
 }
 
+fn margins_table(study: Study, plan: Plan) -> Text {
+  var rows: List<List<Text>> = [["Scenario", "Chance", "Today", "Best menu", "Gain"]]
+  for at, scenario in study.scenarios {
+    today = plan.today.forecasts[at].margin
+    best = plan.best.forecasts[at].margin
+    amounts = [today, best, best - today].map(amount => money.format_total(amount))
+    rows.push([scenario.name, "{scenario.chance}%"] + amounts)
+  }
+
+  today = plan.today.expected_margin
+  best = plan.best.expected_margin
+  amounts = [today, best, best - today].map(amount => money.format_expected(amount))
+  rows.push(["Expected", "100%"] + amounts)
+  indented_table(rows, [:left, :right, :right, :right, :right])
+}
+
+fn purchases_table(study: Study, outcome: Outcome) -> Text {
+  var rows: List<List<Text>> = [["Group"] + study.scenarios.map(scenario => scenario.name)]
+  for at, group in study.market.groups {
+    var row: List<Text> = [group.name]
+    for i, scenario in study.scenarios {
+      row.push(offer_name(scenario.market, outcome.menu, outcome.forecasts[i].decisions[at].choice))
+    }
+
+    rows.push(row)
+  }
+
+  indented_table(rows, [])
+}
+
 fn explain_price(study: Study, plan: Plan, at: Size) -> Text {
   menu = plan.best.menu
   is_kept = plan.scope.keep is :prices and plan.today.menu.has(menu[at])
@@ -142,11 +177,12 @@ fn change_in_words(change: Expected) -> Text {
   "{if change < 0 { "fall" } else { "rise" }} by {money.format_expected(change.abs())}"
 }
 
-fn verdict(plan: Plan) -> Text {
+fn verdict(study: Study, plan: Plan) -> Text {
   if plan.best.menu == plan.today.menu { return "No allowed menu earns more than today's.\n" }
-  margin = plan.best.forecasts[0].margin
-  gain = money.format_total(margin - plan.today.forecasts[0].margin)
-  "The best menu earns {money.format_total(margin)}, which is {gain} more than today's.\n"
+  earns = if study.has_scenarios() { "earns an expected" } else { "earns" }
+  margin = money.format_expected(plan.best.expected_margin)
+  gain = money.format_expected(plan.best.expected_margin - plan.today.expected_margin)
+  "The best menu {earns} {margin}, which is {gain} more than today's.\n"
 }
 
 fn offer_name(market: Market, menu: [Bundle], choice: Choice) -> Text {
