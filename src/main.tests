@@ -43,6 +43,9 @@ test "input that can't be used is refused with a reason" with scenarios {
     expect run_command("-", input: [0xff]) == refused("the file isn't UTF-8")
     expect run_command("-", input: example.replace("Students", "Texters"))
       == refused(`the group "Texters" is listed twice`)
+    certain = `"scenarios": [{"name": "A", "chance": 60}, {"name": "B", "chance": 40}], "top_up"`
+    expect run_command("-", input: example.replace(`"top_up"`, certain))
+      == refused(`line 2: "scenarios": must have chances that add up to at most 99`)
   })
 }
 

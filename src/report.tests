@@ -1,5 +1,5 @@
 import ./audit
-import ./market { Group, Rival, Tier }
+import ./market { Group, Rival, Tier, Variation }
 import ./samples { flat_group }
 import ./search { Keep, Scope }
 
@@ -246,4 +246,259 @@ test "a group can fall back on a larger bundle, which wins a tie" {
       Heavy (10) would trade down to our 4 GB.
         Without the bundles that nobody buys, at 26.00 they would trade down to our 3 GB.
     """
+}
+
+// Returns the report from its fourth section on, once all of it has been checked by the model.
+fn after_estimate(market: Market, add: Int, keep: Keep) -> Text {
+  scope = Scope { add, keep }
+  text = write(Study(market), plan.make(Study(market), scope))
+  _ = audit.check_report(market, scope, text)
+  text.split_text("\n\n").list()[3..].join("\n\n").trim_end()
+}
+
+fn one_bundle(price: money.Price, scenarios: [Variation]) -> Market {
+  groups = [flat_group("Browsers", 100, per_gb: 2, up_to_gb: 5)]
+  Market { top_up: 1, cost_per_gb: 0.20, bundles: menu_of([(5, price)]), groups, scenarios }
+}
+
+fn zip(gb: Int, price: money.Amount) -> Rival { Rival { name: "Zip", gb, price } }
+
+fn two_tiers(
+  name: Str,
+  customers: Int,
+  first: money.Amount,
+  rest: money.Amount,
+  up_to_gb: Int,
+) -> Group {
+  Group {
+    name,
+    customers,
+    values: [Tier { up_to_gb: 1, per_gb: first }, Tier { up_to_gb, per_gb: rest }],
+  }
+}
+
+test "with no scenarios, the price rises to all that the bundle is worth" {
+  expect after_estimate(one_bundle(8, []), add: 0, keep: :sizes) == """
+    What keeps each price from rising
+      5 GB at 10.00: at 11.00, the margin would fall by 900.00.
+        Browsers (100) would buy nothing.
+
+    The best menu earns 900.00, which is 200.00 more than today's.
+    """
+}
+
+test "lower values in one scenario hold a price down" {
+  market = one_bundle(8, [Variation { name: "Tight budgets", chance: 30, values_percent: 90 }])
+  expect after_estimate(market, add: 0, keep: :sizes) == """
+    Margin in each scenario
+      Scenario       Chance   Today  Best menu    Gain
+      Estimate          70%  700.00     800.00  100.00
+      Tight budgets     30%  700.00     800.00  100.00
+      Expected         100%  700.00     800.00  100.00
+
+    Who buys what in each scenario
+      Group     Estimate  Tight budgets
+      Browsers  our 5 GB  our 5 GB
+
+    What keeps each price from rising
+      5 GB at 9.00: at 10.00, the expected margin would fall by 170.00.
+        Tight budgets: Browsers (100) would buy nothing.
+
+    The best menu earns an expected 800.00, which is 100.00 more than today's.
+    """
+}
+
+test "each price can be held down by different scenarios" {
+  orbit = Rival { name: "Orbit", gb: 1, price: 3.50 }
+  market = Market {
+    top_up: 1,
+    cost_per_gb: 0.25,
+    bundles: menu_of([(1, 3), (10, 16)]),
+    sizes: [3, 5],
+    rivals: [zip(5, 10)],
+    groups: [
+      flat_group("Texters", 4000, per_gb: 4.50, up_to_gb: 1),
+      two_tiers("Students", 2500, first: 4, rest: 1.75, up_to_gb: 5),
+      two_tiers("Streamers", 900, first: 5, rest: 2, up_to_gb: 10),
+    ],
+    scenarios: [
+      Variation { name: "Tight budgets", chance: 25, values_percent: 95 },
+      Variation { name: "Price war", chance: 15, rivals: [zip(5, 9), orbit] },
+    ],
+  }
+
+  expect after_estimate(market, add: 1, keep: :sizes) == """
+    Margin in each scenario
+      Scenario       Chance      Today  Best menu       Gain
+      Estimate          60%  30,025.00  48,325.00  18,300.00
+      Tight budgets     25%  30,025.00  48,325.00  18,300.00
+      Price war         15%  23,150.00  33,325.00  10,175.00
+      Expected         100%  28,993.75  46,075.00  17,081.25
+
+    Who buys what in each scenario
+      Group      Estimate   Tight budgets  Price war
+      Texters    our 1 GB   our 1 GB       Orbit's 1 GB
+      Students   our 5 GB   our 5 GB       our 5 GB
+      Streamers  our 10 GB  our 10 GB      our 10 GB
+
+    What keeps each price from rising
+      1 GB at 4.00: at 5.00, the expected margin would fall by 12,750.00.
+        Estimate: Texters (4,000) would buy nothing.
+        Tight budgets: Texters (4,000) would buy nothing.
+      5 GB at 9.00: at 10.00, the expected margin would fall by 781.25.
+        Price war: Students (2,500) would switch to Zip's 5 GB.
+      10 GB at 18.00: at 19.00, the expected margin would fall by 1,068.75.
+        Tight budgets: Streamers (900) would trade down to our 5 GB.
+
+    The best menu earns an expected 46,075.00, which is 17,081.25 more than today's.
+    """
+}
+
+test "a rise that would gain overall isn't allowed if a scenario would earn less than today" {
+  market = one_bundle(7, [Variation { name: "Price war", chance: 5, rivals: [zip(5, 8)] }])
+  expect after_estimate(market, add: 0, keep: :sizes) == """
+    Margin in each scenario
+      Scenario   Chance   Today  Best menu    Gain
+      Estimate      95%  600.00     700.00  100.00
+      Price war      5%  600.00     700.00  100.00
+      Expected     100%  600.00     700.00  100.00
+
+    Who buys what in each scenario
+      Group     Estimate  Price war
+      Browsers  our 5 GB  our 5 GB
+
+    What keeps each price from rising
+      5 GB at 8.00: at 9.00, Price war would earn less than today, which isn't allowed.
+        Price war: Browsers (100) would switch to Zip's 5 GB.
+
+    The best menu earns an expected 700.00, which is 100.00 more than today's.
+    """
+}
+
+test "a new bundle need only sell in one scenario" {
+  market = Market {
+    top_up: 1,
+    cost_per_gb: 1.75,
+    sizes: [1, 4],
+    groups: [two_tiers("Commuters", 100, first: 6, rest: 2, up_to_gb: 4)],
+    scenarios: [Variation { name: "Slump", chance: 60, values_percent: 75 }],
+  }
+
+  expect after_estimate(market, add: 2, keep: :nothing) == """
+    Margin in each scenario
+      Scenario  Chance  Today  Best menu    Gain
+      Estimate     40%   0.00     300.00  300.00
+      Slump        60%   0.00     225.00  225.00
+      Expected    100%   0.00     255.00  255.00
+
+    Who buys what in each scenario
+      Group      Estimate  Slump
+      Commuters  our 4 GB  our 1 GB
+
+    What keeps each price from rising
+      1 GB at 4.00: at 5.00, the expected margin would fall by 135.00.
+        Slump: Commuters (100) would buy nothing.
+      4 GB at 10.00: at 11.00, the expected margin would fall by 30.00.
+        Estimate: Commuters (100) would trade down to our 1 GB.
+
+    The best menu earns an expected 255.00, which is 255.00 more than today's.
+    """
+}
+
+test "what lies behind an unsold bundle is worked out in each scenario, and halves round up" {
+  market = Market {
+    top_up: 1,
+    cost_per_gb: 0.13,
+    bundles: menu_of([(1, 2), (5, 8)]),
+    groups: [two_tiers("Browsers", 7, first: 4, rest: 1.55, up_to_gb: 5)],
+    scenarios: [
+      Variation { name: "Tight budgets", chance: 50, values_percent: 98, cost_per_gb: 0.12 },
+    ],
+  }
+
+  expect after_estimate(market, add: 0, keep: :sizes) == """
+    Margin in each scenario
+      Scenario       Chance  Today  Best menu  Gain
+      Estimate          50%  51.45      58.45  7.00
+      Tight budgets     50%  51.80      58.80  7.00
+      Expected         100%  51.63      58.63  7.00
+
+    Who buys what in each scenario
+      Group     Estimate  Tight budgets
+      Browsers  our 5 GB  our 5 GB
+
+    What keeps each price from rising
+      1 GB at 3.00: nobody buys it.
+      5 GB at 9.00: at 10.00, the expected margin would fall by 38.50.
+        Estimate: Browsers (7) would trade down to our 1 GB.
+          Without the bundles that nobody buys, at 11.00 they would buy nothing.
+        Tight budgets: Browsers (7) would trade down to our 1 GB.
+          Without the bundles that nobody buys, at 10.00 they would buy nothing.
+
+    The best menu earns an expected 58.63, which is 7.00 more than today's.
+    """
+}
+
+test "today's menu stays if any gain would cost a scenario something" {
+  values: List<Tier> = [Tier { up_to_gb: 3, per_gb: 3 }, Tier { up_to_gb: 10, per_gb: 1 }]
+  market = Market {
+    top_up: 1,
+    cost_per_gb: 0.50,
+    bundles: menu_of([(10, 15)]),
+    sizes: [3],
+    rivals: [zip(3, 6)],
+    groups: [Group { name: "Commuters", customers: 100, values }],
+    scenarios: [Variation { name: "Zip leaves", chance: 10, rivals: [] }],
+  }
+
+  expect after_estimate(market, add: 1, keep: :prices) == """
+    Margin in each scenario
+      Scenario    Chance     Today  Best menu  Gain
+      Estimate       90%      0.00       0.00  0.00
+      Zip leaves     10%  1,000.00   1,000.00  0.00
+      Expected      100%    100.00     100.00  0.00
+
+    Who buys what in each scenario
+      Group      Estimate    Zip leaves
+      Commuters  Zip's 3 GB  our 10 GB
+
+    What keeps each price from rising
+      10 GB kept at 15.00: at 17.00, the expected margin would fall by 100.00.
+        Zip leaves: Commuters (100) would buy nothing.
+
+    No allowed menu earns more than today's.
+    """
+}
+
+test "the first scenario that would earn less is named, unless a larger bundle is in the way" {
+  var market = one_bundle(8, [
+    Variation { name: "War", chance: 1, rivals: [zip(5, 8)] },
+    Variation { name: "Slump", chance: 1, values_percent: 80 },
+  ])
+
+  expect after_estimate(market, add: 0, keep: :prices)
+    .contains("kept at 8.00: at 9.00, War would earn less than today, which isn't allowed.\n")
+  market.bundles.push(Bundle { gb: 6, price: 9 })
+  expect after_estimate(market, add: 0, keep: :prices)
+    .contains("kept at 8.00: at 9.00, it would cost as much as 6 GB, which isn't allowed.\n")
+}
+
+test "the estimate can be the scenario that would earn less" {
+  market = one_bundle(10, [Variation { name: "Boom", chance: 99, values_percent: 200 }])
+  expect after_estimate(market, add: 0, keep: :sizes)
+    .contains("at 10.00: at 11.00, Estimate would earn less than today, which isn't allowed.\n")
+}
+
+test "a gain too small to print still counts" {
+  market = Market {
+    top_up: 0.01,
+    cost_per_gb: 0,
+    groups: [flat_group("Idle", 1, per_gb: 0.01, up_to_gb: 1)],
+    rivals: [zip(1, 0)],
+    scenarios: [Variation { name: "Zip leaves", chance: 1, rivals: [] }],
+  }
+
+  text = after_estimate(market, add: 1, keep: :sizes)
+  expect text.contains("at 0.02, the expected margin would fall by 0.00.\n")
+  expect text.ends_with("earns an expected 0.00, which is 0.00 more than today's.")
 }
