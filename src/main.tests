@@ -3,7 +3,7 @@ import json
 import server/scenarios { CommandResult, run_command, start_command }
 import ./audit
 import ./model
-import ./samples { SmallMarket, SmallScenarios, SmallScope, WideMarket }
+import ./samples { SmallMarket, SmallScenarios, SmallScope, WideMarket, WideVariation }
 
 const example: [u8] = embed "../examples/market.json"
 const example_report: [u8] = embed "../examples/market.txt"
@@ -119,6 +119,21 @@ test "a market with any amounts gets a report, which agrees with the model" (
   small_scope: SmallScope,
 ) with scenarios {
   market = wide.build()
+  scope = small_scope.build()
+  with_tool(() => {
+    run = run_on(market, scope)
+    expect run.exit_code == 0 and run.stderr == ""
+    _ = audit.check_report(market, scope, run.stdout)
+  })
+}
+
+test "so does one with any scenarios" (
+  wide: WideMarket,
+  drawn: [WideVariation; 3],
+  small_scope: SmallScope,
+) with scenarios {
+  var market = wide.build()
+  for at, variation in drawn { market.scenarios.push(variation.build("Scenario {at}")) }
   scope = small_scope.build()
   with_tool(() => {
     run = run_on(market, scope)

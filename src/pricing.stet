@@ -3,8 +3,9 @@
 // Each bundle has a range of prices left to try. The search tries the top of every range, and works
 // out a ceiling on what any prices in those ranges could earn. If the ceiling is above the best
 // expected margin so far, and in no scenario below today's margin, it cuts one range in two and
-// searches both halves.
+// searches both halves. With scenarios, it sometimes cuts on the gap between two prices instead.
 import ./demand { margin_from, total_margin }
+import ./gaps { Gap, are_contradictory, has_gaps }
 import ./market { Bundle, BundleAmount, Gigabytes, Group, Market }
 import ./menu { is_legal }
 import ./money { Expected, Money, Price, TopUp, Total }
@@ -28,10 +29,14 @@ pub spec fn has_rising_sizes(ranges: [PriceRange]) -> Bool {
   }
 }
 
-// No legal and safe menu in these ranges has a greater expected margin than this.
-pub spec fn none_earns_more(study: Study, ranges: [PriceRange], margin: Int) -> Bool {
+pub spec fn fits(menu: [Bundle], top_up: TopUp, ranges: [PriceRange], gaps: [Gap]) -> Bool {
+  is_legal(menu, top_up) and is_within(menu, ranges) and has_gaps(menu, gaps)
+}
+
+// No safe menu that fits these ranges and gaps has a greater expected margin than this.
+pub spec fn none_earns_more(study: Study, ranges: [PriceRange], gaps: [Gap], margin: Int) -> Bool {
   every menu: List<Bundle> {
-    if is_legal(menu, study.market.top_up) and is_within(menu, ranges) and is_safe(study, menu) {
+    if fits(menu, study.market.top_up, ranges, gaps) and is_safe(study, menu) {
       expected_margin(study, menu) <= margin
     }
   }
@@ -73,12 +78,12 @@ type Problem { study: read Study, scenarios: List<Appraisals> }
 // bundle to the largest.
 pub fn improve(edit best: Proposal, study: Study, ranges: [PriceRange]) {
   proved require has_rising_sizes(ranges)
-  claim none_earns_more(study, ranges, best.expected_margin)
+  claim none_earns_more(study, ranges, [], best.expected_margin)
   claim best == old best or best.expected_margin > old best.expected_margin
   claim best == old best or (is_sound(study, best) and is_within(best.menu, ranges))
 
   scenarios = study.scenarios.map(scenario => appraise_all(scenario.market, ranges))
-  Problem { study, scenarios }.explore(edit best, ranges)
+  Problem { study, scenarios }.explore(edit best, ranges, gaps: [])
 }
 
 fn appraise_all(market: Market, ranges: [PriceRange]) -> Appraisals {
@@ -102,14 +107,15 @@ fn appraise(market: Market, group: Group, ranges: [PriceRange]) -> Appraisal {
   }
 }
 
-fn Problem.explore(self, edit best: Proposal, given: [PriceRange]) {
+fn Problem.explore(self, edit best: Proposal, given: [PriceRange], gaps: [Gap]) {
   proved require @is_for(given)
-  claim none_earns_more(@study, given, best.expected_margin)
+  claim none_earns_more(@study, given, gaps, best.expected_margin)
   claim best == old best or best.expected_margin > old best.expected_margin
   claim best == old best or (is_sound(@study, best) and is_within(best.menu, given))
 
-  ranges = lower_to_legal(given, @study.market.top_up) else return
-  survey = @survey(ranges) else return
+  top_up = @study.market.top_up
+  ranges = lower_to_fit(given, gaps, top_up) else return
+  survey = @survey(ranges, gaps) else return
   if survey.is_safe_at_top and survey.margin_at_top > best.expected_margin {
     top = propose(@study, top_menu(ranges)) else panic("the survey and the forecast agree")
     if top.expected_margin != survey.margin_at_top { panic("the survey and the forecast agree") }
@@ -118,14 +124,36 @@ fn Problem.explore(self, edit best: Proposal, given: [PriceRange]) {
 
   if survey.ceiling <= best.expected_margin { return }
 
-  // The cheaper half wins a buyer at once, so searching it first keeps the recursion shallow.
   (at, price) = survey.best_cut()
   if not ranges[at].low <= price < ranges[at].high { panic("a cut leaves prices on both sides") }
+
+  // Scenarios can disagree on which of two bundles we'd rather sell. Each would then undercut the
+  // other by a sliver, over and over. A cut on the gap between their prices settles that at once.
+  if @study.has_scenarios()
+      and is_sliver(ranges[at], price)
+      and survey.prospects[at].gap is some(gap) {
+    if max(gap.from, gap.to) >= ranges.size { panic("a gap is between two of the bundles") }
+    narrower = gaps + [gap]
+    if not are_contradictory(narrower, ranges.size, gap.from, top_up) {
+      @explore(edit best, ranges, narrower)
+    }
+
+    @explore(edit best, ranges, gaps + [gap.opposite(top_up)])
+    return
+  }
+
+  // The cheaper half wins a buyer at once, so searching it first keeps the recursion shallow.
   cheaper = with_range(ranges, at, PriceRange { ..ranges[at], high: price })
   dearer = with_range(ranges, at, PriceRange { ..ranges[at], low: price + 0.01 })
-  @explore(edit best, cheaper)
-  @explore(edit best, dearer)
-  proof halves_cover(@study, ranges, cheaper, dearer, at, best.expected_margin)
+  @explore(edit best, cheaper, gaps)
+  @explore(edit best, dearer, gaps)
+  proof halves_cover(@study, ranges, cheaper, dearer, gaps, at, best.expected_margin)
+}
+
+// Whether a cut at this price takes little off the top of the range. Any fraction gives the right
+// answer, but cutting on gaps all the time took twice as many steps.
+fn is_sliver(range: PriceRange, price: Money) -> Bool {
+  (range.high - price) * 16 < range.high - range.low
 }
 
 fn top_menu(ranges: [PriceRange]) -> List<Bundle> {
@@ -141,6 +169,34 @@ fn with_range(ranges: [PriceRange], at: Size, range: PriceRange) -> List<PriceRa
   var changed = copy ranges
   changed[at] = range
   changed
+}
+
+// Lowers the tops of the ranges until they make a legal menu that has these gaps, which mustn't be
+// contradictory. Returns none if the ranges hold no such menu.
+fn lower_to_fit(ranges: [PriceRange], gaps: [Gap], top_up: TopUp) -> List<PriceRange>? {
+  proved require has_rising_sizes(ranges)
+  claim if result is some(lowered) {
+    is_narrower(lowered, ranges) and has_legal_tops(lowered, top_up)
+  }
+
+  claim every menu: List<Bundle> {
+    if fits(menu, top_up, ranges, gaps) { result is some(lowered) and is_within(menu, lowered) }
+  }
+
+  var lowered = try lower_to_legal(ranges, top_up)
+  loop {
+    invariant is_narrower(lowered, ranges) and has_legal_tops(lowered, top_up)
+    invariant every menu: List<Bundle> {
+      if fits(menu, top_up, ranges, gaps) { is_within(menu, lowered) }
+    }
+
+    gap = gaps.first_where(each => lowered[each.to].high - lowered[each.from].high > each.most)
+      else return lowered
+    high = lowered[gap.from].high + gap.most
+    if high < lowered[gap.to].low { return none }
+    lowered[gap.to].high = high
+    lowered = try lower_to_legal(lowered, top_up)
+  }
 }
 
 // Lowers the tops of the ranges as little as it takes to make them a legal menu. Returns none if
@@ -188,6 +244,7 @@ data Prospects {
   gain: Expected = 0,
   lowest_price: Money = money.max_price,
   highest_price: Money = 0,
+  gap: Gap? = none,  // One that would win a group over from another of our bundles.
 }
 
 data Survey {
@@ -198,10 +255,10 @@ data Survey {
 }
 
 // Returns none if some scenario can't earn today's margin at any prices in these ranges.
-fn Problem.survey(self, ranges: [PriceRange]) -> Survey? {
+fn Problem.survey(self, ranges: [PriceRange], gaps: [Gap]) -> Survey? {
   proved require @is_for(ranges)
   claim every menu: List<Bundle> {
-    if is_legal(menu, @study.market.top_up) and is_within(menu, ranges) and is_safe(@study, menu) {
+    if fits(menu, @study.market.top_up, ranges, gaps) and is_safe(@study, menu) {
       result is some(survey) and expected_margin(@study, menu) <= survey.ceiling
     }
   }
@@ -209,12 +266,13 @@ fn Problem.survey(self, ranges: [PriceRange]) -> Survey? {
   var survey = Survey { prospects: List.filled(ranges.size, Prospects {}) }
   for done, scenario in @study.scenarios {
     invariant every menu: List<Bundle> {
-      if is_legal(menu, @study.market.top_up) and is_within(menu, ranges) {
+      if fits(menu, @study.market.top_up, ranges, gaps) {
         expected_from_first(@study, menu, done) <= survey.ceiling
       }
     }
 
-    (at_top, ceiling) = @scenarios[done].survey(ranges, scenario.chance, edit survey.prospects)
+    (at_top, ceiling) =
+      @scenarios[done].survey(ranges, gaps, scenario.chance, edit survey.prospects)
     if ceiling < scenario.todays_margin { return none }
     if at_top < scenario.todays_margin { survey.is_safe_at_top = false }
     survey.margin_at_top += at_top * scenario.chance
@@ -229,25 +287,24 @@ fn Problem.survey(self, ranges: [PriceRange]) -> Survey? {
 fn Appraisals.survey(
   self,
   ranges: [PriceRange],
+  gaps: [Gap],
   chance: Int,
   edit prospects: List<Prospects>,
 ) -> (Total, Total) {
   proved require @is_for(ranges)
   claim every menu: List<Bundle> {
-    if is_legal(menu, @market.top_up) and is_within(menu, ranges) {
-      total_margin(@market, menu) <= result.1
-    }
+    if fits(menu, @market.top_up, ranges, gaps) { total_margin(@market, menu) <= result.1 }
   }
 
   var margin_at_top: Total = 0, ceiling: Total = 0
   for done, appraisal in @groups {
     invariant every menu: List<Bundle> {
-      if is_legal(menu, @market.top_up) and is_within(menu, ranges) {
+      if fits(menu, @market.top_up, ranges, gaps) {
         margin_from_first(@market, menu, done) <= ceiling
       }
     }
 
-    outlook = @outlook(appraisal, ranges)
+    outlook = @outlook(appraisal, ranges, gaps)
 
     margin_at_top += money.times(outlook.margin_at_top, appraisal.group.customers)
     ceiling += money.times(outlook.ceiling, appraisal.group.customers)
@@ -255,6 +312,9 @@ fn Appraisals.survey(
       gain =
         money.times(outlook.ceiling - outlook.margin_at_top, appraisal.group.customers * chance)
       prospects[at].add(gain, price)
+      if outlook.bought is some(held) {
+        prospects[at].gap = Gap { from: held, to: at, most: price - ranges[held].high }
+      }
     }
   }
 
@@ -278,6 +338,7 @@ fn Survey.best_cut(self) -> (Size, Money) {
 
 // What one customer of a group can earn us.
 data Outlook {
+  bought: Size?,  // At the top prices.
   margin_at_top: Money,
   ceiling: Money,
   lure: (Size, Money)?,  // The bundle and the price that earn the ceiling, if the top prices don't.
@@ -285,26 +346,27 @@ data Outlook {
 
 // Lower prices can only add to a group's surplus. So it will only move to a bundle whose price
 // leaves it at least the surplus that it has at the top prices.
-fn Appraisals.outlook(self, appraisal: Appraisal, ranges: [PriceRange]) -> Outlook {
+fn Appraisals.outlook(self, appraisal: Appraisal, ranges: [PriceRange], gaps: [Gap]) -> Outlook {
   proved require @is_for(ranges) and is_appraisal_for(@market, appraisal, ranges)
   claim every menu: List<Bundle> {
-    if is_legal(menu, @market.top_up) and is_within(menu, ranges) {
+    if fits(menu, @market.top_up, ranges, gaps) {
       margin_from(@market, menu, appraisal.group) <= result.ceiling.units
     }
   }
 
   (bought, surplus) = appraisal.purchase_at_top(ranges)
   margin_at_top: Money = if bought is some(at) { ranges[at].high - @costs[at] } else { 0 }
-  var outlook = Outlook { margin_at_top, ceiling: margin_at_top, lure: none }
+  var outlook = Outlook { bought, margin_at_top, ceiling: margin_at_top, lure: none }
   for at, range in ranges {
     // No bundle so far could earn more than the ceiling, at any price that attracts the group.
     invariant every i in 0..at {
-      @caps(outlook.ceiling, appraisal, ranges, bought, surplus, i)
+      @caps(outlook.ceiling, appraisal, ranges, gaps, bought, surplus, i)
     }
 
     loses_tie = bought is some(held) and at < held
     limit = appraisal.values[at] - surplus - if loses_tie { Money.units(1) } else { 0 }
     if limit < range.low or limit - @costs[at] <= outlook.ceiling { continue }
+    if bought is some(held) and keeps_from(gaps, held, at, limit - ranges[held].high) { continue }
     price = money.round_down(limit, @market.top_up)
     if price >= range.low and price - @costs[at] > outlook.ceiling {
       outlook.ceiling = price - @costs[at]
@@ -313,14 +375,20 @@ fn Appraisals.outlook(self, appraisal: Appraisal, ranges: [PriceRange]) -> Outlo
   }
 
   prove every menu: List<Bundle> {
-    if is_legal(menu, @market.top_up) and is_within(menu, ranges) {
+    if fits(menu, @market.top_up, ranges, gaps) {
       margin_from(@market, menu, appraisal.group) <= outlook.ceiling.units
     }
   } by {
-    ceiling_holds(self, appraisal, ranges, bought, surplus, outlook.ceiling, menu)
+    ceiling_holds(self, appraisal, ranges, gaps, bought, surplus, outlook.ceiling, menu)
   }
 
   outlook
+}
+
+// Whether one of the gaps keeps a group from moving between two bundles, if it would pay at most
+// this much extra to move.
+fn keeps_from(gaps: [Gap], held: Size, other: Size, extra: Money) -> Bool {
+  gaps.any(gap => gap.from == other and gap.to == held and -gap.most > extra)
 }
 
 // Returns the bundle that the group buys at the top prices, if any, and its surplus either way.

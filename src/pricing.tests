@@ -1,3 +1,4 @@
+import ./market { Tier, Variation }
 import ./model
 import ./samples { SmallMarket, flat_group }
 
@@ -31,4 +32,29 @@ test "no prices earn more than the ones that are found" (small: SmallMarket, ski
   expect best.expected_margin == model.expected_margin(market, best.menu)
   expect model.menus(market, sizes)
     .all(menu => model.expected_margin(market, menu) <= best.expected_margin)
+}
+
+// The prices span enough top-ups for the search to cut on gaps, and the last gigabytes are worth
+// something between the two scenarios' costs.
+test "nor do any when the scenarios' costs favor different bundles" (
+  drawn: [(samples.Few, samples.Cents, samples.Few); 3],
+  chance: market.Chance,
+) {
+  groups = drawn.map(((customers, first, rest)) => Group {
+    name: "Group",
+    customers,
+    values: [
+      Tier { up_to_gb: 1, per_gb: Money.units(20 + first) },
+      Tier { up_to_gb: 3, per_gb: Money.units(1 + rest) },
+    ],
+  })
+
+  scenarios: List<Variation> = [Variation { name: "Dear data", chance, cost_per_gb: 0.06 }]
+  built = Market { top_up: 0.01, cost_per_gb: 0, groups, scenarios }
+  best = best_prices(built, [1, 3])
+  expect best.expected_margin == model.expected_margin(built, best.menu)
+  expect model.menus(built, [1, 3]).all(menu => {
+    model.expected_margin(built, menu) <= best.expected_margin
+      or model.first_shortfall(built, menu) is not none
+  })
 }

@@ -135,6 +135,23 @@ pub fn WideMarket.build(self) -> Market {
   built
 }
 
+pub data WideVariation {
+  chance: Int where 1 <= it <= 33,
+  values_percent: ValuesPercent?,
+  rival: (Gb, Amount)?,
+  cost_per_gb: Amount?,
+}
+
+pub fn WideVariation.build(self, name: Str) -> Variation {
+  Variation {
+    name,
+    chance: @chance,
+    values_percent: @values_percent else 100,
+    rivals: @rival.map(((gb, price)) => List.filled(1, Rival { name: "{name} rival", gb, price })),
+    cost_per_gb: @cost_per_gb,
+  }
+}
+
 pub data SmallScope { add: Few?, keep: Keep }
 
 pub fn SmallScope.build(self) -> Scope { Scope { add: @add else 0, keep: @keep } }

@@ -177,3 +177,22 @@ test "one group can be worth a new bundle in each scenario" {
   best = best_menu(Study(market), Scope { add: 2, keep: :nothing })
   expect best.menu == [Bundle { gb: 1, price: 4 }, Bundle { gb: 4, price: 10 }]
 }
+
+// The second gigabyte is worth selling at one cost, and not at the other. Each bundle could win the
+// group from the other by a cut of one top-up, and there are ten billion such cuts to make.
+test "scenarios that disagree on which bundle to sell don't make the search creep" {
+  values: List<Tier> = [
+    Tier { up_to_gb: 1, per_gb: 1_000_000_000 },
+    Tier { up_to_gb: 2, per_gb: 300_000_000 },
+  ]
+
+  market = Market {
+    top_up: 0.01,
+    cost_per_gb: 0,
+    groups: [Group { name: "All", customers: 1, values }],
+    scenarios: [Variation { name: "Dear data", chance: 40, cost_per_gb: 600_000_000 }],
+  }
+
+  best = best_menu(Study(market), Scope { add: 2, keep: :sizes })
+  expect best.menu == [Bundle { gb: 2, price: 1_300_000_000 }]
+}

@@ -65,6 +65,7 @@ spec fn Appraisals.caps(
   ceiling: Money,
   appraisal: Appraisal,
   ranges: [PriceRange],
+  gaps: [Gap],
   bought: Size?,
   surplus: Money,
   at: Int,
@@ -75,6 +76,9 @@ spec fn Appraisals.caps(
   limit < ranges[at].low.units
     or price < ranges[at].low.units
     or price - @costs[at].units <= ceiling.units
+    or (bought is some(held) and held < ranges.size and any gap in gaps {
+      gap.from == at and gap.to == held and -gap.most.units > limit - ranges[held].high.units
+    })
 }
 
 proof fn rounding_keeps_multiples(multiple: Int, limit: Int, step: Int) {
@@ -86,6 +90,7 @@ proof fn ceiling_holds(
   appraisals: Appraisals,
   appraisal: Appraisal,
   ranges: [PriceRange],
+  gaps: [Gap],
   bought: Size?,
   surplus: Money,
   ceiling: Money,
@@ -95,10 +100,10 @@ proof fn ceiling_holds(
   require appraisal.has_at_top(ranges, bought, surplus)
   require bought is not none or ceiling >= 0
   require every at in 0..ranges.size {
-    appraisals.caps(ceiling, appraisal, ranges, bought, surplus, at)
+    appraisals.caps(ceiling, appraisal, ranges, gaps, bought, surplus, at)
   }
 
-  require is_legal(menu, appraisals.market.top_up), is_within(menu, ranges), menu.size <= 1 << 48
+  require fits(menu, appraisals.market.top_up, ranges, gaps), menu.size <= 1 << 48
   claim margin_from(appraisals.market, menu, appraisal.group) <= ceiling.units
 
   market = appraisals.market
@@ -109,7 +114,7 @@ proof fn ceiling_holds(
     if bought is some(held) { prove menu[held].price <= ranges[held].high }
     prove menu[at].price.units <= limit
     rounding_keeps_multiples(menu[at].price.units, limit, market.top_up.units)
-    prove appraisals.caps(ceiling, appraisal, ranges, bought, surplus, at)
+    prove appraisals.caps(ceiling, appraisal, ranges, gaps, bought, surplus, at)
   } else {
     if bought is some(held) { prove menu[held].price <= ranges[held].high }
     prove bought is none
@@ -131,6 +136,7 @@ proof fn halves_cover(
   whole: [PriceRange],
   cheaper: [PriceRange],
   dearer: [PriceRange],
+  gaps: [Gap],
   at: Int,
   margin: Int,
 ) {
@@ -142,6 +148,7 @@ proof fn halves_cover(
   require cheaper[at].gb == whole[at].gb, dearer[at].gb == whole[at].gb
   require cheaper[at].low == whole[at].low, dearer[at].high == whole[at].high
   require dearer[at].low.units == cheaper[at].high.units + 1
-  require none_earns_more(study, cheaper, margin), none_earns_more(study, dearer, margin)
-  claim none_earns_more(study, whole, margin)
+  require none_earns_more(study, cheaper, gaps, margin),
+    none_earns_more(study, dearer, gaps, margin)
+  claim none_earns_more(study, whole, gaps, margin)
 }
