@@ -108,6 +108,9 @@ pub fn Group.value(self, gb: Gigabytes) -> BundleAmount {
   }
 
   prove every nth in counted + 1..gb + 1 { value_of_nth(@values, nth) == 0 }
+
+  // The division would slow a long menu's forecast by a fifth.
+  if @values_percent == 100 { return total }
   Money.units(total.units * @values_percent / 100)
 }
 

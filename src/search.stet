@@ -86,8 +86,8 @@ pub fn best_menu(study: Study, scope: Scope) -> Proposal {
     allowed_menu_completes(study.market, scope, slots, other)
   }
 
-  today = study.outcome(study.market.bundles)
-  var best = Proposal { menu: today.menu, expected_margin: today.expected_margin }
+  todays_margin = study.scenarios.sum(scenario => scenario.todays_margin * scenario.chance)
+  var best = Proposal { menu: study.market.bundles, expected_margin: todays_margin }
   var chosen = List<PriceRange>()
   for count in 0..min(free_choices(study, scope, slots), slots.size) + 1 {
     invariant is_allowed(study, scope, best.menu)
