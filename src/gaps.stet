@@ -41,11 +41,39 @@ pub fn are_contradictory(gaps: [Gap], bundles: Size, start: Size, top_up: TopUp)
   var most = List.filled(bundles, money.max_price)
   most[start] = 0
   while most[start] >= 0 {
+    invariant bounds_prices(most, gaps, bundles, start, top_up)
+
     before = copy most
-    for gap in gaps { most[gap.to] = min(most[gap.to], most[gap.from] + gap.most) }
-    for at in reverse 1..bundles { most[at - 1] = min(most[at - 1], most[at] - top_up) }
+    for gap in gaps {
+      invariant bounds_prices(most, gaps, bundles, start, top_up)
+
+      most[gap.to] = min(most[gap.to], most[gap.from] + gap.most)
+    }
+
+    for at in reverse 1..bundles {
+      invariant bounds_prices(most, gaps, bundles, start, top_up)
+
+      most[at - 1] = min(most[at - 1], most[at] - top_up)
+    }
+
     if most == before { return false }
   }
 
   true
+}
+
+spec fn bounds_prices(
+  most: [Money],
+  gaps: [Gap],
+  bundles: Size,
+  start: Size,
+  top_up: TopUp,
+) -> Bool {
+  start < bundles == most.size and every menu: List<Bundle> {
+    if menu.size == bundles and is_legal(menu, top_up) and has_gaps(menu, gaps) {
+      every at in 0..bundles {
+        menu[at].price.units - menu[start].price.units <= most[at].units
+      }
+    }
+  }
 }

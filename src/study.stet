@@ -133,6 +133,13 @@ pub fn Study.first_shortfall(self, outcome: Outcome) -> Size? {
   none
 }
 
+pub spec fn has_buyers(outcome: Outcome, at: Int) -> Bool {
+  any forecast in outcome.forecasts { 0 <= at < forecast.buyers.size and forecast.buyers[at] != 0 }
+}
+
+// Whether anyone buys the bundle at this position, in any scenario.
 pub fn Outcome.is_sold(self, at: Size) -> Bool {
+  claim result == has_buyers(self, at)
+
   @forecasts.any(forecast => forecast.buyers[at] != 0)
 }

@@ -3,7 +3,7 @@ import ./demand { Choice, Forecast, choose }
 import ./market { Bundle, Group, Market }
 import ./menu { is_legal }
 import ./money { Expected, Money, Price }
-import ./study { Outcome, Study, expected_margin, is_first_shortfall, is_outcome_for }
+import ./study { Outcome, Study, expected_margin, has_buyers, is_first_shortfall, is_outcome_for }
 
 part proofs/temptation
 
@@ -266,15 +266,26 @@ fn list_departures(
         == (i < group and to == after[i].choice and to != before[i].choice)
     }
 
+    invariant names_only_buyers(market, outcome.menu, at, departures)
+    invariant every departure in departures {
+      has_right_fallback(study, market, outcome.menu, at, raised.menu[at].price, departure)
+    }
+
     to = after[group].choice
     if to == decision.choice { continue }
+    prove is_buyer(market, outcome.menu, market.groups[group], at)
     fallback = if to is :ours(other) and not outcome.is_sold(other) {
       find_fallback(study, market, outcome, at, market.groups[group])
     } else {
       none
     }
 
-    departures.push(Departure { group, to, fallback })
+    departure = Departure { group, to, fallback }
+    prove has_right_fallback(study, market, outcome.menu, at, raised.menu[at].price, departure) by {
+      if to is :ours(other) { sells_if_it_has_buyers(study, outcome, other) }
+    }
+
+    departures.push(departure)
   }
 
   departures

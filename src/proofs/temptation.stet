@@ -127,6 +127,12 @@ proof fn first_to_leave_in(market: Market, menu: List<Bundle>, at: Int, limit: P
   }
 }
 
+proof fn sells_if_it_has_buyers(study: Study, outcome: Outcome, at: Int) {
+  require is_outcome_for(study, outcome), sizes_rise(outcome.menu)
+  require 0 <= at < outcome.menu.size <= 1 << 48
+  claim has_buyers(outcome, at) == sells(study, outcome.menu, outcome.menu[at].gb)
+}
+
 // `offered` is `raised`, with each bundle that nobody buys from `menu` priced out of reach.
 spec fn is_withdrawal(
   study: Study,
