@@ -44,18 +44,8 @@ pub fn are_contradictory(gaps: [Gap], bundles: Size, start: Size, top_up: TopUp)
     invariant bounds_prices(most, gaps, bundles, start, top_up)
 
     before = copy most
-    for gap in gaps {
-      invariant bounds_prices(most, gaps, bundles, start, top_up)
-
-      most[gap.to] = min(most[gap.to], most[gap.from] + gap.most)
-    }
-
-    for at in reverse 1..bundles {
-      invariant bounds_prices(most, gaps, bundles, start, top_up)
-
-      most[at - 1] = min(most[at - 1], most[at] - top_up)
-    }
-
+    for gap in gaps { most[gap.to] = min(most[gap.to], most[gap.from] + gap.most) }
+    for at in reverse 1..bundles { most[at - 1] = min(most[at - 1], most[at] - top_up) }
     if most == before { return false }
   }
 

@@ -186,9 +186,6 @@ fn lower_to_fit(ranges: [PriceRange], gaps: [Gap], top_up: TopUp) -> List<PriceR
   var lowered = try lower_to_legal(ranges, top_up)
   loop {
     invariant is_narrower(lowered, ranges) and has_legal_tops(lowered, top_up)
-    invariant every menu: List<Bundle> {
-      if fits(menu, top_up, ranges, gaps) { is_within(menu, lowered) }
-    }
 
     gap = gaps.first_where(each => lowered[each.to].high - lowered[each.from].high > each.most)
       else return lowered

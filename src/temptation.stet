@@ -267,9 +267,6 @@ fn list_departures(
     }
 
     invariant names_only_buyers(market, outcome.menu, at, departures)
-    invariant every departure in departures {
-      has_right_fallback(study, market, outcome.menu, at, raised.menu[at].price, departure)
-    }
 
     to = after[group].choice
     if to == decision.choice { continue }

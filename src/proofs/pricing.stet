@@ -110,6 +110,9 @@ proof fn ceiling_holds(
   if demand.choose(market, menu, appraisal.group).choice is :ours(at) {
     prove margin_from(market, menu, appraisal.group)
       == menu[at].price.units - appraisals.costs[at].units
+
+    // The bundle beats what the group could have at the top prices, so its price is within the
+    // limit that `caps` covers. The prover can also find these steps alone.
     limit = appraisal.values[at].units - surplus.units - Int(bought is some(held) and at < held)
     if bought is some(held) { prove menu[held].price <= ranges[held].high }
     prove menu[at].price.units <= limit

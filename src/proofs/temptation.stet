@@ -87,8 +87,6 @@ proof fn first_to_leave(study: Study, menu: List<Bundle>, at: Int, limit: Price)
         and limit.units % study.market.top_up.units == 0
         and loses_a_buyer(scenario.market, menu, at, limit)
     }
-  } by {
-    first_to_leave_in(scenario.market, menu, at, limit)
   }
 
   prove every scenario in study.scenarios {
