@@ -4,6 +4,7 @@ Prices a menu of prepaid data bundles for the highest margin, allowing for custo
     tmp/bundles examples/market.json                         # add a bundle, and reprice the others
     tmp/bundles examples/market.json --keep prices           # add a bundle, and leave the others alone
     tmp/bundles examples/market.json --add 2 --keep nothing  # redesign the menu, with up to two more
+    tmp/bundles examples/scenarios.json                      # price for three scenarios at once
 
 `--add N` is how many more bundles than today's the menu may have (1 by default). `--keep` is what stays as it is in today's bundles: `prices` (and sizes), `sizes` (the default) or `nothing`. The first command prints today's menu, and then:
 
@@ -62,13 +63,57 @@ It's JSON, as in [examples/market.json](examples/market.json). Pass `-` to read 
 | `sizes` | Optional. The sizes that a new bundle may have, such as `[1, 3, 5, 10]`. By default, every size up to the highest `up_to_gb`. |
 | `rivals` | Optional. Rival offers, each with `name`, `gb` and `price`. |
 | `groups` | Customer groups, each with `name`, `customers` and `values`. |
+| `scenarios` | Optional. Other ways that the market may turn out, as [below](#scenarios). |
 
 `values` says what each extra gigabyte is worth to one customer. With `[{"up_to_gb": 2, "per_gb": 3.60}, {"up_to_gb": 4, "per_gb": 0.50}]`, the first two are worth 3.60 each, the next two 0.50 each, and any more nothing. A customer buys at most one offer, and values a rival's gigabyte as much as ours. On a tie they take our bundle, and the larger of two.
 
 Sizes are whole gigabytes, up to 10,000. Amounts have at most two decimal places, and go up to a billion (our own prices to 10^14). A group has from 1 to ten billion customers.
 
+## Scenarios
+Values are estimates, and a menu that's best for one guess can do badly if that's a little off. To price for several guesses at once, list `scenarios`, as [examples/scenarios.json](examples/scenarios.json) does. Each is a variation of the market:
+
+| Field | Meaning |
+|-|-|
+| `name` | Its own name, ignoring case and surrounding spaces. It can't be "Estimate" or "Expected". |
+| `chance` | A whole percentage, at least 1. Together they come to at most 99. |
+| `values_percent` | Optional, whole, from 1 to 200. Each offer's worth to each group becomes this percentage of it, rounded down to 0.01. |
+| `rivals` | Optional. Replaces the whole list, even if it's empty. |
+| `cost_per_gb` | Optional. Replaces ours. |
+
+The market as written is the first scenario, "Estimate", and has the remaining chance. One menu serves them all. It's only allowed if, in each scenario, it earns at least what today's menu would earn there. The best has the greatest expected margin, which is its margin in each scenario, weighted by chance. The report's first three sections show Estimate, and for the example it goes on:
+
+```text
+Margin in each scenario
+  Scenario       Chance       Today   Best menu        Gain
+  Estimate          60%  524,400.00  862,000.00  337,600.00
+  Tight budgets     25%  284,400.00  862,000.00  577,600.00
+  Price war         15%  416,400.00  862,000.00  445,600.00
+  Expected         100%  448,200.00  862,000.00  413,800.00
+
+Who buys what in each scenario
+  Group         Estimate   Tight budgets  Price war
+  Texters       our 2 GB   our 2 GB       our 2 GB
+  Students      our 8 GB   our 8 GB       our 8 GB
+  Commuters     our 8 GB   our 8 GB       our 8 GB
+  Streamers     our 20 GB  our 20 GB      our 20 GB
+  Spare phones  nothing    nothing        nothing
+
+What keeps each price from rising
+  2 GB at 6.50: at 7.00, the expected margin would fall by 40,000.00.
+    Tight budgets: Texters (40,000) would buy nothing.
+  8 GB at 13.00: at 13.50, the expected margin would fall by 30,790.00.
+    Tight budgets: Commuters (18,000) would trade down to our 2 GB.
+    Price war: Commuters (18,000) would switch to Zip's 6 GB.
+  20 GB at 29.00: at 29.50, the expected margin would fall by 26,685.00.
+    Price war: Streamers (9,000) would switch to Orbit's 30 GB.
+
+The best menu earns an expected 862,000.00, which is 413,800.00 more than today's.
+```
+
+A temptation is at the lowest price that would lose a buyer in any scenario. If that rise wouldn't lower the expected margin, but a scenario would earn less than today, the line names the first such scenario. "Nobody buys" means nobody in any scenario, so a new bundle may have no customers in Estimate. Each expected amount is rounded from its exact value, with halves away from zero, so the printed ones may not add up to the cent.
+
 ## How long it takes
-The search is exact, so its time grows steeply with `--add`, and also with the number of groups and of bundles to reprice. With `--keep nothing`, each of today's bundles counts like an added one, up to one for each group. If it's slow, list fewer `sizes` or lower `--add`. These were timed with 50 sizes:
+The search is exact, so its time grows steeply with `--add`, and also with the number of groups and of bundles to reprice. With `--keep nothing`, each of today's bundles counts like an added one, up to one for each group in each scenario. If it's slow, list fewer `sizes` or lower `--add`. These were timed with 50 sizes:
 
 | Groups | Bundles today | `--add` | `--keep` | Time |
 |-:|-:|-:|-|-:|
@@ -81,27 +126,36 @@ The search is exact, so its time grows steeply with `--add`, and also with the n
 | 5 | 8 | 1 | nothing | 14 s |
 | 8 | 6 | 1 | nothing | stopped after 150 s |
 
+Each scenario slows the search about as much as listing all of the groups again would. That's more than in proportion, and much more on a long menu. With few groups, scenarios also raise the number of new bundles that could sell, so a high `--add` or `--keep nothing` has more sets of sizes to try. These were timed on other markets, with 50 sizes and `--keep sizes`, by how many scenarios the file lists:
+
+| Groups | Bundles today | `--add` | None | 2 | 9 | 99 |
+|-:|-:|-:|-:|-:|-:|-:|
+| 20 | 4 | 1 | 0.03 s | 0.1 s | 0.4 s | 7 s |
+| 20 | 4 | 2 | 0.5 s | 3 s | 10 s | not timed |
+| 30 | 10 | 1 | 6 s | 40 s | not timed | not timed |
+
 ## What's proved
-For every market, whenever the program gives an answer:
-- What a bundle is worth to a group, what it costs us, and the sizes that a new one may have, listed or by default, are as the table of fields says.
-- No group is assigned an offer when another single offer, or buying nothing, would leave it better off. Buying several bundles isn't considered. Ties go as NOTES.md says.
-- Every customer is counted exactly once, under what their group chose: one of our bundles, the rivals or nothing.
+For every market, whenever the program gives an answer (a market without scenarios has just Estimate):
+- What a bundle is worth to a group, what it costs us, the sizes that a new one may have, listed or by default, and each scenario's chance, values, rivals and cost are as the tables of fields say.
+- In each scenario, no group is assigned an offer when another single offer, or buying nothing, would leave it better off. Buying several bundles isn't considered. Ties go as NOTES.md says.
+- In each scenario, every customer is counted exactly once, under what their group chose: one of our bundles, the rivals or nothing.
 - The menu that the search finds has prices that are whole multiples of the top-up, a larger bundle always costs more, and it stays within `--add`, `--keep` and `sizes`.
-- No other such menu earns more, so it never earns less than today's. The best menu only differs from today's if it earns more, and then no such menu with fewer bundles earns as much.
-- Somebody buys each bundle of a new size.
-- Each bundle of the best menu has a temptation exactly if somebody buys it. Its price is the lowest whole number of top-ups above the bundle's at which any group would choose differently.
-- The groups that a temptation names are exactly those that would, each once and each a buyer of that bundle. Their new choices and the change in margin are right.
-- A group that's named gets a second price and choice exactly if it would go to a bundle that nobody buys. With all such bundles off the menu, it would make that choice at that price, and would stay at every lower whole number of top-ups. That price is a whole number of top-ups, and never below the temptation's.
+- In no scenario does it earn less than today's menu would there.
+- No other menu that meets those two rules has a greater expected margin, compared exactly. The best menu only differs from today's if its expected margin is greater, and then no such menu with fewer bundles has as much.
+- Somebody buys each bundle of a new size, in at least one scenario.
+- Each bundle of the best menu has a temptation exactly if somebody buys it. Its price is the lowest whole number of top-ups above the bundle's at which any group would choose differently, in any scenario.
+- In each scenario, the groups that a temptation names are exactly those that would, each once and each a buyer of that bundle. Their new choices, the change in expected margin and the first scenario that would earn less than today are right.
+- A group that's named gets a second price and choice exactly if it would go to a bundle that nobody buys in any scenario. With all such bundles off the menu, it would make that choice at that price in its own scenario, and would stay at every lower whole number of top-ups. That price is a whole number of top-ups, and never below the temptation's.
 - The report is written from those results, for the market that was read and the options that were given.
 
 The proofs start from the market once it's been read, and stop before the results are put into words.
 
-**Checked on every run:** after the search, any bundle that nobody buys has its price moved back toward today's. The program stops if that breaks a rule or changes the margin.
+**Checked on every run:** after the search, any bundle that nobody buys has its price moved back toward today's. The program stops if that breaks a rule, changes the expected margin or leaves a scenario earning less than today.
 
 **Only tested:**
-- That the program always gives an answer. It's run on drawn markets of up to six sizes with any amounts, and on a few large ones.
-- The report's text, including that the line about unsold bundles is printed where it's due. Each drawn market's report is read back, and every line is checked against a slow model. For small markets, the model also tries every menu.
+- That the program always gives an answer. It's run on drawn markets of up to six sizes with any amounts and up to three scenarios, and on a few large ones.
+- The report's text, including the rounding of expected amounts, which reason a temptation gives, and that the line about unsold bundles is printed where it's due. Each drawn market's report is read back, and every line is checked against a slow model. For small markets, the model also tries every menu.
 - That moving an unsold bundle's price changes no purchase, and ends as near to today's price as it can. For small markets, it's compared with every other price.
 - Reading the file and the options, the exit codes, and the warning about a slow search.
 
-If several menus earn the most and have equally few bundles, nothing fixes which of them is printed, unless one is today's.
+If several menus have the greatest expected margin and have equally few bundles, nothing fixes which of them is printed, unless one is today's.

@@ -7,6 +7,8 @@ import ./samples { SmallMarket, SmallScenarios, SmallScope, WideMarket, WideVari
 
 const example: [u8] = embed "../examples/market.json"
 const example_report: [u8] = embed "../examples/market.txt"
+const scenarios_example: [u8] = embed "../examples/scenarios.json"
+const scenarios_report: [u8] = embed "../examples/scenarios.txt"
 
 fn with_tool(scene: fn()) {
   scenarios.run(main, autostart: false, files: [("market.json", example)], scene)
@@ -25,6 +27,13 @@ test "the example gives its report, from a file or from standard input" with sce
   with_tool(() => {
     expect run_command("market.json") == expected
     expect run_command("-", input: example) == expected
+  })
+}
+
+test "the example with scenarios gives its report" with scenarios {
+  with_tool(() => {
+    expect run_command("-", input: scenarios_example)
+      == CommandResult { stdout: scenarios_report.utf8_lossy() }
   })
 }
 

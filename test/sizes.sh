@@ -70,3 +70,18 @@ END
 "$PROGRAM" wide.json --add 3 > out 2> err
 expect_line "earns 600.00,"
 grep -qF "over 100,000 sets of sizes" err
+
+# The most scenarios, at the largest amounts. 10,000 GB is worth 10^13 in the estimate, and twice
+# that in the others, which each have their own cost. It's best to sell only in those.
+awk 'BEGIN {
+  printf "{\"top_up\": 0.01, \"cost_per_gb\": 0, \"sizes\": [1, 9999, 10000], \"groups\": ["
+  printf "{\"name\": \"A\", \"customers\": 10000000000,"
+  print "\"values\": [{\"up_to_gb\": 10000, \"per_gb\": 1000000000}]}], \"scenarios\": ["
+  for (i = 1; i <= 99; i++) {
+    printf "%s{\"name\": \"Scenario %d\", \"chance\": 1,", (i > 1 ? "," : ""), i
+    printf "\"values_percent\": 200, \"cost_per_gb\": %d}\n", i
+  }
+  print "]}"
+}' > scenarios.json
+"$PROGRAM" scenarios.json > out
+expect_line "earns an expected 197,999,995,050,000,000,000,000.00,"
