@@ -17,6 +17,8 @@ Rules 1, 4, 6, 7 and 8 hold in each scenario. Here and below, "nobody buys" mean
 8. That line is what the group would really do without them, and at no lower price would it leave.
 9. In no scenario does the printed menu earn less than today's would there. A menu that would isn't
    allowed.
+10. With `--max-change`, no price of one of today's sizes moves by more than the limit, whether or
+    not anybody buys it. A menu on which one would isn't allowed, so rule 5 is about the others.
 
 ## Other rules
 - A customer buys at most one offer, so a large bundle may be priced above a few small ones.
@@ -29,7 +31,13 @@ Rules 1, 4, 6, 7 and 8 hold in each scenario. Here and below, "nobody buys" mean
   bundles. Among those, any may be printed.
 - A bundle that has to stay but is best not sold gets the price nearest to today's at which nobody
   buys it and the menu's rules hold.
-- No bundle is free. One may be sold below its cost, if that's part of the best menu.
+- No bundle is free, even with `--max-change 100`. One may be sold below its cost, if that's part of
+  the best menu.
+- The limit of `--max-change` is exact, and is never rounded outward to a top-up. With top-ups of
+  1.00, 15% lets a bundle at 10.00 cost from 9.00 to 11.00.
+- A price is "capped" exactly if one more top-up would pass that limit. That's so even if nobody buys
+  the bundle, if the price is still today's, or if something else also holds it down. With
+  `--keep prices` it's "kept", and never "capped".
 - With `--keep nothing`, today's sizes may still be used, even if `sizes` leaves them out.
 - A file is refused if today's menu breaks rule 2 or 3, if it has no groups or an unknown field, or
   if two groups' names differ only in case or in the spaces around them.
@@ -37,7 +45,8 @@ Rules 1, 4, 6, 7 and 8 hold in each scenario. Here and below, "nobody buys" mean
   A null in a scenario is refused, since it could mean either "no rivals" or "the same rivals".
 - A temptation gives the change in expected margin, unless the rise wouldn't lose any and isn't
   allowed. Then it says why: first that the bundle would cost as much as the next larger one, or
-  else the first scenario that would earn less than today, which may be Estimate.
+  else the first scenario that would earn less than today, which may be Estimate. The limit of
+  `--max-change` is never the reason that's given, so a capped price's margin may "rise".
 - Wording goes by exact amounts, so an expected margin can "fall by 0.00", and the best menu can
   earn "0.00 more than today's". No amount is printed as -0.00.
 - A bundle that nobody buys counts as a temptation. Each group that would go to one gets rule 7's
