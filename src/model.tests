@@ -121,6 +121,13 @@ pub fn new_sizes(market: Market) -> List<Int> {
   List.filled_by(ends.max() else 0, i => i + 1)
 }
 
+// One of today's sizes may cost at most N% more than it does today, and at most N% less.
+pub fn is_within_limit(market: Market, scope: Scope, gb: Int, price: Int) -> Bool {
+  percent = scope.max_change else return true
+  today = market.bundles.first_where(bundle => bundle.gb == gb)?.price.units else return true
+  100 * (price - today) <= percent * today and 100 * (today - price) <= percent * today
+}
+
 pub fn is_in_scope(market: Market, scope: Scope, menu: [Bundle]) -> Bool {
   todays_sizes = market.bundles.map(bundle => bundle.gb)
   addable = new_sizes(market)
@@ -131,6 +138,7 @@ pub fn is_in_scope(market: Market, scope: Scope, menu: [Bundle]) -> Bool {
   }
 
   keeps_enough
+    and menu.all(bundle => is_within_limit(market, scope, bundle.gb, bundle.price.units))
     and menu.size <= market.bundles.size + scope.add
     and menu.all(bundle => addable.has(bundle.gb) or todays_sizes.has(bundle.gb))
 }

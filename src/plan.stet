@@ -1,4 +1,5 @@
 // Puts together all that the report says.
+import ./limit
 import ./market { Bundle, Market }
 import ./menu { find_flaw, is_legal }
 import ./search { Scope, is_allowed, is_in_scope }
@@ -19,6 +20,15 @@ pub fn make(study: Study, scope: Scope) -> Plan {
   claim every other: List<Bundle> {
     if is_allowed(study, scope, other) {
       expected_margin(study, other) <= result.best.expected_margin
+    }
+  }
+
+  // No price that the analyst has to get approved moves by more than the limit.
+  claim every bundle in result.best.menu {
+    every today in study.market.bundles {
+      if bundle.gb == today.gb and scope.max_change is some(percent) {
+        100 * (bundle.price.units - today.price.units).abs() <= percent * today.price.units
+      }
     }
   }
 
@@ -78,4 +88,5 @@ fn is_fair_repricing(market: Market, scope: Scope, before: [Bundle], after: [Bun
   find_flaw(after, market.top_up) is none
     and after.map(bundle => bundle.gb) == before.map(bundle => bundle.gb)
     and (scope.keep is not :prices or market.bundles.all(today => after.has(today)))
+    and limit.allows(after, market.bundles, scope.max_change)
 }

@@ -1,5 +1,6 @@
 // Markets for tests. In a small one the numbers are few and close together, so that ties are
 // common.
+import ./limit { Percent }
 import ./market {
   Bundle, Customers, Gigabytes, Group, Market, Rival, Tier, ValuesPercent, Variation,
 }
@@ -155,6 +156,10 @@ pub fn WideVariation.build(self, name: Str) -> Variation {
 pub data SmallScope { add: Few?, keep: Keep }
 
 pub fn SmallScope.build(self) -> Scope { Scope { add: @add else 0, keep: @keep } }
+
+pub fn SmallScope.limited_to(self, max_change: Percent) -> Scope {
+  Scope { ..@build(), max_change }
+}
 
 // A group that puts the same value on each gigabyte, up to a limit.
 pub fn flat_group(name: Str, customers: Int, per_gb: Money, up_to_gb: Int) -> Group {

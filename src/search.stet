@@ -1,9 +1,10 @@
 // Finds the menu with the greatest expected margin, by pricing every set of sizes that the analyst
 // allows.
 import ./demand { total_margin }
+import ./limit { Percent, is_within_limit }
 import ./market { Bundle, Gigabytes, Group, Market, max_gigabytes }
 import ./menu { is_legal }
-import ./money
+import ./money { Price }
 import ./pricing { PriceRange, Proposal }
 import ./study { Study, expected_margin, is_safe }
 
@@ -12,8 +13,9 @@ part proofs/search
 // What stays as it is in today's bundles: their sizes and prices, just their sizes, or nothing.
 pub type Keep = prices | sizes | nothing
 
-// The menu may have up to `add` more bundles than today's.
-pub data Scope { add: Count, keep: Keep }
+// The menu may have up to `add` more bundles than today's. The price of one of today's sizes may
+// move by up to `max_change`, or by any amount if that's none.
+pub data Scope { add: Count, keep: Keep, max_change: Percent? = none }
 
 pub type Count = Int where 0 <= it <= max_gigabytes
 
@@ -25,6 +27,7 @@ pub spec fn is_allowed(study: Study, scope: Scope, menu: [Bundle]) -> Bool {
 pub spec fn is_in_scope(market: Market, scope: Scope, menu: [Bundle]) -> Bool {
   is_legal(menu, market.top_up)
     and menu.size <= market.bundles.size + scope.add
+    and is_within_limit(menu, market.bundles, scope.max_change)
     and (every bundle in menu {
       market.may_add(bundle.gb) or has_size(market.bundles, bundle.gb)
     })
@@ -77,7 +80,7 @@ pub fn best_menu(study: Study, scope: Scope) -> Proposal {
     or (result.expected_margin > expected_margin(study, study.market.bundles)
       and smaller_menus_earn_less(study, scope, result.menu.size, result.expected_margin))
 
-  slots = list_slots(study.market, scope.keep)
+  slots = list_slots(study.market, scope)
   prove every other: List<Bundle> {
     if is_allowed(study, scope, other) {
       extends(other, [], slots, other.size - required_count(slots))
@@ -127,46 +130,59 @@ fn free_choices(study: Study, scope: Scope, slots: [Slot]) -> Int {
 fn possible_purchases(study: Study) -> Int { study.market.groups.size * study.scenarios.size }
 
 // Whether `best_menu` would price more sets of sizes than this.
-pub fn has_more_sets_than(study: Study, scope: Scope, limit: u32) -> Bool {
-  slots = list_slots(study.market, scope.keep)
+pub fn has_more_sets_than(study: Study, scope: Scope, most: u32) -> Bool {
+  slots = list_slots(study.market, scope)
   optional = slots.count(slot => not slot.is_required)
   var total = 0, of_this_count = 1
   for count in 0..=min(free_choices(study, scope, slots), optional) {
     total += of_this_count
-    if total > limit { return true }
+    if total > most { return true }
     of_this_count = of_this_count * (optional - count) / (count + 1)
   }
 
   false
 }
 
-fn list_slots(market: Market, keep: Keep) -> List<Slot> {
-  claim lists_slots(market, keep, result, max_gigabytes + 1)
+fn list_slots(market: Market, scope: Scope) -> List<Slot> {
+  claim lists_slots(market, scope, result, max_gigabytes + 1)
 
   var slots = List<Slot>()
   for gb in 1..max_gigabytes + 1 {
-    if slot_for(market, keep, gb) is some(slot) { slots.push(slot) }
+    if slot_for(market, scope, gb) is some(slot) { slots.push(slot) }
   }
 
   slots
 }
 
-fn slot_for(market: Market, keep: Keep, gb: Gigabytes) -> Slot? {
+fn slot_for(market: Market, scope: Scope, gb: Gigabytes) -> Slot? {
   claim if result is some(slot) { slot.range.gb == gb }
 
   any_price = PriceRange { gb, low: 0.01, high: money.max_price }
-  optional = Slot { range: any_price, is_required: false }
   today = market.bundles.first_where(bundle => bundle.gb == gb) else {
-    return if market.may_add(gb) { optional } else { none }
+    return if market.may_add(gb) { Slot { range: any_price, is_required: false } } else { none }
   }
 
-  match keep {
+  range = if scope.max_change is some(percent) { prices_near(today, percent) } else { any_price }
+  match scope.keep {
     :prices => Slot {
       range: PriceRange { gb, low: today.price, high: today.price },
       is_required: true,
     }
-    :sizes => Slot { range: any_price, is_required: true }
-    :nothing => optional
+    :sizes => Slot { range, is_required: true }
+    :nothing => Slot { range, is_required: false }
+  }
+}
+
+fn prices_near(today: Bundle, max_change: Percent) -> PriceRange {
+  claim result.gb == today.gb and every price: Price {
+    (result.low <= price <= result.high) == limit.is_near(today.price, price.units, max_change)
+  }
+
+  move = limit.largest_move(today.price, max_change)
+  PriceRange {
+    gb: today.gb,
+    low: max(today.price - move, 0.01),
+    high: min(today.price + move, money.max_price),
   }
 }
 

@@ -58,7 +58,8 @@ test "the sizes that are tried are today's, and those that the model would add" 
 ) {
   market = small.build()
   expected = model.new_sizes(market) + market.bundles.map(bundle => Int(bundle.gb))
-  expect Set.of(list_slots(market, keep).map(slot => Int(slot.range.gb))) == Set.of(expected)
+  slots = list_slots(market, Scope { add: 0, keep })
+  expect Set.of(slots.map(slot => Int(slot.range.gb))) == Set.of(expected)
 }
 
 fn a_group_for_each_size(sizes: Int) -> Market {
@@ -147,6 +148,66 @@ test "nor does one across several scenarios" (
   scope: SmallScope,
 ) {
   expect_best_of_all(scenarios.add_to(small.build()), scope.build())
+}
+
+test "nor does one within a limit on how far today's prices move" (
+  small: SmallMarket,
+  scope: SmallScope,
+  max_change: Percent,
+) {
+  expect_best_of_all(small.build(), scope.limited_to(max_change))
+}
+
+test "nor does one with both scenarios and a limit" (
+  small: SmallMarket,
+  scenarios: SmallScenarios,
+  scope: SmallScope,
+  max_change: Percent,
+) {
+  expect_best_of_all(scenarios.add_to(small.build()), scope.limited_to(max_change))
+}
+
+// The best price for a bundle of 5 GB, which costs 10.00 today.
+fn limited_price(groups: [Group], max_change: Percent) -> Money {
+  market = Market { top_up: 1, cost_per_gb: 0, bundles: [Bundle { gb: 5, price: 10 }], groups }
+  best_menu(Study(market), Scope { add: 0, keep: :sizes, max_change }).menu[0].price
+}
+
+test "a price rises by exactly the limit, or by the whole top-ups within it" {
+  groups = [flat_group("Keen", 1, 9, 5)]
+  expect [0, 9, 10, 19, 20, 100].map(percent => limited_price(groups, percent))
+    == [10, 10, 11, 11, 12, 20]
+}
+
+test "a price only falls to win a group if the limit reaches that far" {
+  groups = [flat_group("Keen", 1, 2, 5), flat_group("Thrifty", 100, 1.60, 5)]
+  expect [0, 19, 20, 100].map(percent => limited_price(groups, percent)) == [10, 10, 8, 8]
+}
+
+test "a new size isn't limited, though the limit on an old one can change which is best" {
+  scope = Scope { add: 1, keep: :sizes, max_change: 10 }
+  expect best_menu(Study(two_groups(200)), scope).menu
+    == [Bundle { gb: 3, price: 6 }, Bundle { gb: 10, price: 27 }]
+  expect best_menu(Study(two_groups(200)), Scope { ..scope, max_change: 9 }).menu
+    == [Bundle { gb: 2, price: 4 }, Bundle { gb: 10, price: 28 }]
+}
+
+test "a size can be dropped under a limit, but can't come back at another price" {
+  market = Market {
+    top_up: 1,
+    cost_per_gb: 0,
+    bundles: [Bundle { gb: 5, price: 2 }],
+    sizes: [4, 5],
+    groups: [flat_group("Keen", 1, 9, 5)],
+  }
+
+  best = best_menu(Study(market), Scope { add: each(0, 1), keep: :nothing, max_change: 50 })
+  expect best.menu == [Bundle { gb: 4, price: 36 }]
+}
+
+test "the widest limit stops at the lowest and highest prices that there are" {
+  expect prices_near(Bundle { gb: 1, price: money.max_price }, 100)
+    == PriceRange { gb: 1, low: 0.01, high: money.max_price }
 }
 
 test "an unlikely scenario holds a price down, if a higher one would earn less there than today" {

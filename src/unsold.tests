@@ -1,3 +1,4 @@
+import ./limit { Percent }
 import ./model
 import ./samples { SmallMarket, SmallScenarios, SmallScope, flat_group }
 import ./search
@@ -40,6 +41,19 @@ test "settling changes no purchase, and breaks no rule" (
   expect settled.all(bundle => bundle.price < 1)
   if found == market.bundles { expect settled == found }
   expect purchases(market, settled) == purchases(market, found)
+}
+
+test "nor does it take a price past the limit" (
+  small: SmallMarket,
+  scenarios: SmallScenarios,
+  small_scope: SmallScope,
+  max_change: Percent,
+) {
+  market = each(small.build(), scenarios.add_to(small.build()))
+  scope = small_scope.limited_to(max_change)
+  found = search.best_menu(Study(market), scope).menu
+  expect model.is_in_scope(market, scope, settle_prices(Study(market), found))
+  expect_nearest_to_today(market, found)
 }
 
 // Tries every other way to price the unsold bundles that keeps the rules and the purchases.

@@ -20,13 +20,13 @@ spec fn is_in_order(chosen: [PriceRange], slots: [Slot]) -> Bool {
 }
 
 // These are the slots of all the sizes below `end`.
-spec fn lists_slots(market: Market, keep: Keep, slots: [Slot], end: Int) -> Bool {
+spec fn lists_slots(market: Market, scope: Scope, slots: [Slot], end: Int) -> Bool {
   has_rising_slots(slots)
     and (every slot in slots {
-      slot.range.gb < end and slot_for(market, keep, slot.range.gb) == slot
+      slot.range.gb < end and slot_for(market, scope, slot.range.gb) == slot
     })
     and every gb: Gigabytes {
-      if gb < end and slot_for(market, keep, gb) is some(slot) { slots.has(slot) }
+      if gb < end and slot_for(market, scope, gb) is some(slot) { slots.has(slot) }
     }
 }
 
@@ -94,7 +94,7 @@ proof fn completed_menu_pairs_up(menu: [Bundle], from: Int, slots: [Slot], count
 
 proof fn allowed_menu_completes(market: Market, scope: Scope, slots: [Slot], menu: [Bundle]) {
   require is_legal(market.bundles, market.top_up)
-  require lists_slots(market, scope.keep, slots, max_gigabytes + 1)
+  require lists_slots(market, scope, slots, max_gigabytes + 1)
   claim if is_in_scope(market, scope, menu) {
     completes(menu, 0, slots, menu.size - required_count(slots))
   }
@@ -110,7 +110,7 @@ proof fn completed_menu_is_allowed(
   count: Int,
 ) {
   require is_legal(market.bundles, market.top_up), is_legal(menu, market.top_up)
-  require lists_slots(market, scope.keep, slots, max_gigabytes + 1)
+  require lists_slots(market, scope, slots, max_gigabytes + 1)
   require count + required_count(slots) <= market.bundles.size + scope.add
   claim if completes(menu, 0, slots, count) { is_in_scope(market, scope, menu) }
 
@@ -126,7 +126,7 @@ proof fn longer_menu_earns_no_more(
   margin: Int,
 ) {
   require is_legal(study.market.bundles, study.market.top_up), is_allowed(study, scope, menu)
-  require lists_slots(study.market, scope.keep, slots, max_gigabytes + 1), menu.size <= 1 << 48
+  require lists_slots(study.market, scope, slots, max_gigabytes + 1), menu.size <= 1 << 48
   require every other: List<Bundle> {
     if is_allowed(study, scope, other)
         and other.size <= required_count(slots) + possible_purchases(study) {
