@@ -132,8 +132,10 @@ fn check_temptations(market: Market, scope: Scope, menu: [Bundle], lines: [Str])
   var expected: List<Text> = ["What keeps each price from rising"]
   for at, bundle in menu {
     is_kept = scope.keep is :prices and market.bundles.any(today => today.gb == bundle.gb)
-    heading =
-      "  {bundle.gb} GB {if is_kept { "kept at" } else { "at" }} {amount(bundle.price.units)}"
+    is_capped =
+      not model.is_within_limit(market, scope, bundle.gb, bundle.price.units + market.top_up.units)
+    wording = if is_kept { "kept at" } else if is_capped { "capped at" } else { "at" }
+    heading = "  {bundle.gb} GB {wording} {amount(bundle.price.units)}"
     if not model.sells(market, menu, bundle.gb) {
       expected.push("{heading}: nobody buys it.")
       continue
@@ -152,7 +154,7 @@ fn check_temptations(market: Market, scope: Scope, menu: [Bundle], lines: [Str])
     change = model.expected_margin(market, raised) - model.expected_margin(market, menu)
     is_legal = model.is_legal(market, raised)
     shortfall = model.first_shortfall(market, raised)
-    if not is_kept {
+    if not is_kept and not is_capped {
       expect price == bundle.price + market.top_up
       expect change <= 0 or not is_legal or shortfall is not none
     }

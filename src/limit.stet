@@ -1,6 +1,6 @@
 // How far the price of one of today's sizes may move, up or down.
 import ./market { Bundle }
-import ./money { Money, Price }
+import ./money { Money, Price, TopUp }
 
 pub type Percent = Int where 0 <= it <= 100
 
@@ -40,4 +40,19 @@ pub fn allows(menu: [Bundle], todays: [Bundle], max_change: Percent?) -> Bool {
     bundle.gb != today.gb
       or (bundle.price - today.price).abs() <= largest_move(today.price, percent)
   }))
+}
+
+// Whether the limit lets this bundle's price go no higher.
+pub fn is_capped(bundle: Bundle, todays: [Bundle], max_change: Percent?, top_up: TopUp) -> Bool {
+  claim result
+    == (max_change is some(percent) and any today in todays {
+      today.gb == bundle.gb
+        and 100 * (bundle.price.units + top_up.units) > (100 + percent) * today.price.units
+    })
+
+  percent = max_change else return false
+  todays.any(today => {
+    today.gb == bundle.gb
+      and bundle.price + top_up > today.price + largest_move(today.price, percent)
+  })
 }

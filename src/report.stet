@@ -2,9 +2,11 @@
 import printf { replace_control_chars }
 import unicode
 import ./demand { Choice }
+import ./limit
 import ./market { Bundle, Market }
 import ./money { Expected }
 import ./plan { Plan }
+import ./search { Scope }
 import ./study { Outcome, Study }
 import ./temptation { Departure, Temptation }
 
@@ -119,9 +121,7 @@ fn purchases_table(study: Study, outcome: Outcome) -> Text {
 
 fn explain_price(study: Study, plan: Plan, at: Size) -> Text {
   menu = plan.best.menu
-  is_kept = plan.scope.keep is :prices and plan.today.menu.has(menu[at])
-  heading =
-    "  {menu[at].gb} GB {if is_kept { "kept at" } else { "at" }} {money.format(menu[at].price)}"
+  heading = "  {menu[at].gb} GB {price_in_words(study.market, plan.scope, menu[at])}"
   temptation = plan.temptations[at] else return "{heading}: nobody buys it.\n"
   effect = effect_in_words(study, menu.get(at + 1), temptation)
   var text = "{heading}: at {money.format(temptation.price)}, {effect}.\n"
@@ -133,6 +133,13 @@ fn explain_price(study: Study, plan: Plan, at: Size) -> Text {
   }
 
   text
+}
+
+fn price_in_words(market: Market, scope: Scope, bundle: Bundle) -> Text {
+  price = money.format(bundle.price)
+  if scope.keep is :prices and market.bundles.has(bundle) { return "kept at {price}" }
+  is_capped = limit.is_capped(bundle, market.bundles, scope.max_change, market.top_up)
+  if is_capped { "capped at {price}" } else { "at {price}" }
 }
 
 fn effect_in_words(study: Study, next_bundle: read Bundle?, temptation: Temptation) -> Text {
