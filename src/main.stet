@@ -1,10 +1,11 @@
-// bundles FILE [--add N] [--keep prices|sizes|nothing]
+// bundles FILE [--add N] [--keep prices|sizes|nothing] [--max-change N]
 //
 // Reads a market, and prints the menu with the greatest expected margin.
 import cli
 import io
 import system
 import ./input
+import ./limit
 import ./market { Market }
 import ./plan
 import ./report
@@ -22,7 +23,9 @@ claim before Study.new(market) {
 
 claim before plan.make(studied, scope) {
   Study.new(_) returned studied and any cli.read<Options>(_, _, _, _, _) returned options {
-    scope.add == options.add and scope.keep == options.keep
+    scope.add == options.add
+      and scope.keep == options.keep
+      and scope.max_change == options.max_change
   }
 }
 
@@ -37,6 +40,7 @@ data Options {
   file: cli.FileOrDash,        // the market, as JSON, or - for standard input
   add: search.Count = 1,       // how many more bundles than today's the menu may have
   keep: search.Keep = :sizes,  // what stays as it is in today's bundles
+  max_change: limit.Percent?,  // the most that each of today's prices may rise or fall, in percent
 }
 
 Options is cli.Cli { file as "FILE", keep as "--keep" }
@@ -56,7 +60,7 @@ fn main() -> u8 {
   }
 
   study = Study(loaded)
-  scope = Scope { add: options.add, keep: options.keep }
+  scope = Scope { add: options.add, keep: options.keep, max_change: options.max_change }
   if search.has_more_sets_than(study, scope, many_sets) {
     io.print_error(
       "bundles: pricing over {many_sets.with_commas()} sets of sizes, which may be slow. "

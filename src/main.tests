@@ -15,7 +15,11 @@ fn with_tool(scene: fn()) {
 }
 
 fn run_on(market: Market, scope: Scope) -> CommandResult {
-  run_command("- --add {scope.add} --keep {scope.keep.name}", input: json.encode(market))
+  limit_option = if scope.max_change is some(percent) { " --max-change {percent}" } else { "" }
+  run_command(
+    "- --add {scope.add} --keep {scope.keep.name}{limit_option}",
+    input: json.encode(market),
+  )
 }
 
 fn refused(message: Str) -> CommandResult {
@@ -43,6 +47,58 @@ test "the options set what the search may change" with scenarios {
     expect run_command("market.json --keep prices").stdout.contains("earns 898,000.00,")
     expect run_command("market.json --add 2 --keep nothing").stdout.contains("earns 989,400.00,")
     expect run_command("market.json --add -1") == refused("--add must be 0 to 10000 (see --help)")
+  })
+}
+
+test "a limit holds today's price down, and the report says so" with scenarios {
+  input = `{"top_up": 1, "cost_per_gb": 0.2, "bundles": [{"gb": 5, "price": 10}], "groups": [`
+    + `{"name": "Browsers", "customers": 100, "values": [{"up_to_gb": 5, "per_gb": 3}]}]}`
+  expected = """
+    Today's menu
+      Bundle   Price  Cost  Customers  Margin
+      5 GB     10.00  1.00        100  900.00
+      Rivals                        0
+      Nothing                       0
+      Total                       100  900.00
+
+    Best menu
+      Bundle   Price  Cost  Customers    Margin
+      5 GB     11.00  1.00        100  1,000.00  was 10.00
+      Rivals                        0
+      Nothing                       0
+      Total                       100  1,000.00
+
+    Who buys what
+      Group     Customers  Today     Best menu  Surplus
+      Browsers        100  our 5 GB  our 5 GB      4.00
+
+    What keeps each price from rising
+      5 GB capped at 11.00: at 16.00, the margin would fall by 1,000.00.
+        Browsers (100) would buy nothing.
+
+    The best menu earns 1,000.00, which is 100.00 more than today's.
+
+    """
+  with_tool(() => {
+    expect run_command("- --add 0 --max-change 10", input: input)
+      == CommandResult { stdout: expected }
+  })
+}
+
+test "a limit changes nothing if today's prices are kept" with scenarios {
+  with_tool(() => {
+    expect run_command("market.json --keep prices --max-change {each(0, 10, 100)}")
+      == run_command("market.json --keep prices")
+  })
+}
+
+test "a limit is a whole percentage from 0 to 100" with scenarios {
+  with_tool(() => {
+    expect run_command("market.json --max-change {each("101", "-1")}")
+      == refused("--max-change must be 0 to 100 (see --help)")
+    run = run_command("market.json --max-change {each("10.5", "10%", "ten", "")}")
+    expect run.exit_code == 2 and run.stdout == "" and run.stderr.contains("--max-change")
+    expect run_command("--help").stdout.contains("--max-change N")
   })
 }
 
@@ -123,12 +179,16 @@ test "so does its report with scenarios" (
   expect_best_report(drawn.add_to(small.build()), scope.build())
 }
 
-test "a market with any amounts gets a report, which agrees with the model" (
-  wide: WideMarket,
-  small_scope: SmallScope,
+test "so does its report with a limit" (
+  small: SmallMarket,
+  drawn: SmallScenarios,
+  scope: SmallScope,
+  max_change: limit.Percent,
 ) with scenarios {
-  market = wide.build()
-  scope = small_scope.build()
+  expect_best_report(each(small.build(), drawn.add_to(small.build())), scope.limited_to(max_change))
+}
+
+fn expect_true_report(market: Market, scope: Scope) {
   with_tool(() => {
     run = run_on(market, scope)
     expect run.exit_code == 0 and run.stderr == ""
@@ -136,17 +196,21 @@ test "a market with any amounts gets a report, which agrees with the model" (
   })
 }
 
+test "a market with any amounts gets a report, which agrees with the model" (
+  wide: WideMarket,
+  scope: SmallScope,
+  max_change: limit.Percent,
+) with scenarios {
+  expect_true_report(wide.build(), each(scope.build(), scope.limited_to(max_change)))
+}
+
 test "so does one with any scenarios" (
   wide: WideMarket,
   drawn: [WideVariation; 3],
-  small_scope: SmallScope,
+  scope: SmallScope,
+  max_change: limit.Percent,
 ) with scenarios {
   var market = wide.build()
   for at, variation in drawn { market.scenarios.push(variation.build("Scenario {at}")) }
-  scope = small_scope.build()
-  with_tool(() => {
-    run = run_on(market, scope)
-    expect run.exit_code == 0 and run.stderr == ""
-    _ = audit.check_report(market, scope, run.stdout)
-  })
+  expect_true_report(market, each(scope.build(), scope.limited_to(max_change)))
 }
