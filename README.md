@@ -4,6 +4,7 @@ Prices a menu of prepaid data bundles for the highest margin, allowing for custo
     tmp/bundles examples/market.json                         # add a bundle, and reprice the others
     tmp/bundles examples/market.json --keep prices           # add a bundle, and leave the others alone
     tmp/bundles examples/market.json --add 2 --keep nothing  # redesign the menu, with up to two more
+    tmp/bundles examples/market.json --max-change 10         # move today's prices by at most 10%
     tmp/bundles examples/scenarios.json                      # price for three scenarios at once
 
 `--add N` is how many more bundles than today's the menu may have (1 by default). `--keep` is what stays as it is in today's bundles: `prices` (and sizes), `sizes` (the default) or `nothing`. The first command prints today's menu, and then:
@@ -50,6 +51,19 @@ If a group would go to a bundle that nobody buys, one more line says what lies b
 It takes all of the unsold bundles off the best menu, even those that `--keep` holds, and gives the lowest price at which that group would then leave, and where it would go. The same price as in the heading means that the unsold bundles aren't what holds that group's price down. A higher one means that they are, though other groups may leave sooner, and the price is given even if it reaches a larger bundle's.
 
 The exit code is 0 for a report, 2 for a wrong option or file, and 3 if the output couldn't be written.
+
+## Limiting how far prices move
+With `--max-change N`, a size that's on today's menu may cost at most N% more than it does today, and at most N% less. N is a whole number from 0 to 100, and exactly N% is allowed, so with `--max-change 10` a bundle at 10.00 may cost from 9.00 to 11.00. The best menu is then the best of those within the limit, with or without scenarios.
+- New sizes aren't limited.
+- With `--keep nothing`, today's bundles may still be dropped. The limit applies to each of today's sizes that's on the menu.
+- With `--keep prices`, the option changes nothing.
+
+If one more top-up would take a price past the limit, its line says "capped at". The rest is worked out as usual, even at a price beyond the limit. With `--max-change 10`, the example's 20 GB bundle, at 26.00 today, has:
+
+```text
+  20 GB capped at 28.50: at 30.50, the margin would fall by 198,900.00.
+    Streamers (9,000) would switch to Orbit's 30 GB.
+```
 
 ## The market file
 It's JSON, as in [examples/market.json](examples/market.json). Pass `-` to read standard input.
@@ -113,7 +127,7 @@ The best menu earns an expected 862,000.00, which is 413,800.00 more than today'
 A temptation is at the lowest price that would lose a buyer in any scenario. If that rise wouldn't lower the expected margin, but a scenario would earn less than today, the line names the first such scenario. "Nobody buys" means nobody in any scenario, so a new bundle may have no customers in Estimate. Each expected amount is rounded from its exact value, with halves away from zero, so the printed ones may not add up to the cent.
 
 ## How long it takes
-The search is exact, so its time grows steeply with `--add`, and also with the number of groups and of bundles to reprice. With `--keep nothing`, each of today's bundles counts like an added one, up to one for each group in each scenario. If it's slow, list fewer `sizes` or lower `--add`. These were timed with 50 sizes:
+The search is exact, so its time grows steeply with `--add`, and also with the number of groups and of bundles to reprice. With `--keep nothing`, each of today's bundles counts like an added one, up to one for each group in each scenario. If it's slow, list fewer `sizes` or lower `--add`. A tight `--max-change` often helps too. These were timed with 50 sizes:
 
 | Groups | Bundles today | `--add` | `--keep` | Time |
 |-:|-:|-:|-|-:|
@@ -140,8 +154,9 @@ For every market, whenever the program gives an answer (a market without scenari
 - In each scenario, no group is assigned an offer when another single offer, or buying nothing, would leave it better off. Buying several bundles isn't considered. Ties go as NOTES.md says.
 - In each scenario, every customer is counted exactly once, under what their group chose: one of our bundles, the rivals or nothing.
 - The menu that the search finds has prices that are whole multiples of the top-up, a larger bundle always costs more, and it stays within `--add`, `--keep` and `sizes`.
+- With `--max-change`, none of today's sizes on that menu costs more than that percentage above or below today's price.
 - In no scenario does it earn less than today's menu would there.
-- No other menu that meets those two rules has a greater expected margin, compared exactly. The best menu only differs from today's if its expected margin is greater, and then no such menu with fewer bundles has as much.
+- No other menu that meets those three rules has a greater expected margin, compared exactly. The best menu only differs from today's if its expected margin is greater, and then no such menu with fewer bundles has as much.
 - Somebody buys each bundle of a new size, in at least one scenario.
 - Each bundle of the best menu has a temptation exactly if somebody buys it. Its price is the lowest whole number of top-ups above the bundle's at which any group would choose differently, in any scenario.
 - In each scenario, the groups that a temptation names are exactly those that would, each once and each a buyer of that bundle. Their new choices, the change in expected margin and the first scenario that would earn less than today are right.
@@ -150,12 +165,12 @@ For every market, whenever the program gives an answer (a market without scenari
 
 The proofs start from the market once it's been read, and stop before the results are put into words.
 
-**Checked on every run:** after the search, any bundle that nobody buys has its price moved back toward today's. The program stops if that breaks a rule, changes the expected margin or leaves a scenario earning less than today.
+**Checked on every run:** after the search, any bundle that nobody buys has its price moved back toward today's. The program stops if that breaks a rule, passes the limit of `--max-change`, changes the expected margin or leaves a scenario earning less than today.
 
 **Only tested:**
 - That the program always gives an answer. It's run on drawn markets of up to six sizes with any amounts and up to three scenarios, and on a few large ones.
-- The report's text, including the rounding of expected amounts, which reason a temptation gives, and that the line about unsold bundles is printed where it's due. Each drawn market's report is read back, and every line is checked against a slow model. For small markets, the model also tries every menu.
-- That moving an unsold bundle's price changes no purchase, and ends as near to today's price as it can. For small markets, it's compared with every other price.
+- The report's text, including the rounding of expected amounts, which reason a temptation gives, which prices it calls capped, and that the line about unsold bundles is printed where it's due. Each drawn market's report is read back, and every line is checked against a slow model. For small markets, the model also tries every menu.
+- That moving an unsold bundle's price changes no purchase, stays within `--max-change`, and ends as near to today's price as it can. For small markets, it's compared with every other price.
 - Reading the file and the options, the exit codes, and the warning about a slow search.
 
 If several menus have the greatest expected margin and have equally few bundles, nothing fixes which of them is printed, unless one is today's.

@@ -17,6 +17,12 @@ END
 "$PROGRAM" largest.json > out
 expect_line "earns 199,979,999,998,000,000,000,000.00,"
 
+# A larger bundle only sells if the 1 GB one may fall from the highest price to a tenth of it.
+"$PROGRAM" largest.json --max-change 100 > out
+expect_line "earns 199,979,999,998,000,000,000,000.00,"
+"$PROGRAM" largest.json --max-change 89 > out
+expect_line "No allowed menu earns more than today's."
+
 # The longest menu, with a bundle of every size. Each gigabyte costs 1 and is worth 3.
 awk 'BEGIN {
   printf "{\"top_up\": 1, \"cost_per_gb\": 1, \"bundles\": ["
@@ -26,6 +32,9 @@ awk 'BEGIN {
 }' > longest.json
 "$PROGRAM" longest.json > out
 expect_line "earns 100,000.00,"
+"$PROGRAM" longest.json --max-change 10 > out
+expect_line "10000 GB capped at 11,000.00:"
+expect_line "earns 5,000.00,"
 
 # The longest menu again, at the largest values. A hundred groups buy the largest bundle, and would
 # each trade down to one of the 9,999 that nobody buys.
