@@ -149,28 +149,37 @@ Each scenario slows the search about as much as listing all of the groups again 
 | 30 | 10 | 1 | 6 s | 40 s | not timed | not timed |
 
 ## What's proved
-For every market, whenever the program gives an answer (a market without scenarios has just Estimate):
-- What a bundle is worth to a group, what it costs us, the sizes that a new one may have, listed or by default, and each scenario's chance, values, rivals and cost are as the tables of fields say.
-- In each scenario, no group is assigned an offer when another single offer, or buying nothing, would leave it better off. Buying several bundles isn't considered. Ties go as NOTES.md says.
-- In each scenario, every customer is counted exactly once, under what their group chose: one of our bundles, the rivals or nothing.
-- The menu that the search finds has prices that are whole multiples of the top-up, a larger bundle always costs more, and it stays within `--add`, `--keep` and `sizes`.
-- With `--max-change`, none of today's sizes on that menu costs more than that percentage above or below today's price.
-- In no scenario does it earn less than today's menu would there.
-- No other menu that meets those three rules has a greater expected margin, compared exactly. The best menu only differs from today's if its expected margin is greater, and then no such menu with fewer bundles has as much.
+These hold for every market, whenever the program gives an answer. A market without scenarios has just one, Estimate. The proofs start once the file and the options have been read, and stop before the results are put into words.
+
+**Who buys what**, in each scenario:
+- Values, costs, rivals, chances and the sizes that a new bundle may have are as the tables of fields say.
+- No group is assigned an offer when another single offer, or buying nothing, would leave it better off. Buying several bundles isn't considered. Ties go as NOTES.md says.
+- Every customer is counted exactly once, under what their group chose: one of our bundles, the rivals or nothing.
+- A menu's total margin is what its buyers pay, less what their bundles cost us.
+
+**The best menu:**
+- It's an *allowed* menu, though part of that is checked on every run, as below. That means:
+  - Its prices are whole multiples of the top-up, and a larger bundle always costs more.
+  - It stays within `--add`, `--keep` and `sizes`.
+  - With `--max-change`, each of today's sizes that's on it costs within that percentage of today's price.
+  - In no scenario does it earn less than today's menu would there.
+- No allowed menu has a greater expected margin, compared exactly.
+- It only differs from today's menu if its expected margin is greater, and then no allowed menu with fewer bundles earns as much. Any tie that remains may go either way.
 - Somebody buys each bundle of a new size, in at least one scenario.
-- Each bundle of the best menu has a temptation exactly if somebody buys it. Its price is the lowest whole number of top-ups above the bundle's at which any group would choose differently, in any scenario.
-- In each scenario, the groups that a temptation names are exactly those that would, each once and each a buyer of that bundle. Their new choices, the change in expected margin and the first scenario that would earn less than today are right.
-- A group that's named gets a second price and choice exactly if it would go to a bundle that nobody buys in any scenario. With all such bundles off the menu, it would make that choice at that price in its own scenario, and would stay at every lower whole number of top-ups. That price is a whole number of top-ups, and never below the temptation's.
-- The report is written from those results, for the market that was read and the options that were given.
 
-The proofs start from the market once it's been read, and stop before the results are put into words.
+**What keeps each price from rising:**
+- A bundle has a temptation exactly if somebody buys it. That's at the lowest higher price, in whole top-ups, at which any group would choose differently in any scenario, with the other prices unchanged.
+- The groups that it names are exactly those that would leave the bundle at that price, each once in each scenario. Their new choices, the change in expected margin and the first scenario that would earn less than today are right.
+- A group gets a second price and choice exactly if it would go to a bundle that nobody buys. With all such bundles off the menu, that's the lowest price, in whole top-ups, at which it would leave, and that's where it would go. It's never below the temptation's price.
 
-**Checked on every run:** after the search, any bundle that nobody buys has its price moved back toward today's. The program stops if that breaks a rule, passes the limit of `--max-change`, changes the expected margin or leaves a scenario earning less than today.
+The report is given those results, for the market that was read and the options that were given.
+
+**Checked on every run.** The program stops, and prints no report, if either of these fails:
+- The menu earns at least what today's would in each scenario.
+- After the search, each bundle that nobody buys has its price moved back toward today's. That leaves the menu allowed, and its expected margin the same.
 
 **Only tested:**
-- That the program always gives an answer. It's run on drawn markets of up to six sizes with any amounts and up to three scenarios, and on a few large ones.
-- The report's text, including the rounding of expected amounts, which reason a temptation gives, which prices it calls capped, and that the line about unsold bundles is printed where it's due. Each drawn market's report is read back, and every line is checked against a slow model. For small markets, the model also tries every menu.
-- That moving an unsold bundle's price changes no purchase, stays within `--max-change`, and ends as near to today's price as it can. For small markets, it's compared with every other price.
+- That the program gives an answer: it doesn't fail those checks, crash or run for ever. It's run on drawn markets of up to six sizes with any amounts and up to three scenarios, and on a few large ones. Nothing is proved about how long it takes.
+- The report's text, and the figures that are only worked out for it: each bundle's own margin, the gains, and the rounding of expected amounts. That includes which reason a temptation gives, which prices are called capped, and that the line about unsold bundles is printed where it's due. Each drawn market's report is read back, and every line is checked against a slow model. For small markets, the model also tries every menu.
+- That moving an unsold bundle's price changes no purchase, and ends as near to today's price as it can. For small markets, it's compared with every other price.
 - Reading the file and the options, the exit codes, and the warning about a slow search.
-
-If several menus have the greatest expected margin and have equally few bundles, nothing fixes which of them is printed, unless one is today's.
