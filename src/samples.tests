@@ -165,3 +165,45 @@ pub fn SmallScope.limited_to(self, max_change: Percent) -> Scope {
 pub fn flat_group(name: Str, customers: Int, per_gb: Money, up_to_gb: Int) -> Group {
   Group { name, customers, values: [Tier { up_to_gb, per_gb }] }
 }
+
+// Each tier is the size at which it ends, and what its gigabytes are worth.
+pub fn tiered_group(name: Str, customers: Int, tiers: [(Int, Money)]) -> Group {
+  Group { name, customers, values: tiers.map(((up_to_gb, per_gb)) => Tier { up_to_gb, per_gb }) }
+}
+
+// The menus that earn the most overall sell large bundles, on which Dear data loses money.
+pub fn dear_data_market() -> Market {
+  prices: [(Int, Money); 6] = [
+    (1, 4.99),
+    (3, 10.99),
+    (5, 15.99),
+    (8, 21.99),
+    (30, 55.99),
+    (50, 80.99),
+  ]
+  Market {
+    top_up: 0.01,
+    cost_per_gb: 0.50,
+    bundles: prices.map(((gb, price)) => Bundle { gb, price }),
+    groups: [
+      tiered_group("A", 2000, [(3, 4), (8, 0.90)]),
+      tiered_group("B", 20_000, [(10, 2)]),
+      tiered_group("C", 40_000, [(3, 3), (50, 0.90)]),
+      tiered_group("D", 1000, [(2, 4), (10, 1.90)]),
+      tiered_group("E", 2000, [(20, 3)]),
+    ],
+    scenarios: [
+      Variation {
+        name: "Small rival",
+        chance: 20,
+        rivals: [Rival { name: "Zip", gb: 5, price: 9 }],
+      },
+      Variation { name: "Dear data", chance: 5, cost_per_gb: 1.50 },
+      Variation {
+        name: "Large rival",
+        chance: 10,
+        rivals: [Rival { name: "Zip", gb: 8, price: 15 }],
+      },
+    ],
+  }
+}

@@ -257,3 +257,9 @@ test "scenarios that disagree on which bundle to sell don't make the search cree
   best = best_menu(Study(market), Scope { add: 2, keep: :sizes })
   expect best.menu == [Bundle { gb: 2, price: 1_300_000_000 }]
 }
+
+test "nor does a scenario whose higher cost rules out the menus that earn the most" {
+  (add, margin) = each((1, 613_500_0000), (2, 626_010_0000))
+  best = best_menu(Study(samples.dear_data_market()), Scope { add, keep: :sizes })
+  expect best.expected_margin == margin
+}
