@@ -179,7 +179,7 @@ The report is given those results, for the market that was read and the options 
 - After the search, each bundle that nobody buys has its price moved back toward today's. That leaves the menu allowed, and its expected margin the same.
 
 **Only tested:**
-- That the program gives an answer: it doesn't fail those checks, crash or run for ever. It's run on drawn markets of up to six sizes with any amounts and up to three scenarios, and on a few large ones. Nothing is proved about how long it takes.
+- That the program gives an answer: it doesn't fail those checks, crash or run for ever. It's run on drawn markets of up to six sizes with any amounts and up to three scenarios, and on a few large ones. Nothing is proved about how long it takes, but 60 drawn markets in which a scenario raises the cost each have to end within 10 seconds.
 - The report's text, and the figures that are only worked out for it: each bundle's own margin, the gains, and the rounding of expected amounts. That includes which reason a temptation gives, which prices are called capped, and that the line about unsold bundles is printed where it's due. Each drawn market's report is read back, and every line is checked against a slow model. For small markets, the model also tries every menu.
 - That moving an unsold bundle's price changes no purchase, and ends as near to today's price as it can. For small markets, it's compared with every other price.
 - Reading the file and the options, the exit codes, and the warning about a slow search.

@@ -3,7 +3,8 @@
 // Each bundle has a range of prices left to try. The search tries the top of every range, and works
 // out a ceiling on what any prices in those ranges could earn. If the ceiling is above the best
 // expected margin so far, and in no scenario below today's margin, it cuts one range in two and
-// searches both halves. With scenarios, it sometimes cuts on the gap between two prices instead.
+// searches both halves. With scenarios, it sometimes splits the prices by what one group buys, or
+// on the gap between two of them, instead.
 import ./demand { margin_from, total_margin }
 import ./gaps { Gap, are_contradictory, has_gaps }
 import ./market { Bundle, BundleAmount, Gigabytes, Group, Market }
@@ -12,6 +13,10 @@ import ./money { Expected, Money, Price, TopUp, Total }
 import ./study { Study, expected_margin, is_safe }
 
 part proofs/pricing
+
+// Splitting by a group's purchase makes a branch for each bundle, with a gap to each of the others.
+// That's slower than cutting on a menu much longer than this.
+const longest_menu_to_split = 64
 
 pub data PriceRange { gb: Gigabytes, low: Price, high: Price }
 
@@ -127,6 +132,13 @@ fn Problem.explore(self, edit best: Proposal, given: [PriceRange], gaps: [Gap]) 
   (at, price) = survey.best_cut()
   if not ranges[at].low <= price < ranges[at].high { panic("a cut leaves prices on both sides") }
 
+  // The ceiling lets a group buy what suits us in each scenario, such as a large bundle where data
+  // is cheap and a small one where it's dear. No cut on a single price rules that out.
+  if @buyer_to_split_by(survey, at) is some(buyer) {
+    @split_by_purchase(edit best, ranges, gaps, buyer)
+    return
+  }
+
   // Scenarios can disagree on which of two bundles we'd rather sell. Each would then undercut the
   // other by a sliver, over and over. A cut on the gap between their prices settles that at once.
   if @study.has_scenarios()
@@ -148,6 +160,91 @@ fn Problem.explore(self, edit best: Proposal, given: [PriceRange], gaps: [Gap]) 
   @explore(edit best, cheaper, gaps)
   @explore(edit best, dearer, gaps)
   proof halves_cover(@study, ranges, cheaper, dearer, gaps, at, best.expected_margin)
+}
+
+// The group that holds this bundle's part of the ceiling up the most, if settling its purchase
+// would take a good share off the ceiling. That settles it in every scenario with the same values.
+// Any share gives the right answer, but splitting for less slowed markets with many groups.
+fn Problem.buyer_to_split_by(self, survey: Survey, at: Size) -> read Appraisal? {
+  claim if result is some(buyer) {
+    any appraisals in @scenarios { appraisals.groups.has(buyer) }
+  }
+
+  if not @study.has_scenarios() or survey.prospects.size > longest_menu_to_split { return none }
+  leader = survey.prospects[at].leader
+  buyer = @scenarios[leader.scenario].groups[leader.group]
+  alike = @scenarios.count(each => {
+    each.groups[leader.group].group.values_percent == buyer.group.values_percent
+  })
+
+  if leader.gain * alike * 4 < survey.ceiling - survey.margin_at_top { return none }
+  buyer
+}
+
+// Searches the prices at which a group buys each bundle, and then those at which it buys none.
+fn Problem.split_by_purchase(
+  self,
+  edit best: Proposal,
+  ranges: [PriceRange],
+  gaps: [Gap],
+  buyer: Appraisal,
+) {
+  proved require @is_for(ranges) and buyer.values.size == ranges.size
+  claim none_earns_more(@study, ranges, gaps, best.expected_margin)
+  claim best == old best or best.expected_margin > old best.expected_margin
+  claim best == old best or (is_sound(@study, best) and is_within(best.menu, ranges))
+
+  top_up = @study.market.top_up
+  for at in reverse 0..ranges.size {
+    invariant every menu: List<Bundle> {
+      if fits(menu, top_up, ranges, gaps) and is_safe(@study, menu) and buyer.purchase(menu) >= at {
+        expected_margin(@study, menu) <= best.expected_margin
+      }
+    }
+
+    high = min(ranges[at].high, buyer.values[at] - buyer.surplus_elsewhere)
+    if high < ranges[at].low { continue }
+    affordable = with_range(ranges, at, PriceRange { ..ranges[at], high })
+    narrower = gaps + buyer.gaps_to_buy(at, affordable, top_up)
+    if not are_contradictory(narrower, ranges.size, at, top_up) {
+      @explore(edit best, affordable, narrower)
+    }
+  }
+
+  @explore(edit best, buyer.out_of_reach(ranges), gaps)
+}
+
+// The gaps that make the group prefer this bundle to each other one, less those that all prices in
+// these ranges have.
+fn Appraisal.gaps_to_buy(self, at: Size, ranges: [PriceRange], top_up: TopUp) -> List<Gap> {
+  claim every menu: List<Bundle> {
+    if is_legal(menu, top_up) and is_within(menu, ranges) and @purchase(menu) == at {
+      has_gaps(menu, result)
+    }
+  }
+
+  var needed = List<Gap>()
+  for other, range in ranges {
+    extra = @values[at] - @values[other] - Money.units(Int(other > at))
+    if other == at or extra >= ranges[at].high - range.low { continue }
+    most = top_up * extra.units.floor_div(top_up.units)
+    needed.push(Gap { from: other, to: at, most })
+  }
+
+  needed
+}
+
+// The part of each range in which the group would rather go elsewhere. It may be empty.
+fn Appraisal.out_of_reach(self, ranges: [PriceRange]) -> List<PriceRange> {
+  claim is_narrower(result, ranges)
+  claim every menu: List<Bundle> {
+    if is_within(menu, ranges) and @purchase(menu) < 0 { is_within(menu, result) }
+  }
+
+  List.filled_by(ranges.size, at => PriceRange {
+    ..ranges[at],
+    low: max(ranges[at].low, @values[at] - @surplus_elsewhere + 0.01),
+  })
 }
 
 // Whether a cut at this price takes little off the top of the range. Any fraction gives the right
@@ -242,7 +339,10 @@ data Prospects {
   lowest_price: Money = money.max_price,
   highest_price: Money = 0,
   gap: Gap? = none,  // One that would win a group over from another of our bundles.
+  leader: Prospect = Prospect { scenario: 0, group: 0, gain: 0 },  // The one with the most gain.
 }
+
+data Prospect { scenario: Size, group: Size, gain: Expected }
 
 data Survey {
   margin_at_top: Expected = 0,
@@ -269,7 +369,7 @@ fn Problem.survey(self, ranges: [PriceRange], gaps: [Gap]) -> Survey? {
     }
 
     (at_top, ceiling) =
-      @scenarios[done].survey(ranges, gaps, scenario.chance, edit survey.prospects)
+      @scenarios[done].survey(ranges, gaps, done, scenario.chance, edit survey.prospects)
     if ceiling < scenario.todays_margin { return none }
     if at_top < scenario.todays_margin { survey.is_safe_at_top = false }
     survey.margin_at_top += at_top * scenario.chance
@@ -285,6 +385,7 @@ fn Appraisals.survey(
   self,
   ranges: [PriceRange],
   gaps: [Gap],
+  scenario: Size,
   chance: Int,
   edit prospects: List<Prospects>,
 ) -> (Total, Total) {
@@ -308,7 +409,7 @@ fn Appraisals.survey(
     if outlook.lure is some((at, price)) {
       gain =
         money.times(outlook.ceiling - outlook.margin_at_top, appraisal.group.customers * chance)
-      prospects[at].add(gain, price)
+      prospects[at].add(Prospect { scenario, group: done, gain }, price)
       if outlook.bought is some(held) {
         prospects[at].gap = Gap { from: held, to: at, most: price - ranges[held].high }
       }
@@ -318,8 +419,9 @@ fn Appraisals.survey(
   (margin_at_top, ceiling)
 }
 
-fn Prospects.add(edit self, gain: Expected, price: Money) {
-  @gain += gain
+fn Prospects.add(edit self, prospect: Prospect, price: Money) {
+  if prospect.gain > @leader.gain { @leader = prospect }
+  @gain += prospect.gain
   @lowest_price = min(@lowest_price, price)
   @highest_price = max(@highest_price, price)
 }

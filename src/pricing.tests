@@ -35,7 +35,8 @@ test "no prices earn more than the ones that are found" (small: SmallMarket, ski
 }
 
 // The prices span enough top-ups for the search to cut on gaps, and the last gigabytes are worth
-// something between the two scenarios' costs.
+// something between the two scenarios' costs. With ten copies of each group, none matters enough
+// for it to split by a purchase instead.
 test "nor do any when the scenarios' costs favor different bundles" (
   drawn: [(samples.Few, samples.Cents, samples.Few); 3],
   chance: market.Chance,
@@ -52,6 +53,8 @@ test "nor do any when the scenarios' costs favor different bundles" (
   scenarios: List<Variation> = [Variation { name: "Dear data", chance, cost_per_gb: 0.06 }]
   built = Market { top_up: 0.01, cost_per_gb: 0, groups, scenarios }
   best = best_prices(built, [1, 3])
+  copied = best_prices(Market { ..built, groups: groups.flat_map(g => List.filled(10, g)) }, [1, 3])
+  expect copied.expected_margin == 10 * best.expected_margin
   expect best.expected_margin == model.expected_margin(built, best.menu)
   expect model.menus(built, [1, 3]).all(menu => {
     model.expected_margin(built, menu) <= best.expected_margin

@@ -240,7 +240,8 @@ test "one group can be worth a new bundle in each scenario" {
 }
 
 // The second gigabyte is worth selling at one cost, and not at the other. Each bundle could win the
-// group from the other by a cut of one top-up, and there are ten billion such cuts to make.
+// group from the other by a cut of one top-up, and there are ten billion such cuts to make. With 20
+// groups, none matters enough for the search to split by its purchase.
 test "scenarios that disagree on which bundle to sell don't make the search creep" {
   values: List<Tier> = [
     Tier { up_to_gb: 1, per_gb: 1_000_000_000 },
@@ -250,7 +251,7 @@ test "scenarios that disagree on which bundle to sell don't make the search cree
   market = Market {
     top_up: 0.01,
     cost_per_gb: 0,
-    groups: [Group { name: "All", customers: 1, values }],
+    groups: List.filled_by(each(1, 20), i => Group { name: "Group {i}", customers: 1, values }),
     scenarios: [Variation { name: "Dear data", chance: 40, cost_per_gb: 600_000_000 }],
   }
 

@@ -59,6 +59,31 @@ spec fn Appraisal.has_at_top(self, ranges: [PriceRange], bought: Size?, surplus:
     and surplus >= @surplus_elsewhere
 }
 
+// The position of the bundle that the group buys from this menu, or -1 if it goes elsewhere.
+spec fn Appraisal.purchase(self, menu: [Bundle]) -> Int {
+  @purchase_among_first(menu, min(menu.size, @values.size))
+}
+
+spec fn Appraisal.purchase_among_first(self, menu: [Bundle], count: Int) -> Int {
+  decreases count
+  claim if 0 <= count <= min(menu.size, @values.size) {
+    -1 <= result < count
+      and @surplus_from(menu, result) >= @surplus_elsewhere.units
+      and every other in 0..count {
+        @surplus_from(menu, other) + Int(other > result) <= @surplus_from(menu, result)
+      }
+  }
+
+  if count <= 0 { return -1 }
+  held = @purchase_among_first(menu, count - 1)
+  if @surplus_from(menu, count - 1) >= @surplus_from(menu, held) { count - 1 } else { held }
+}
+
+spec fn Appraisal.surplus_from(self, menu: [Bundle], at: Int) -> Int {
+  if at < 0 or at >= min(menu.size, @values.size) { return @surplus_elsewhere.units }
+  @values[at].units - menu[at].price.units
+}
+
 // No price in its range at which the bundle could attract the group earns more than the ceiling.
 spec fn Appraisals.caps(
   self,
