@@ -352,6 +352,8 @@ test "each price can be held down by different scenarios" {
         Tight budgets: Streamers (900) would trade down to our 5 GB.
 
     The best menu earns an expected 46,075.00, which is 17,081.25 more than today's.
+    Letting a scenario earn less than today would add an expected 118.75.
+      Price war would earn 8,300.00 less than today.
     """
 }
 
@@ -373,6 +375,8 @@ test "a rise that would gain overall isn't allowed if a scenario would earn less
         Price war: Browsers (100) would switch to Zip's 5 GB.
 
     The best menu earns an expected 700.00, which is 100.00 more than today's.
+    Letting a scenario earn less than today would add an expected 155.00.
+      Price war would earn 600.00 less than today.
     """
 }
 
@@ -468,6 +472,8 @@ test "today's menu stays if any gain would cost a scenario something" {
         Zip leaves: Commuters (100) would buy nothing.
 
     No allowed menu earns more than today's.
+    Letting a scenario earn less than today would add an expected 350.00.
+      Zip leaves would earn 550.00 less than today.
     """
 }
 
@@ -502,6 +508,79 @@ test "a gain too small to print still counts" {
   text = after_estimate(market, add: 1, keep: :sizes)
   expect text.contains("at 0.02, the expected margin would fall by 0.00.\n")
   expect text.ends_with("earns an expected 0.00, which is 0.00 more than today's.")
+}
+
+fn last_lines(market: Market, add: Int, max_change: Percent? = none) -> Text {
+  after_estimate(market, add, :sizes, max_change).split_text("\n\n").last()
+    else panic("a report has a last section")
+}
+
+test "the report says what an unlikely scenario costs" {
+  market = Market {
+    top_up: 1,
+    cost_per_gb: 0,
+    bundles: menu_of([(10, 20)]),
+    groups: [
+      flat_group("Heavy", 100, 2, up_to_gb: 10),
+      flat_group("Light", 10_000, 2, up_to_gb: 1),
+    ],
+    scenarios: [Variation { name: "Dear data", chance: 1, cost_per_gb: 2.01 }],
+  }
+
+  expect last_lines(market, add: 1) == """
+    No allowed menu earns more than today's.
+    Letting a scenario earn less than today would add an expected 19,799.00.
+      Dear data would earn 100.00 less than today.
+    """
+}
+
+test "what's given up is within the options, and each scenario that would lose is named" {
+  market = Market {
+    ..one_bundle(10, [
+      Variation { name: "Boom", chance: 90, values_percent: 140 },
+      Variation { name: "Price war", chance: 5, rivals: [zip(5, 11)] },
+    ]),
+    groups: [flat_group("Browsers", 100, 2.20, 5), flat_group("Streamers", 10, 3, 5)],
+  }
+
+  expect last_lines(market, add: 0, max_change: 30) == """
+    The best menu earns an expected 1,100.00, which is 110.00 more than today's.
+    Letting a scenario earn less than today would add an expected 94.00.
+      Estimate would earn 870.00 less than today.
+      Price war would earn 990.00 less than today.
+    """
+}
+
+test "a scenario with a higher cost can halve the expected margin" {
+  expect last_lines(samples.dear_data_market(), add: 1) == """
+    The best menu earns an expected 613,500.00, which is 546,128.00 more than today's.
+    Letting a scenario earn less than today would add an expected 627,500.00.
+      Dear data would earn 953,960.00 less than today.
+    """
+  expect last_lines(samples.dear_data_market(), add: 2) == """
+    The best menu earns an expected 626,010.00, which is 558,638.00 more than today's.
+    Letting a scenario earn less than today would add an expected 625,990.00.
+      Dear data would earn 923,960.00 less than today.
+    """
+}
+
+// A rise from 0.01 to 0.02 gains 0.01 in the estimate, and loses 0.01 in the scenario.
+test "a gain that's given up counts if it's too small to print, but not if it's nothing" {
+  (chance, lines) = each((49, 3), (50, 1))
+  market = Market {
+    top_up: 0.01,
+    cost_per_gb: 0,
+    bundles: menu_of([(1, 0.01)]),
+    groups: [flat_group("Idle", 1, per_gb: 0.02, up_to_gb: 1)],
+    scenarios: [Variation { name: "Slump", chance, values_percent: 50 }],
+  }
+
+  expect last_lines(market, add: 0).lines()
+    == [
+      "No allowed menu earns more than today's.",
+      "Letting a scenario earn less than today would add an expected 0.00.",
+      "  Slump would earn 0.01 less than today.",
+    ][..lines]
 }
 
 // Today 5 GB costs 10.00, and costs us 1.00.
