@@ -25,7 +25,7 @@ pub fn check_report(market: Market, scope: Scope, report: Str) -> List<Bundle> {
   margin = model.expected_margin(market, best)
   gain = margin - model.expected_margin(market, today)
   earns = if market.scenarios.is_empty() { "earns" } else { "earns an expected" }
-  verdict = sections[sections.size - 1].join("\n")
+  verdict = sections[sections.size - 1][0]
   if best == today {
     expect verdict == "No allowed menu earns more than today's."
   } else {
@@ -34,7 +34,38 @@ pub fn check_report(market: Market, scope: Scope, report: Str) -> List<Bundle> {
       == "The best menu {earns} {rounded(margin)}, which is {rounded(gain)} more than today's."
   }
 
+  // What any further lines say is left to `check_given_up`, which has to try every menu.
+  if market.scenarios.is_empty() { expect sections[sections.size - 1].size == 1 }
   best
+}
+
+// Checks the lines after the verdict, given every menu that's in scope.
+pub fn check_given_up(market: Market, best: [Bundle], menus: [List<Bundle>], report: Str) {
+  printed = report.split_text("\n\n").last()?.lines() else panic("a report has a last section")
+  margins = menus.map(menu => model.expected_margin(market, menu))
+  most = margins.max() else panic("today's menu is in scope")
+  gain = most - model.expected_margin(market, best)
+  if gain == 0 {
+    expect printed.size == 1
+    return
+  }
+
+  expect printed.size > 2
+  expect printed[1]
+    == "Letting a scenario earn less than today would add an expected {rounded(gain)}."
+  var endings = List<Text>()
+  for at, menu in menus {
+    if margins[at] == most { endings.push_unique(losses(market, menu).join("\n")) }
+  }
+
+  expect endings.has(printed[2..].join("\n"))
+}
+
+fn losses(market: Market, menu: [Bundle]) -> List<Text> {
+  model.scenarios(market).filter_map(scenario => {
+    loss = model.margin(scenario.market, market.bundles) - model.margin(scenario.market, menu)
+    if loss > 0 { "  {scenario.name} would earn {amount(loss)} less than today." } else { none }
+  })
 }
 
 fn check_menu(market: Market, title: Str, lines: [Str]) -> List<Bundle> {

@@ -157,10 +157,14 @@ fn expect_best_report(market: Market, scope: Scope) {
     }
 
     expect run.exit_code == 0 and run.stderr == ""
-    best = model.expected_margin(market, audit.check_report(market, scope, run.stdout))
-    expect model.allowed_menus(market, scope, samples.max_gb).all(menu => {
+    printed = audit.check_report(market, scope, run.stdout)
+    best = model.expected_margin(market, printed)
+    menus = model.allowed_menus(market, scope, samples.max_gb)
+    expect menus.all(menu => {
       model.expected_margin(market, menu) <= best or model.first_shortfall(market, menu) is not none
     })
+
+    audit.check_given_up(market, printed, menus, run.stdout)
   })
 }
 
