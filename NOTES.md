@@ -19,6 +19,7 @@ Rules 1, 4, 6, 7 and 8 hold in each scenario. Here and below, "nobody buys" mean
    allowed.
 10. With `--max-change`, no price of one of today's sizes moves by more than the limit, whether or
     not anybody buys it. A menu on which one would isn't allowed, so rule 5 is about the others.
+11. When rule 9 gives up any expected margin, the report says exactly how much.
 
 ## Other rules
 - A customer buys at most one offer, so a large bundle may be priced above a few small ones.
@@ -47,8 +48,9 @@ Rules 1, 4, 6, 7 and 8 hold in each scenario. Here and below, "nobody buys" mean
   allowed. Then it says why: first that the bundle would cost as much as the next larger one, or
   else the first scenario that would earn less than today, which may be Estimate. The limit of
   `--max-change` is never the reason that's given, so a capped price's margin may "rise".
-- Wording goes by exact amounts, so an expected margin can "fall by 0.00", and the best menu can
-  earn "0.00 more than today's". No amount is printed as -0.00.
+- Wording goes by exact amounts, so an expected margin can "fall by 0.00", the best menu can
+  earn "0.00 more than today's", and letting a scenario earn less can "add an expected 0.00". No
+  amount is printed as -0.00.
 - A bundle that nobody buys counts as a temptation. Each group that would go to one gets rule 7's
   line, and no other group does.
   - The line is worked out on the best menu less all of the bundles that nobody buys on it, whether

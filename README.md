@@ -126,6 +126,16 @@ The best menu earns an expected 862,000.00, which is 413,800.00 more than today'
 
 A temptation is at the lowest price that would lose a buyer in any scenario. If that rise wouldn't lower the expected margin, but a scenario would earn less than today, the line names the first such scenario. "Nobody buys" means nobody in any scenario, so a new bundle may have no customers in Estimate. Each expected amount is rounded from its exact value, with halves away from zero, so the printed ones may not add up to the cent.
 
+Protecting every scenario can be costly, since even an unlikely one can rule a menu out. So the program also finds the menu with the greatest expected margin when scenarios may earn less than today, with all other rules and options unchanged. If that's greater than the best menu's, the report ends with the difference, and with each scenario in which that other menu would earn less than today's:
+
+```text
+No allowed menu earns more than today's.
+Letting a scenario earn less than today would add an expected 19,799.00.
+  Dear data would earn 100.00 less than today.
+```
+
+That menu isn't printed. If several tie, the scenarios' lines are for any one of them.
+
 ## How long it takes
 The search is exact, so its time grows steeply with `--add`, and also with the number of groups and of bundles to reprice. With `--keep nothing`, each of today's bundles counts like an added one, up to one for each group in each scenario. If it's slow, list fewer `sizes` or lower `--add`. A tight `--max-change` often helps too. These were timed with 50 sizes:
 
@@ -167,6 +177,9 @@ These hold for every market, whenever the program gives an answer. A market with
 - It only differs from today's menu if its expected margin is greater, and then no allowed menu with fewer bundles earns as much. Any tie that remains may go either way.
 - Somebody buys each bundle of a new size, in at least one scenario.
 
+**What protecting the scenarios gives up:**
+- Another menu is found exactly if the expected margin could be greater were scenarios allowed to earn less than today. That menu follows all of the other rules, none that follows them has a greater expected margin, and its margin in each scenario is right.
+
 **What keeps each price from rising:**
 - A bundle has a temptation exactly if somebody buys it. That's at the lowest higher price, in whole top-ups, at which any group would choose differently in any scenario, with the other prices unchanged.
 - The groups that it names are exactly those that would leave the bundle at that price, each once in each scenario. Their new choices, the change in expected margin and the first scenario that would earn less than today are right.
@@ -180,6 +193,6 @@ The report is given those results, for the market that was read and the options 
 
 **Only tested:**
 - That the program gives an answer: it doesn't fail those checks, crash or run for ever. It's run on drawn markets of up to six sizes with any amounts and up to three scenarios, and on a few large ones. Nothing is proved about how long it takes, but 60 drawn markets in which a scenario raises the cost each have to end within 10 seconds.
-- The report's text, and the figures that are only worked out for it: each bundle's own margin, the gains, and the rounding of expected amounts. That includes which reason a temptation gives, which prices are called capped, and that the line about unsold bundles is printed where it's due. Each drawn market's report is read back, and every line is checked against a slow model. For small markets, the model also tries every menu.
+- The report's text, and the figures that are only worked out for it: each bundle's own margin, the gains and losses, and the rounding of expected amounts. That includes which reason a temptation gives, which prices are called capped, and that the line about unsold bundles is printed where it's due. Each drawn market's report is read back, and checked against a slow model. For small markets, the model also tries every menu, and only those have the lines about what's given up checked.
 - That moving an unsold bundle's price changes no purchase, and ends as near to today's price as it can. For small markets, it's compared with every other price.
 - Reading the file and the options, the exit codes, and the warning about a slow search.

@@ -64,7 +64,11 @@ pub fn check_given_up(market: Market, best: [Bundle], menus: [List<Bundle>], rep
 fn losses(market: Market, menu: [Bundle]) -> List<Text> {
   model.scenarios(market).filter_map(scenario => {
     loss = model.margin(scenario.market, market.bundles) - model.margin(scenario.market, menu)
-    if loss > 0 { "  {scenario.name} would earn {amount(loss)} less than today." } else { none }
+    if loss > 0 {
+      "  {scenario.name} would earn {amount(loss)} less than today."
+    } else {
+      none
+    }
   })
 }
 

@@ -2,6 +2,7 @@
 import ./limit
 import ./market { Bundle, Market }
 import ./menu { find_flaw, is_legal }
+import ./pricing { Proposal }
 import ./search { Scope, is_allowed, is_in_scope }
 import ./study { Outcome, Study, expected_margin, is_outcome_for }
 import ./temptation { Temptation }
@@ -12,10 +13,12 @@ pub data Plan {
   today: Outcome,
   best: Outcome,
   temptations: List<Temptation?>,  // One for each bundle of the best menu.
+  given_up: Outcome?,  // A menu that would earn more, if a scenario could earn less than today.
 }
 
 pub fn make(study: Study, scope: Scope) -> Plan {
   proved require is_legal(study.market.bundles, study.market.top_up)
+  proved require scope.protection is :enforced
   claim is_allowed(study, scope, result.best.menu)
   claim every other: List<Bundle> {
     if is_allowed(study, scope, other) {
@@ -36,6 +39,9 @@ pub fn make(study: Study, scope: Scope) -> Plan {
   claim every at in 0..study.scenarios.size {
     result.best.forecasts[at].margin >= result.today.forecasts[at].margin
   }
+
+  // Whatever that protection costs, the analyst is shown all of it.
+  claim is_given_up_for(study, scope, result.best.expected_margin, result.given_up)
 
   claim result.best.expected_margin >= result.today.expected_margin
   claim if result.best.expected_margin > result.today.expected_margin {
@@ -79,7 +85,41 @@ pub fn make(study: Study, scope: Scope) -> Plan {
   }
 
   temptations = List.filled_by(best.menu.size, at => temptation.find(study, best, at))
-  Plan { scope, today: study.outcome(market.bundles), best, temptations }
+  given_up = find_given_up(study, scope, found)
+  Plan { scope, today: study.outcome(market.bundles), best, temptations, given_up }
+}
+
+// There's an outcome exactly if some menu in scope, safe or not, has a greater expected margin than
+// this. It's then that of one with the greatest.
+spec fn is_given_up_for(study: Study, scope: Scope, margin: Int, found: Outcome?) -> Bool {
+  (if found is some(outcome) {
+    is_in_scope(study.market, scope, outcome.menu)
+      and is_outcome_for(study, outcome)
+      and outcome.expected_margin > margin
+  })
+    and every other: List<Bundle> {
+      if is_in_scope(study.market, scope, other) {
+        expected_margin(study, other)
+          <= if found is some(outcome) { outcome.expected_margin } else { margin }
+      }
+    }
+}
+
+fn find_given_up(study: Study, scope: Scope, best: Proposal) -> Outcome? {
+  proved require is_legal(study.market.bundles, study.market.top_up)
+  proved require is_allowed(study, scope, best.menu)
+    and best.expected_margin == expected_margin(study, best.menu)
+    and best.expected_margin >= expected_margin(study, study.market.bundles)
+  proved require every other: List<Bundle> {
+    if is_allowed(study, scope, other) { expected_margin(study, other) <= best.expected_margin }
+  }
+
+  claim is_given_up_for(study, scope, best.expected_margin, result)
+
+  // With only the estimate, a menu that earns more than today's is safe.
+  if not study.has_scenarios() { return none }
+  found = search.best_from(study, Scope { ..scope, protection: :waived }, best)
+  if found.expected_margin > best.expected_margin { study.outcome(found.menu) } else { none }
 }
 
 fn is_fair_repricing(market: Market, scope: Scope, before: [Bundle], after: [Bundle]) -> Bool {

@@ -2,15 +2,15 @@
 //
 // Each bundle has a range of prices left to try. The search tries the top of every range, and works
 // out a ceiling on what any prices in those ranges could earn. If the ceiling is above the best
-// expected margin so far, and in no scenario below today's margin, it cuts one range in two and
-// searches both halves. With scenarios, it sometimes splits the prices by what one group buys, or
-// on the gap between two of them, instead.
+// expected margin so far, and in no protected scenario below today's margin, it cuts one range in
+// two and searches both halves. With scenarios, it sometimes splits the prices by what one group
+// buys, or on the gap between two of them, instead.
 import ./demand { margin_from, total_margin }
 import ./gaps { Gap, are_contradictory, has_gaps }
 import ./market { Bundle, BundleAmount, Gigabytes, Group, Market }
 import ./menu { is_legal }
 import ./money { Expected, Money, Price, TopUp, Total }
-import ./study { Study, expected_margin, is_safe }
+import ./study { Protection, Study, expected_margin, honors }
 
 part proofs/pricing
 
@@ -38,32 +38,39 @@ pub spec fn fits(menu: [Bundle], top_up: TopUp, ranges: [PriceRange], gaps: [Gap
   is_legal(menu, top_up) and is_within(menu, ranges) and has_gaps(menu, gaps)
 }
 
-// No safe menu that fits these ranges and gaps has a greater expected margin than this.
-pub spec fn none_earns_more(study: Study, ranges: [PriceRange], gaps: [Gap], margin: Int) -> Bool {
+// No menu that fits these ranges and gaps, and honors the protection, has a greater expected margin
+// than this.
+pub spec fn none_earns_more(
+  study: Study,
+  protection: Protection,
+  ranges: [PriceRange],
+  gaps: [Gap],
+  margin: Int,
+) -> Bool {
   every menu: List<Bundle> {
-    if fits(menu, study.market.top_up, ranges, gaps) and is_safe(study, menu) {
+    if fits(menu, study.market.top_up, ranges, gaps) and honors(study, protection, menu) {
       expected_margin(study, menu) <= margin
     }
   }
 }
 
-// The proposal is a legal and safe menu, with its true expected margin.
-pub spec fn is_sound(study: Study, proposal: Proposal) -> Bool {
+// The proposal is a legal menu that honors the protection, with its true expected margin.
+pub spec fn is_sound(study: Study, protection: Protection, proposal: Proposal) -> Bool {
   is_legal(proposal.menu, study.market.top_up)
-    and is_safe(study, proposal.menu)
+    and honors(study, protection, proposal.menu)
     and proposal.expected_margin == expected_margin(study, proposal.menu)
 }
 
-// Returns none if the menu would earn less than today's in some scenario.
-fn propose(study: Study, take menu: List<Bundle>) -> Proposal? {
+// Returns none if the menu doesn't honor the protection.
+fn propose(study: Study, protection: Protection, take menu: List<Bundle>) -> Proposal? {
   claim if result is some(proposal) {
     proposal.menu == old menu
-      and is_safe(study, proposal.menu)
+      and honors(study, protection, proposal.menu)
       and proposal.expected_margin == expected_margin(study, proposal.menu)
   }
 
   outcome = study.outcome(menu)
-  if study.first_shortfall(outcome) is not none { return none }
+  if protection is :enforced and study.first_shortfall(outcome) is not none { return none }
   Proposal { menu: outcome.menu, expected_margin: outcome.expected_margin }
 }
 
@@ -77,18 +84,18 @@ type Appraisal {
 // The same for a whole scenario.
 type Appraisals { market: read Market, costs: List<BundleAmount>, groups: List<Appraisal> }
 
-type Problem { study: read Study, scenarios: List<Appraisals> }
+type Problem { study: read Study, protection: Protection, scenarios: List<Appraisals> }
 
-// Replaces `best` if any safe prices in these ranges earn more. The ranges go from the smallest
-// bundle to the largest.
-pub fn improve(edit best: Proposal, study: Study, ranges: [PriceRange]) {
+// Replaces `best` if any prices in these ranges honor the protection and earn more. The ranges go
+// from the smallest bundle to the largest.
+pub fn improve(edit best: Proposal, study: Study, protection: Protection, ranges: [PriceRange]) {
   proved require has_rising_sizes(ranges)
-  claim none_earns_more(study, ranges, [], best.expected_margin)
+  claim none_earns_more(study, protection, ranges, [], best.expected_margin)
   claim best == old best or best.expected_margin > old best.expected_margin
-  claim best == old best or (is_sound(study, best) and is_within(best.menu, ranges))
+  claim best == old best or (is_sound(study, protection, best) and is_within(best.menu, ranges))
 
   scenarios = study.scenarios.map(scenario => appraise_all(scenario.market, ranges))
-  Problem { study, scenarios }.explore(edit best, ranges, gaps: [])
+  Problem { study, protection, scenarios }.explore(edit best, ranges, gaps: [])
 }
 
 fn appraise_all(market: Market, ranges: [PriceRange]) -> Appraisals {
@@ -114,15 +121,16 @@ fn appraise(market: Market, group: Group, ranges: [PriceRange]) -> Appraisal {
 
 fn Problem.explore(self, edit best: Proposal, given: [PriceRange], gaps: [Gap]) {
   proved require @is_for(given)
-  claim none_earns_more(@study, given, gaps, best.expected_margin)
+  claim none_earns_more(@study, @protection, given, gaps, best.expected_margin)
   claim best == old best or best.expected_margin > old best.expected_margin
-  claim best == old best or (is_sound(@study, best) and is_within(best.menu, given))
+  claim best == old best or (is_sound(@study, @protection, best) and is_within(best.menu, given))
 
   top_up = @study.market.top_up
   ranges = lower_to_fit(given, gaps, top_up) else return
   survey = @survey(ranges, gaps) else return
-  if survey.is_safe_at_top and survey.margin_at_top > best.expected_margin {
-    top = propose(@study, top_menu(ranges)) else panic("the survey and the forecast agree")
+  if survey.is_allowed_at_top and survey.margin_at_top > best.expected_margin {
+    top = propose(@study, @protection, top_menu(ranges))
+      else panic("the survey and the forecast agree")
     if top.expected_margin != survey.margin_at_top { panic("the survey and the forecast agree") }
     best = top
   }
@@ -159,7 +167,7 @@ fn Problem.explore(self, edit best: Proposal, given: [PriceRange], gaps: [Gap]) 
   dearer = with_range(ranges, at, PriceRange { ..ranges[at], low: price + 0.01 })
   @explore(edit best, cheaper, gaps)
   @explore(edit best, dearer, gaps)
-  proof halves_cover(@study, ranges, cheaper, dearer, gaps, at, best.expected_margin)
+  proof halves_cover(@study, @protection, ranges, cheaper, dearer, gaps, at, best.expected_margin)
 }
 
 // The group that holds this bundle's part of the ceiling up the most, if settling its purchase
@@ -190,14 +198,16 @@ fn Problem.split_by_purchase(
   buyer: Appraisal,
 ) {
   proved require @is_for(ranges) and buyer.values.size == ranges.size
-  claim none_earns_more(@study, ranges, gaps, best.expected_margin)
+  claim none_earns_more(@study, @protection, ranges, gaps, best.expected_margin)
   claim best == old best or best.expected_margin > old best.expected_margin
-  claim best == old best or (is_sound(@study, best) and is_within(best.menu, ranges))
+  claim best == old best or (is_sound(@study, @protection, best) and is_within(best.menu, ranges))
 
   top_up = @study.market.top_up
   for at in reverse 0..ranges.size {
     invariant every menu: List<Bundle> {
-      if fits(menu, top_up, ranges, gaps) and is_safe(@study, menu) and buyer.purchase(menu) >= at {
+      if fits(menu, top_up, ranges, gaps)
+          and honors(@study, @protection, menu)
+          and buyer.purchase(menu) >= at {
         expected_margin(@study, menu) <= best.expected_margin
       }
     }
@@ -346,16 +356,16 @@ data Prospect { scenario: Size, group: Size, gain: Expected }
 
 data Survey {
   margin_at_top: Expected = 0,
-  is_safe_at_top: Bool = true,
+  is_allowed_at_top: Bool = true,
   ceiling: Expected = 0,
   prospects: List<Prospects>,  // One for each bundle.
 }
 
-// Returns none if some scenario can't earn today's margin at any prices in these ranges.
+// Returns none if a protected scenario can't earn today's margin at any prices in these ranges.
 fn Problem.survey(self, ranges: [PriceRange], gaps: [Gap]) -> Survey? {
   proved require @is_for(ranges)
   claim every menu: List<Bundle> {
-    if fits(menu, @study.market.top_up, ranges, gaps) and is_safe(@study, menu) {
+    if fits(menu, @study.market.top_up, ranges, gaps) and honors(@study, @protection, menu) {
       result is some(survey) and expected_margin(@study, menu) <= survey.ceiling
     }
   }
@@ -370,8 +380,11 @@ fn Problem.survey(self, ranges: [PriceRange], gaps: [Gap]) -> Survey? {
 
     (at_top, ceiling) =
       @scenarios[done].survey(ranges, gaps, done, scenario.chance, edit survey.prospects)
-    if ceiling < scenario.todays_margin { return none }
-    if at_top < scenario.todays_margin { survey.is_safe_at_top = false }
+    if @protection is :enforced {
+      if ceiling < scenario.todays_margin { return none }
+      if at_top < scenario.todays_margin { survey.is_allowed_at_top = false }
+    }
+
     survey.margin_at_top += at_top * scenario.chance
     survey.ceiling += ceiling * scenario.chance
   }

@@ -6,7 +6,12 @@ import ./samples { SmallMarket, flat_group }
 fn best_prices(market: Market, sizes: [Int]) -> Proposal {
   var best = Proposal { menu: [], expected_margin: i128.min_value() }
   study = Study(Market { ..market, bundles: [] })
-  improve(edit best, study, sizes.map(gb => PriceRange { gb, low: 0.01, high: money.max_price }))
+  improve(edit best, study, :enforced, sizes.map(gb => PriceRange {
+    gb,
+    low: 0.01,
+    high: money.max_price,
+  }))
+
   best
 }
 

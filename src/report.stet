@@ -26,7 +26,7 @@ pub fn write(study: Study, plan: Plan) -> Text {
     sections.push("What keeps each price from rising\n{reasons.join("")}")
   }
 
-  sections.push(verdict(study, plan))
+  sections.push(verdict(study, plan) + cost_of_protection(study, plan))
   sections.join("\n")
 }
 
@@ -190,6 +190,20 @@ fn verdict(study: Study, plan: Plan) -> Text {
   margin = money.format_expected(plan.best.expected_margin)
   gain = money.format_expected(plan.best.expected_margin - plan.today.expected_margin)
   "The best menu {earns} {margin}, which is {gain} more than today's.\n"
+}
+
+fn cost_of_protection(study: Study, plan: Plan) -> Text {
+  given_up = plan.given_up else return ""
+  gain = money.format_expected(given_up.expected_margin - plan.best.expected_margin)
+  var text = "Letting a scenario earn less than today would add an expected {gain}.\n"
+  for at, scenario in study.scenarios {
+    loss = scenario.todays_margin - given_up.forecasts[at].margin
+    if loss <= 0 { continue }
+    name = replace_control_chars(scenario.name)
+    text.add("  {name} would earn {money.format_total(loss)} less than today.\n")
+  }
+
+  text
 }
 
 fn offer_name(market: Market, menu: [Bundle], choice: Choice) -> Text {

@@ -6,7 +6,7 @@ import ./market { Bundle, Gigabytes, Group, Market, max_gigabytes }
 import ./menu { is_legal }
 import ./money { Price }
 import ./pricing { PriceRange, Proposal }
-import ./study { Study, expected_margin, is_safe }
+import ./study { Protection, Study, expected_margin, honors, is_safe }
 
 part proofs/search
 
@@ -15,13 +15,18 @@ pub type Keep = prices | sizes | nothing
 
 // The menu may have up to `add` more bundles than today's. The price of one of today's sizes may
 // move by up to `max_change`, or by any amount if that's none.
-pub data Scope { add: Count, keep: Keep, max_change: Percent? = none }
+pub data Scope {
+  add: Count,
+  keep: Keep,
+  max_change: Percent? = none,
+  protection: Protection = :enforced,
+}
 
 pub type Count = Int where 0 <= it <= max_gigabytes
 
 // The menus that the search chooses among.
 pub spec fn is_allowed(study: Study, scope: Scope, menu: [Bundle]) -> Bool {
-  is_in_scope(study.market, scope, menu) and is_safe(study, menu)
+  is_in_scope(study.market, scope, menu) and honors(study, scope.protection, menu)
 }
 
 pub spec fn is_in_scope(market: Market, scope: Scope, menu: [Bundle]) -> Bool {
@@ -80,6 +85,25 @@ pub fn best_menu(study: Study, scope: Scope) -> Proposal {
     or (result.expected_margin > expected_margin(study, study.market.bundles)
       and smaller_menus_earn_less(study, scope, result.menu.size, result.expected_margin))
 
+  todays_margin = study.scenarios.sum(scenario => scenario.todays_margin * scenario.chance)
+  best_from(study, scope, Proposal { menu: study.market.bundles, expected_margin: todays_margin })
+}
+
+// Returns `start`, unless an allowed menu earns more. The more that it earns, the sooner this ends.
+pub fn best_from(study: Study, scope: Scope, start: Proposal) -> Proposal {
+  proved require is_legal(study.market.bundles, study.market.top_up)
+  proved require is_allowed(study, scope, start.menu)
+    and start.expected_margin == expected_margin(study, start.menu)
+  claim is_allowed(study, scope, result.menu)
+  claim result.expected_margin == expected_margin(study, result.menu)
+  claim every other: List<Bundle> {
+    if is_allowed(study, scope, other) { expected_margin(study, other) <= result.expected_margin }
+  }
+
+  claim result == start
+    or (result.expected_margin > start.expected_margin
+      and smaller_menus_earn_less(study, scope, result.menu.size, result.expected_margin))
+
   slots = list_slots(study.market, scope)
   prove every other: List<Bundle> {
     if is_allowed(study, scope, other) {
@@ -89,8 +113,7 @@ pub fn best_menu(study: Study, scope: Scope) -> Proposal {
     allowed_menu_completes(study.market, scope, slots, other)
   }
 
-  todays_margin = study.scenarios.sum(scenario => scenario.todays_margin * scenario.chance)
-  var best = Proposal { menu: study.market.bundles, expected_margin: todays_margin }
+  var best = copy start
   var chosen = List<PriceRange>()
   for count in 0..min(free_choices(study, scope, slots), slots.size) + 1 {
     invariant is_allowed(study, scope, best.menu)
@@ -102,11 +125,11 @@ pub fn best_menu(study: Study, scope: Scope) -> Proposal {
     }
 
     // Smaller menus are tried first, and only a strict gain replaces the best.
-    invariant best.menu == study.market.bundles
-      or (best.expected_margin > expected_margin(study, study.market.bundles)
+    invariant best == start
+      or (best.expected_margin > start.expected_margin
         and smaller_menus_earn_less(study, scope, best.menu.size, best.expected_margin))
 
-    try_sizes(edit best, study, edit chosen, slots, count)
+    try_sizes(edit best, study, scope.protection, edit chosen, slots, count)
     proof completed_menu_is_allowed(study.market, scope, slots, best.menu, count)
   }
 
@@ -190,6 +213,7 @@ fn prices_near(today: Bundle, max_change: Percent) -> PriceRange {
 fn try_sizes(
   edit best: Proposal,
   study: Study,
+  protection: Protection,
   edit chosen: List<PriceRange>,
   slots: [Slot],
   count: Int,
@@ -202,22 +226,31 @@ fn try_sizes(
   claim chosen == old chosen
     and (best == old best or best.expected_margin > old best.expected_margin)
   claim best == old best
-    or (pricing.is_sound(study, best) and extends(best.menu, chosen, slots, count))
+    or (pricing.is_sound(study, protection, best) and extends(best.menu, chosen, slots, count))
   claim every menu: List<Bundle> {
     if is_legal(menu, study.market.top_up)
-        and is_safe(study, menu)
+        and honors(study, protection, menu)
         and extends(menu, chosen, slots, count) {
       expected_margin(study, menu) <= best.expected_margin
     }
   }
 
   if count > slots.size { return }
-  slot = slots.first() else return pricing.improve(edit best, study, chosen)
+  slot = slots.first() else return pricing.improve(edit best, study, protection, chosen)
   if slot.is_required or count > 0 {
     chosen.push(slot.range)
-    try_sizes(edit best, study, edit chosen, slots[1..], count - Int(not slot.is_required))
+    try_sizes(
+      edit best,
+      study,
+      protection,
+      edit chosen,
+      slots[1..],
+      count - Int(not slot.is_required),
+    )
     _ = chosen.pop()
   }
 
-  if not slot.is_required { try_sizes(edit best, study, edit chosen, slots[1..], count) }
+  if not slot.is_required {
+    try_sizes(edit best, study, protection, edit chosen, slots[1..], count)
+  }
 }

@@ -80,6 +80,13 @@ pub spec fn is_safe(study: Study, menu: [Bundle]) -> Bool {
   }
 }
 
+// Whether a search passes over the menus that aren't safe.
+pub type Protection = enforced | waived
+
+pub spec fn honors(study: Study, protection: Protection, menu: [Bundle]) -> Bool {
+  protection is :waived or is_safe(study, menu)
+}
+
 pub spec fn is_first_shortfall(study: Study, menu: [Bundle], found: Size?) -> Bool {
   first = found else return is_safe(study, menu)
   first < study.scenarios.size and every at in 0..first + 1 {

@@ -161,6 +161,7 @@ spec fn expected_from_first(study: Study, menu: [Bundle], count: Int) -> Int {
 
 proof fn halves_cover(
   study: Study,
+  protection: Protection,
   whole: [PriceRange],
   cheaper: [PriceRange],
   dearer: [PriceRange],
@@ -176,7 +177,7 @@ proof fn halves_cover(
   require cheaper[at].gb == whole[at].gb, dearer[at].gb == whole[at].gb
   require cheaper[at].low == whole[at].low, dearer[at].high == whole[at].high
   require dearer[at].low.units == cheaper[at].high.units + 1
-  require none_earns_more(study, cheaper, gaps, margin),
-    none_earns_more(study, dearer, gaps, margin)
-  claim none_earns_more(study, whole, gaps, margin)
+  require none_earns_more(study, protection, cheaper, gaps, margin),
+    none_earns_more(study, protection, dearer, gaps, margin)
+  claim none_earns_more(study, protection, whole, gaps, margin)
 }
