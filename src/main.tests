@@ -2,6 +2,7 @@
 import json
 import server/scenarios { CommandResult, run_command, start_command }
 import ./audit
+import ./market { Tier }
 import ./model
 import ./samples { SmallMarket, SmallScenarios, SmallScope, WideMarket, WideVariation }
 
@@ -47,6 +48,15 @@ test "the options set what the search may change" with scenarios {
     expect run_command("market.json --keep prices").stdout.contains("earns 898,000.00,")
     expect run_command("market.json --add 2 --keep nothing").stdout.contains("earns 989,400.00,")
     expect run_command("market.json --add -1") == refused("--add must be 0 to 10000 (see --help)")
+  })
+}
+
+test "a last tier that's worth nothing adds no sizes to search" with scenarios {
+  var market = json.decode<Market>(example.utf8_lossy())
+  edit streamers = market.groups[3]
+  streamers.values = streamers.values + [Tier { up_to_gb: 9999, per_gb: 0 }]
+  with_tool(() => {
+    expect run_on(market, Scope { add: 2, keep: :sizes }) == run_command("market.json --add 2")
   })
 }
 

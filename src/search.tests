@@ -1,7 +1,7 @@
 import ./market { Rival, Tier, Variation }
 import ./model
 import ./money { Money }
-import ./samples { SmallMarket, SmallScenarios, SmallScope, flat_group }
+import ./samples { SmallMarket, SmallScenarios, SmallScope, flat_group, tiered_group }
 
 // Today we sell 10 GB to heavy users for all that it's worth to them, and light users buy nothing.
 fn two_groups(light_customers: Int) -> Market {
@@ -45,6 +45,25 @@ test "with no list, a new bundle may be as large as the highest tier of any grou
   best =
     best_menu(Study(Market { top_up: 1, cost_per_gb: 0, groups }), Scope { add: 1, keep: :sizes })
   expect best.menu == [Bundle { gb: 10, price: 30 }]
+}
+
+test "the default sizes end at the last tier that's worth anything, even after one that isn't" {
+  groups = [
+    tiered_group("Texters", 500, [(1, 4), (9999, 0)]),
+    tiered_group("Viewers", 100, [(1, 5), (3, 0), (4, 9), (10_000, 0)]),
+  ]
+
+  study = Study(Market { top_up: 1, cost_per_gb: 0.25, groups })
+  scope = Scope { add: 2, keep: :sizes }
+  expect list_slots(study.market, scope).map(slot => slot.range.gb) == [1, 2, 3, 4]
+  expect best_menu(study, scope).menu == [Bundle { gb: 1, price: 4 }, Bundle { gb: 4, price: 13 }]
+}
+
+test "if no tier is worth anything, the only sizes are today's and those that are listed" {
+  market = Market { ..two_groups(1), groups: [flat_group("Idle", 1, 0, 50)] }
+  scope = Scope { add: 1, keep: :nothing }
+  expect list_slots(market, scope).map(slot => slot.range.gb) == [10]
+  expect list_slots(Market { ..market, sizes: [20] }, scope).map(slot => slot.range.gb) == [10, 20]
 }
 
 test "an empty list of sizes allows no new bundle" {
