@@ -202,6 +202,23 @@ test "so does its report with a limit" (
   expect_best_report(each(small.build(), drawn.add_to(small.build())), scope.limited_to(max_change))
 }
 
+test "adding a last tier that's worth nothing never changes the report" (
+  small: SmallMarket,
+  drawn: SmallScenarios,
+  small_scope: SmallScope,
+  max_change: limit.Percent,
+  ends: [samples.LargeGb?; 5],
+) with scenarios {
+  market = each(small.build(), drawn.add_to(small.build()))
+  var padded = copy market
+  for at, edit group in padded.groups {
+    group.values = group.values + [Tier { up_to_gb: ends[at] else continue, per_gb: 0 }]
+  }
+
+  scope = each(small_scope.build(), small_scope.limited_to(max_change))
+  with_tool(() => { expect run_on(padded, scope) == run_on(market, scope) })
+}
+
 fn expect_true_report(market: Market, scope: Scope) {
   with_tool(() => {
     run = run_on(market, scope)

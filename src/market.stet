@@ -73,7 +73,9 @@ pub fn Market.may_add(self, gb: Gigabytes) -> Bool {
     == if @sizes is some(listed) {
       any size in listed { size == gb }
     } else {
-      any group in @groups { gb <= (group.values.last()?.up_to_gb else 0) }
+      any group in @groups {
+        any nth in gb..max_gigabytes + 1 { value_of_nth(group.values, nth) > 0 }
+      }
     }
 
   if @sizes is some(sizes) { return sizes.has(gb) }

@@ -114,10 +114,12 @@ pub fn is_legal(market: Market, menu: [Bundle]) -> Bool {
     and menu.all(a => menu.all(b => a.gb <= b.gb or a.price > b.price))
 }
 
-// The sizes that are listed, or else every size up to the highest `up_to_gb`.
+// The sizes that are listed, or else every size up to the highest `up_to_gb` of any tier that's
+// worth more than 0.
 pub fn new_sizes(market: Market) -> List<Int> {
   if market.sizes is some(listed) { return listed.map(gb => Int(gb)) }
-  ends = market.groups.flat_map(group => group.values.map(tier => Int(tier.up_to_gb)))
+  tiers = market.groups.flat_map(group => group.values.filter(tier => tier.per_gb > 0))
+  ends = tiers.map(tier => Int(tier.up_to_gb))
   List.filled_by(ends.max() else 0, i => i + 1)
 }
 

@@ -10,6 +10,7 @@ import ./search { Keep, Scope }
 pub const max_gb = 4
 
 pub type Gb = Int where 1 <= it <= max_gb
+pub type LargeGb = Gigabytes where it > max_gb
 pub type Cents = Int where 0 <= it <= 5
 pub type Few = Int where 1 <= it <= 3
 
