@@ -20,6 +20,7 @@ Rules 1, 4, 6, 7 and 8 hold in each scenario. Here and below, "nobody buys" mean
 10. With `--max-change`, no price of one of today's sizes moves by more than the limit, whether or
     not anybody buys it. A menu on which one would isn't allowed, so rule 5 is about the others.
 11. When rule 9 gives up any expected margin, the report says exactly how much.
+12. Adding a last tier that's worth nothing never changes the report.
 
 ## Other rules
 - A customer buys at most one offer, so a large bundle may be priced above a few small ones.

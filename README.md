@@ -74,7 +74,7 @@ It's JSON, as in [examples/market.json](examples/market.json). Pass `-` to read 
 | `cost_per_gb` | What each gigabyte in a bundle costs us, whether or not it's used. |
 | `cost_per_bundle` | Optional. What each sale costs us besides. |
 | `bundles` | Optional. Today's menu, with `gb` and `price` for each bundle. |
-| `sizes` | Optional. The sizes that a new bundle may have, such as `[1, 3, 5, 10]`. By default, every size up to the highest `up_to_gb`. |
+| `sizes` | Optional. The sizes that a new bundle may have, such as `[1, 3, 5, 10]`. By default, every size up to the highest `up_to_gb` of any tier that's worth more than 0, or none if no tier is. |
 | `rivals` | Optional. Rival offers, each with `name`, `gb` and `price`. |
 | `groups` | Customer groups, each with `name`, `customers` and `values`. |
 | `scenarios` | Optional. Other ways that the market may turn out, as [below](#scenarios). |

@@ -67,7 +67,8 @@ pub fn Market.cost(self, gb: Gigabytes) -> BundleAmount {
   @cost_per_bundle + @cost_per_gb * gb
 }
 
-// If the analyst lists no sizes, a new bundle may have any size that some group's tiers reach.
+// If the analyst lists no sizes, a new bundle may have any size up to the last gigabyte that's
+// worth something to some group.
 pub fn Market.may_add(self, gb: Gigabytes) -> Bool {
   claim result
     == if @sizes is some(listed) {
@@ -79,7 +80,15 @@ pub fn Market.may_add(self, gb: Gigabytes) -> Bool {
     }
 
   if @sizes is some(sizes) { return sizes.has(gb) }
-  @groups.any(group => group.values.any(tier => gb <= tier.up_to_gb))
+
+  // Each tier sets the value of its own last gigabyte.
+  prove every group in @groups {
+    every tier in group.values {
+      value_of_nth(group.values, tier.up_to_gb) == tier.per_gb.units
+    }
+  }
+
+  @groups.any(group => group.values.any(tier => gb <= tier.up_to_gb and tier.per_gb > 0))
 }
 
 // What one customer's nth gigabyte is worth. Past the last tier, it's worth nothing.
