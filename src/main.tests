@@ -158,6 +158,20 @@ test "nor can a scenario's name, or its rival's" with scenarios {
   })
 }
 
+test "the direction marks in pasted names are left out" with scenarios {
+  input = `{"top_up": 1, "cost_per_gb": 0, "bundles": [{"gb": 5, "price": 13}],`
+    + `"rivals": [{"name": "Zip\u200f", "gb": 5, "price": 12}],`
+    + `"groups": [{"name": "סטודנטים\u200f", "customers": 100,`
+    + `"values": [{"up_to_gb": 5, "per_gb": 4}]}],`
+    + `"scenarios": [{"name": "\u200ePrice war", "chance": 20,`
+    + `"rivals": [{"name": "Orbit\u061c", "gb": 5, "price": 11}]}]}`
+  with_tool(() => {
+    report = run_command("- --add 0", input: input).stdout
+    expect report.contains("\n  סטודנטים        100  Zip's 5 GB  our 5 GB      9.00  won\n")
+    expect report.contains("\n    Price war: סטודנטים (100) would switch to Orbit's 5 GB.\n")
+  })
+}
+
 fn expect_best_report(market: Market, scope: Scope) {
   with_tool(() => {
     run = run_on(market, scope)
