@@ -583,6 +583,38 @@ test "a gain that's given up counts if it's too small to print, but not if it's 
     ][..lines]
 }
 
+// Wherever a name is printed, a direction mark is left out of it, and any other control character
+// is replaced.
+fn expect_clean_names(market: Market, scope: Scope) {
+  (typed, shown) = each(
+    ("\u{200e}", ""),
+    ("\u{200f}", ""),
+    ("\u{61c}", ""),
+    ("\u{202e}", "\u{fffd}"),
+    ("\n", "\u{fffd}"),
+  )
+
+  reports = [typed, shown].map(mark => {
+    study = Study(samples.renamed(market, name => "{mark}{name.replace(" ", " {mark}")}{mark}"))
+    write(study, plan.make(study, scope))
+  })
+
+  expect reports[0] == reports[1]
+}
+
+test "a name is cleaned in the same way throughout any report" (
+  small: samples.SmallMarket,
+  drawn: samples.SmallScenarios,
+  scope: samples.SmallScope,
+) {
+  expect_clean_names(each(small.build(), drawn.add_to(small.build())), scope.build())
+}
+
+test "that includes the lines about a scenario that would earn less than today" {
+  market = one_bundle(7, [Variation { name: "Price war", chance: 5, rivals: [zip(5, 8)] }])
+  expect_clean_names(market, Scope { add: 0, keep: :sizes })
+}
+
 // Today 5 GB costs 10.00, and costs us 1.00.
 fn five_gb_at_ten(groups: [Group]) -> Market { Market { ..one_bundle(10, []), groups } }
 

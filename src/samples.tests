@@ -154,6 +154,20 @@ pub fn WideVariation.build(self, name: Str) -> Variation {
   }
 }
 
+// Changes the name of every group, rival and scenario.
+pub fn renamed(market: Market, rename: fn(Str) -> Text) -> Market {
+  var changed = copy market
+  for edit group in changed.groups { group.name = rename(group.name) }
+  for edit rival in changed.rivals { rival.name = rename(rival.name) }
+  changed.scenarios = market.scenarios.map(scenario => Variation {
+    ..scenario,
+    name: rename(scenario.name),
+    rivals: scenario.rivals.map(rivals => rivals.map(rival => Rival { ..rival, name: rename(rival.name) })),
+  })
+
+  changed
+}
+
 pub data SmallScope { add: Few?, keep: Keep }
 
 pub fn SmallScope.build(self) -> Scope { Scope { add: @add else 0, keep: @keep } }
