@@ -1,5 +1,5 @@
 // Puts a plan into words and tables.
-import printf { replace_control_chars }
+import printf
 import unicode
 import ./demand { Choice }
 import ./limit
@@ -126,7 +126,7 @@ fn explain_price(study: Study, plan: Plan, at: Size) -> Text {
   effect = effect_in_words(study, menu.get(at + 1), temptation)
   var text = "{heading}: at {money.format(temptation.price)}, {effect}.\n"
   for i, scenario in study.scenarios {
-    label = if study.has_scenarios() { "{replace_control_chars(scenario.name)}: " } else { "" }
+    label = if study.has_scenarios() { "{printable(scenario.name)}: " } else { "" }
     for departure in temptation.departures[i] {
       text.add("    {label}{departure_in_words(scenario.market, menu, at, departure)}")
     }
@@ -150,7 +150,7 @@ fn effect_in_words(study: Study, next_bundle: read Bundle?, temptation: Temptati
     }
 
     if temptation.shortfall is some(at) {
-      name = replace_control_chars(study.scenarios[at].name)
+      name = printable(study.scenarios[at].name)
       return "{name} would earn less than today, which isn't allowed"
     }
   }
@@ -161,7 +161,7 @@ fn effect_in_words(study: Study, next_bundle: read Bundle?, temptation: Temptati
 
 fn departure_in_words(market: Market, menu: [Bundle], from: Size, departure: Departure) -> Text {
   group = market.groups[departure.group]
-  name = replace_control_chars(group.name)
+  name = printable(group.name)
   action = move_in_words(market, menu, from, departure.to)
   line = "{name} ({group.customers.with_commas()}) would {action}.\n"
   fallback = departure.fallback else return line
@@ -199,7 +199,7 @@ fn cost_of_protection(study: Study, plan: Plan) -> Text {
   for at, scenario in study.scenarios {
     loss = scenario.todays_margin - given_up.forecasts[at].margin
     if loss <= 0 { continue }
-    name = replace_control_chars(scenario.name)
+    name = printable(scenario.name)
     text.add("  {name} would earn {money.format_total(loss)} less than today.\n")
   }
 
@@ -209,9 +209,16 @@ fn cost_of_protection(study: Study, plan: Plan) -> Text {
 fn offer_name(market: Market, menu: [Bundle], choice: Choice) -> Text {
   match choice {
     :ours(at) => "our {menu[at].gb} GB"
-    :rival(at) => "{replace_control_chars(market.rivals[at].name)}'s {market.rivals[at].gb} GB"
+    :rival(at) => "{printable(market.rivals[at].name)}'s {market.rivals[at].gb} GB"
     :nothing => "nothing"
   }
+}
+
+// Cleans a name for a sentence, as `unicode.format_table` does for a cell. Direction marks are
+// harmless, and often come with pasted Hebrew or Arabic, so they're left out and not replaced.
+fn printable(name: Str) -> Text {
+  unmarked = name.replace("\u{200e}", "").replace("\u{200f}", "").replace("\u{61c}", "")
+  printf.replace_control_chars(unmarked)
 }
 
 fn indented_table(rows: [List<Text>], alignments: [unicode.Align]) -> Text {

@@ -162,7 +162,10 @@ pub fn renamed(market: Market, rename: fn(Str) -> Text) -> Market {
   changed.scenarios = market.scenarios.map(scenario => Variation {
     ..scenario,
     name: rename(scenario.name),
-    rivals: scenario.rivals.map(rivals => rivals.map(rival => Rival { ..rival, name: rename(rival.name) })),
+    rivals: scenario.rivals.map(rivals => rivals.map(rival => Rival {
+      ..rival,
+      name: rename(rival.name),
+    })),
   })
 
   changed
