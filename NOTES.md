@@ -61,4 +61,5 @@ Rules 1, 4, 6, 7 and 8 hold in each scenario. Here and below, "nobody buys" mean
     in the heading. It's given even if it reaches the price of a larger bundle.
 - The search is exact, and has no time limit. One of more than 100,000 sets of sizes warns on
   standard error, and then runs to its end. It skips, and doesn't count, any set with more optional
-  bundles than there are groups times scenarios, counting Estimate.
+  bundles than there are groups times scenarios, counting Estimate. The second search, for rule
+  11, isn't counted either. The 10 seconds before "still searching" are for both searches together.

@@ -160,6 +160,8 @@ Each scenario slows the search about as much as listing all of the groups again 
 | 20 | 4 | 2 | 0.5 s | 3 s | 10 s | not timed |
 | 30 | 10 | 1 | 6 s | 40 s | not timed | not timed |
 
+A search that has run for 10 seconds prints one line on standard error, which says that it's still searching and how to speed it up, and then runs to its end. That's left out if the run began with a warning that it has over 100,000 sets of sizes to price.
+
 ## What's proved
 These hold for every market, whenever the program gives an answer. A market without scenarios has just one, Estimate. The proofs start once the file and the options have been read, and stop before the results are put into words.
 
@@ -197,4 +199,4 @@ The report is given those results, for the market that was read and the options 
 - That the program gives an answer: it doesn't fail those checks, crash or run for ever. It's run on drawn markets of up to six sizes with any amounts and up to three scenarios, and on a few large ones. Nothing is proved about how long it takes, but 60 drawn markets in which a scenario raises the cost each have to end within 10 seconds.
 - The report's text, and the figures that are only worked out for it: each bundle's own margin, the gains and losses, and the rounding of expected amounts. That includes which reason a temptation gives, which prices are called capped, and that the line about unsold bundles is printed where it's due. Each drawn market's report is read back, and checked against a slow model. For small markets, the model also tries every menu, and only those have the lines about what's given up checked.
 - That moving an unsold bundle's price changes no purchase, and ends as near to today's price as it can. For small markets, it's compared with every other price.
-- Reading the file and the options, the exit codes, and the warning about a slow search.
+- Reading the file and the options, the exit codes, and the two warnings about a slow search.

@@ -17,7 +17,6 @@ pub data Plan {
 }
 
 pub fn make(study: Study, scope: Scope) -> Plan {
-  proved require is_legal(study.market.bundles, study.market.top_up)
   proved require scope.protection is :enforced
   claim is_allowed(study, scope, result.best.menu)
   claim every other: List<Bundle> {
@@ -106,7 +105,6 @@ spec fn is_given_up_for(study: Study, scope: Scope, margin: Int, found: Outcome?
 }
 
 fn find_given_up(study: Study, scope: Scope, best: Proposal) -> Outcome? {
-  proved require is_legal(study.market.bundles, study.market.top_up)
   proved require is_allowed(study, scope, best.menu)
     and best.expected_margin == expected_margin(study, best.menu)
     and best.expected_margin >= expected_margin(study, study.market.bundles)

@@ -70,7 +70,6 @@ data Slot { range: PriceRange, is_required: Bool }
 
 // Today's menu is only given up for a better one, and a menu only grows if that earns more.
 pub fn best_menu(study: Study, scope: Scope) -> Proposal {
-  proved require is_legal(study.market.bundles, study.market.top_up)
   claim is_allowed(study, scope, result.menu)
   claim result.expected_margin == expected_margin(study, result.menu)
   claim every other: List<Bundle> {
@@ -91,7 +90,6 @@ pub fn best_menu(study: Study, scope: Scope) -> Proposal {
 
 // Returns `start`, unless an allowed menu earns more. The more that it earns, the sooner this ends.
 pub fn best_from(study: Study, scope: Scope, start: Proposal) -> Proposal {
-  proved require is_legal(study.market.bundles, study.market.top_up)
   proved require is_allowed(study, scope, start.menu)
     and start.expected_margin == expected_margin(study, start.menu)
   claim is_allowed(study, scope, result.menu)

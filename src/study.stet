@@ -1,6 +1,7 @@
 // The ways in which a market may turn out, and what one menu would earn across them.
 import ./demand { Forecast, total_margin }
 import ./market { Bundle, Group, Market, Variation }
+import ./menu { is_legal }
 import ./money { Expected, Total }
 
 pub data Scenario {
@@ -14,6 +15,7 @@ pub type Study {
   pub readonly market: Market,             // As it was written.
   pub readonly scenarios: List<Scenario>,  // The estimate, and then those of the file.
 }
+  claim is_legal(@market.bundles, @market.top_up)
   claim @scenarios.size > 0 and every scenario in @scenarios {
     scenario.market.top_up == @market.top_up
       and scenario.market.groups.size == @market.groups.size
@@ -21,6 +23,7 @@ pub type Study {
   }
 
 pub fn Study.new(take market: Market) -> Study {
+  proved require is_legal(market.bundles, market.top_up)
   claim result.market == old market
   claim result.scenarios.size == result.market.scenarios.size + 1
   claim result.scenarios[0].name == "Estimate" and result.scenarios[0].market == result.market
