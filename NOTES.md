@@ -1,7 +1,9 @@
 # Notes
 
 ## Open questions
-None.
+- Should a file be refused if two names differ only in the marks U+200E, U+200F and U+061C, or if a
+  name has nothing else? It's accepted, so the report can show two groups with the same name, a
+  second "Estimate", or a blank name.
 
 ## Rules that must always hold
 Rules 1, 4, 6, 7 and 8 hold in each scenario. Here and below, "nobody buys" means nobody in any.

@@ -152,13 +152,17 @@ The search is exact, so its time grows steeply with `--add`, and also with the n
 | 5 | 8 | 1 | nothing | 14 s |
 | 8 | 6 | 1 | nothing | stopped after 150 s |
 
-Each scenario slows the search about as much as listing all of the groups again would. That's more than in proportion, and much more on a long menu. With few groups, scenarios also raise the number of new bundles that could sell, so a high `--add` or `--keep nothing` has more sets of sizes to try. These were timed on other markets, with 50 sizes and `--keep sizes`, by how many scenarios the file lists:
+Each scenario slows the search about as much as listing all of the groups again would. That's more than in proportion, and much more on a long menu. A market with scenarios is also searched a second time, to see what protecting them gives up. That usually takes about as long as the first search, but can take several times as long. With few groups, scenarios also raise the number of new bundles that could sell, so a high `--add` or `--keep nothing` has more sets of sizes to try. These are the middle times of five other markets, with 50 sizes and `--keep sizes`, by how many scenarios the file lists. The slowest of the five took up to four times as long:
 
 | Groups | Bundles today | `--add` | None | 2 | 9 | 99 |
 |-:|-:|-:|-:|-:|-:|-:|
-| 20 | 4 | 1 | 0.03 s | 0.1 s | 0.4 s | 7 s |
-| 20 | 4 | 2 | 0.5 s | 3 s | 10 s | not timed |
-| 30 | 10 | 1 | 6 s | 40 s | not timed | not timed |
+| 20 | 4 | 1 | 0.02 s | 0.1 s | 0.7 s | 8 s |
+| 20 | 4 | 2 | 0.2 s | 2 s | 22 s | not timed |
+| 30 | 10 | 1 | 0.5 s | 5 s | not timed | not timed |
+
+Times vary widely among markets of the same size:
+- With five groups, six bundles, top-ups of 0.01 and two to four scenarios, one of which at least doubles the cost, `--add 2` typically takes 0.1 s. The slowest of 500 such markets took 2.5 s.
+- Groups that are much alike, or scenarios that only change values, can make a long menu very slow. [test/slow_market.json](test/slow_market.json) has only seven groups, 11 bundles, 100 sizes and two such scenarios, and takes about 2 minutes. Without the scenarios it takes 0.1 s.
 
 A search that has run for 10 seconds prints one line on standard error, which says that it's still searching and how to speed it up, and then runs to its end. That's left out if the run began with a warning that it has over 100,000 sets of sizes to price.
 
