@@ -81,7 +81,7 @@ It's JSON, as in [examples/market.json](examples/market.json). Pass `-` to read 
 
 `values` says what each extra gigabyte is worth to one customer. With `[{"up_to_gb": 2, "per_gb": 3.60}, {"up_to_gb": 4, "per_gb": 0.50}]`, the first two are worth 3.60 each, the next two 0.50 each, and any more nothing. A customer buys at most one offer, and values a rival's gigabyte as much as ours. On a tie they take our bundle, and the larger of two.
 
-The report leaves the invisible direction marks U+200E, U+200F and U+061C out of the names of groups, rivals and scenarios, and prints any other control character in them as "�".
+The report leaves the invisible direction marks U+200E, U+200F and U+061C out of the names of groups, rivals and scenarios, and prints any other control character in them as "�". Names that differ only in those marks, or hold nothing else, are accepted, so they print alike or blank.
 
 Sizes are whole gigabytes, up to 10,000. Amounts have at most two decimal places, and go up to a billion (our own prices to 10^14). A group has from 1 to ten billion customers.
 
