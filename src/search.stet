@@ -5,7 +5,8 @@ import ./limit { Percent, is_within_limit }
 import ./market { Bundle, Gigabytes, Group, Market, max_gigabytes }
 import ./menu { is_legal }
 import ./money { Price }
-import ./pricing { PriceRange, Proposal }
+import ./price_ranges { PriceRange }
+import ./pricing { Proposal }
 import ./study { Protection, Study, expected_margin, honors, is_safe }
 
 part proofs/search

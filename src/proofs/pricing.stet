@@ -34,22 +34,6 @@ spec fn Appraisals.is_for(self, ranges: [PriceRange]) -> Bool {
     }
 }
 
-spec fn is_narrower(inner: [PriceRange], outer: [PriceRange]) -> Bool {
-  inner.size == outer.size and every at in 0..inner.size {
-    inner[at].gb == outer[at].gb
-      and inner[at].low >= outer[at].low
-      and inner[at].high <= outer[at].high
-  }
-}
-
-spec fn has_legal_tops(ranges: [PriceRange], top_up: TopUp) -> Bool {
-  every i in 0..ranges.size {
-    ranges[i].low <= ranges[i].high
-      and ranges[i].high.units % top_up.units == 0
-      and every j in i + 1..ranges.size { ranges[i].high < ranges[j].high }
-  }
-}
-
 // The group can have this surplus at the top prices, from the bundle `bought` or else elsewhere.
 spec fn Appraisal.has_at_top(self, ranges: [PriceRange], bought: Size?, surplus: Money) -> Bool {
   at = bought else return surplus == @surplus_elsewhere

@@ -14,7 +14,7 @@ spec fn has_rising_slots(slots: [Slot]) -> Bool {
 }
 
 spec fn is_in_order(chosen: [PriceRange], slots: [Slot]) -> Bool {
-  pricing.has_rising_sizes(chosen) and has_rising_slots(slots) and every range in chosen {
+  price_ranges.has_rising_sizes(chosen) and has_rising_slots(slots) and every range in chosen {
     every slot in slots { range.gb < slot.range.gb }
   }
 }
