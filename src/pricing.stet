@@ -5,13 +5,14 @@
 // expected margin so far, and in no protected scenario below today's margin, it cuts one range in
 // two and searches both halves. With scenarios, it sometimes splits the prices by what one group
 // buys, or on the gap between two of them, instead.
+import ./appraisal { Appraisal, appraise, is_appraisal_for }
 import ./demand { margin_from, total_margin }
 import ./gaps { Gap, are_contradictory, has_gaps }
 import ./market { Bundle, BundleAmount, Group, Market }
 import ./menu { is_legal }
 import ./money { Expected, Money, TopUp, Total }
 import ./price_ranges {
-  PriceRange, fits, has_rising_sizes, is_narrower, is_within, lower_to_fit, top_menu, with_range,
+  PriceRange, fits, has_rising_sizes, is_within, lower_to_fit, top_menu, with_range,
 }
 import ./study { Protection, Study, expected_margin, honors }
 
@@ -59,13 +60,6 @@ fn propose(study: Study, protection: Protection, take menu: List<Bundle>) -> Pro
   Proposal { menu: outcome.menu, expected_margin: outcome.expected_margin }
 }
 
-// What the search needs to know about a group, which doesn't depend on our prices.
-type Appraisal {
-  group: read Group,
-  values: List<BundleAmount>,  // One for each bundle.
-  surplus_elsewhere: Money,
-}
-
 // The same for a whole scenario.
 type Appraisals { market: read Market, costs: List<BundleAmount>, groups: List<Appraisal> }
 
@@ -91,16 +85,6 @@ fn appraise_all(market: Market, ranges: [PriceRange]) -> Appraisals {
     market,
     costs: ranges.map(range => market.cost(range.gb)),
     groups: market.groups.map(group => appraise(market, group, ranges)),
-  }
-}
-
-fn appraise(market: Market, group: Group, ranges: [PriceRange]) -> Appraisal {
-  claim result.group == group and is_appraisal_for(market, result, ranges)
-
-  Appraisal {
-    group,
-    values: ranges.map(range => group.value(range.gb)),
-    surplus_elsewhere: demand.choose_elsewhere(market, group).surplus,
   }
 }
 
@@ -207,39 +191,6 @@ fn Problem.split_by_purchase(
   }
 
   @explore(edit best, buyer.out_of_reach(ranges), gaps)
-}
-
-// The gaps that make the group prefer this bundle to each other one, less those that all prices in
-// these ranges have.
-fn Appraisal.gaps_to_buy(self, at: Size, ranges: [PriceRange], top_up: TopUp) -> List<Gap> {
-  claim every menu: List<Bundle> {
-    if is_legal(menu, top_up) and is_within(menu, ranges) and @purchase(menu) == at {
-      has_gaps(menu, result)
-    }
-  }
-
-  var needed = List<Gap>()
-  for other, range in ranges {
-    extra = @values[at] - @values[other] - Money.units(Int(other > at))
-    if other == at or extra >= ranges[at].high - range.low { continue }
-    most = top_up * extra.units.floor_div(top_up.units)
-    needed.push(Gap { from: other, to: at, most })
-  }
-
-  needed
-}
-
-// The part of each range in which the group would rather go elsewhere. It may be empty.
-fn Appraisal.out_of_reach(self, ranges: [PriceRange]) -> List<PriceRange> {
-  claim is_narrower(result, ranges)
-  claim every menu: List<Bundle> {
-    if is_within(menu, ranges) and @purchase(menu) < 0 { is_within(menu, result) }
-  }
-
-  List.filled_by(ranges.size, at => PriceRange {
-    ..ranges[at],
-    low: max(ranges[at].low, @values[at] - @surplus_elsewhere + 0.01),
-  })
 }
 
 // Whether a cut at this price takes little off the top of the range. Any fraction gives the right
@@ -406,19 +357,4 @@ fn Appraisals.outlook(self, appraisal: Appraisal, ranges: [PriceRange], gaps: [G
 // this much extra to move.
 fn keeps_from(gaps: [Gap], held: Size, other: Size, extra: Money) -> Bool {
   gaps.any(gap => gap.from == other and gap.to == held and -gap.most > extra)
-}
-
-// Returns the bundle that the group buys at the top prices, if any, and its surplus either way.
-fn Appraisal.purchase_at_top(self, ranges: [PriceRange]) -> (Size?, Money) {
-  claim @has_at_top(ranges, result.0, result.1)
-
-  var bought: Size? = none, surplus = @surplus_elsewhere
-  for at, range in ranges {
-    if @values[at] - range.high >= surplus {
-      bought = at
-      surplus = @values[at] - range.high
-    }
-  }
-
-  (bought, surplus)
 }

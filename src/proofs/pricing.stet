@@ -1,19 +1,6 @@
 // Why the search can't miss a better menu.
 part of pricing
 
-spec fn is_appraisal_for(market: Market, appraisal: Appraisal, ranges: [PriceRange]) -> Bool {
-  appraisal.values.size == ranges.size
-    and (every at in 0..ranges.size {
-      appraisal.values[at] == appraisal.group.value(ranges[at].gb)
-    })
-    and is_surplus_elsewhere(market, appraisal.group, appraisal.surplus_elsewhere)
-}
-
-spec fn is_surplus_elsewhere(market: Market, group: Group, surplus: Money) -> Bool {
-  demand.beats_leaving(market, group, surplus.units)
-    and not demand.beats_leaving(market, group, surplus.units - 1)
-}
-
 // The problem has tables for each scenario.
 spec fn Problem.is_for(self, ranges: [PriceRange]) -> Bool {
   has_rising_sizes(ranges)
@@ -32,40 +19,6 @@ spec fn Appraisals.is_for(self, ranges: [PriceRange]) -> Bool {
     and every i, appraisal in @groups {
       appraisal.group == @market.groups[i] and is_appraisal_for(@market, appraisal, ranges)
     }
-}
-
-// The group can have this surplus at the top prices, from the bundle `bought` or else elsewhere.
-spec fn Appraisal.has_at_top(self, ranges: [PriceRange], bought: Size?, surplus: Money) -> Bool {
-  at = bought else return surplus == @surplus_elsewhere
-  at < ranges.size
-    and at < @values.size
-    and surplus.units == @values[at].units - ranges[at].high.units
-    and surplus >= @surplus_elsewhere
-}
-
-// The position of the bundle that the group buys from this menu, or -1 if it goes elsewhere.
-spec fn Appraisal.purchase(self, menu: [Bundle]) -> Int {
-  @purchase_among_first(menu, min(menu.size, @values.size))
-}
-
-spec fn Appraisal.purchase_among_first(self, menu: [Bundle], count: Int) -> Int {
-  decreases count
-  claim if 0 <= count <= min(menu.size, @values.size) {
-    -1 <= result < count
-      and @surplus_from(menu, result) >= @surplus_elsewhere.units
-      and every other in 0..count {
-        @surplus_from(menu, other) + Int(other > result) <= @surplus_from(menu, result)
-      }
-  }
-
-  if count <= 0 { return -1 }
-  held = @purchase_among_first(menu, count - 1)
-  if @surplus_from(menu, count - 1) >= @surplus_from(menu, held) { count - 1 } else { held }
-}
-
-spec fn Appraisal.surplus_from(self, menu: [Bundle], at: Int) -> Int {
-  if at < 0 or at >= min(menu.size, @values.size) { return @surplus_elsewhere.units }
-  @values[at].units - menu[at].price.units
 }
 
 // No price in its range at which the bundle could attract the group earns more than the ceiling.
