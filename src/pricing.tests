@@ -1,4 +1,4 @@
-import ./market { Tier, Variation }
+import ./market { Group, Market, Tier, Variation }
 import ./model
 import ./samples { SmallMarket, flat_group }
 
