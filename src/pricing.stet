@@ -2,11 +2,10 @@
 //
 // Each bundle has a range of prices left to try. The search tries the top of every range, and works
 // out a ceiling on what any prices in those ranges could earn. If the ceiling is above the best
-// expected margin so far, and in no protected scenario below today's margin, it cuts one range in
-// two and searches both halves. With scenarios, it sometimes splits the prices by what one group
-// buys, or on the gap between two of them, instead.
+// expected margin so far, and in no protected scenario below today's margin, it splits those prices
+// into parts and searches each.
 import ./appraisal { Appraisal }
-import ./ceiling { ScenarioTable, Survey, are_tables_for }
+import ./ceiling { ScenarioTable, are_tables_for }
 import ./gaps { Gap, are_contradictory }
 import ./market { Bundle }
 import ./menu { is_legal }
@@ -14,13 +13,10 @@ import ./money { Expected, Money }
 import ./price_ranges {
   PriceRange, fits, has_rising_sizes, is_within, lower_to_fit, top_menu, with_range,
 }
+import ./splits
 import ./study { Protection, Study, expected_margin, honors }
 
 part proofs/pricing
-
-// Splitting by a group's purchase makes a branch for each bundle, with a gap to each of the others.
-// That's slower than cutting on a menu much longer than this.
-const longest_menu_to_split = 64
 
 pub data Proposal { menu: List<Bundle>, expected_margin: Expected }
 
@@ -74,11 +70,25 @@ pub fn improve(edit best: Proposal, study: Study, protection: Protection, ranges
   Problem { study, protection, tables }.explore(edit best, ranges, gaps: [])
 }
 
+// No prices with these ranges and gaps earn more than `after`, which is either `before` or a better
+// menu from those ranges.
+spec fn Problem.has_searched(
+  self,
+  ranges: [PriceRange],
+  gaps: [Gap],
+  before: Proposal,
+  after: Proposal,
+) -> Bool {
+  none_earns_more(@study, @protection, ranges, gaps, after.expected_margin)
+    and (after == before
+      or (after.expected_margin > before.expected_margin
+        and is_sound(@study, @protection, after)
+        and is_within(after.menu, ranges)))
+}
+
 fn Problem.explore(self, edit best: Proposal, given: [PriceRange], gaps: [Gap]) {
   proved require are_tables_for(@study, @tables, given)
-  claim none_earns_more(@study, @protection, given, gaps, best.expected_margin)
-  claim best == old best or best.expected_margin > old best.expected_margin
-  claim best == old best or (is_sound(@study, @protection, best) and is_within(best.menu, given))
+  claim @has_searched(given, gaps, old best, best)
 
   top_up = @study.market.top_up
   ranges = lower_to_fit(given, gaps, top_up) else return
@@ -92,31 +102,27 @@ fn Problem.explore(self, edit best: Proposal, given: [PriceRange], gaps: [Gap]) 
   }
 
   if survey.ceiling <= best.expected_margin { return }
+  match splits.choose(@tables, ranges, survey) {
+    :by_price(at, price) => @split_by_price(edit best, ranges, gaps, at, price)
+    :by_gap(gap) => @split_by_gap(edit best, ranges, gaps, gap)
+    :by_purchase(scenario, group) =>
+      @split_by_purchase(edit best, ranges, gaps, @tables[scenario].appraisals[group])
+  }
+}
 
-  (at, price) = best_cut(survey)
+// Searches the prices at which one bundle costs at most this much, and then the rest.
+fn Problem.split_by_price(
+  self,
+  edit best: Proposal,
+  ranges: [PriceRange],
+  gaps: [Gap],
+  at: Size,
+  price: Money,
+) {
+  proved require are_tables_for(@study, @tables, ranges)
+  claim @has_searched(ranges, gaps, old best, best)
+
   if not ranges[at].low <= price < ranges[at].high { panic("a cut leaves prices on both sides") }
-
-  // The ceiling lets a group buy what suits us in each scenario, such as a large bundle where data
-  // is cheap and a small one where it's dear. No cut on a single price rules that out.
-  if @buyer_to_split_by(survey, at) is some(buyer) {
-    @split_by_purchase(edit best, ranges, gaps, buyer)
-    return
-  }
-
-  // Scenarios can disagree on which of two bundles we'd rather sell. Each would then undercut the
-  // other by a sliver, over and over. A cut on the gap between their prices settles that at once.
-  if @study.has_scenarios()
-      and is_sliver(ranges[at], price)
-      and survey.upsides[at].gap is some(gap) {
-    if max(gap.from, gap.to) >= ranges.size { panic("a gap is between two of the bundles") }
-    narrower = gaps + [gap]
-    if not are_contradictory(narrower, ranges.size, gap.from, top_up) {
-      @explore(edit best, ranges, narrower)
-    }
-
-    @explore(edit best, ranges, gaps + [gap.opposite(top_up)])
-    return
-  }
 
   // The cheaper half wins a buyer at once, so searching it first keeps the recursion shallow.
   cheaper = with_range(ranges, at, PriceRange { ..ranges[at], high: price })
@@ -126,23 +132,19 @@ fn Problem.explore(self, edit best: Proposal, given: [PriceRange], gaps: [Gap]) 
   proof halves_cover(@study, @protection, ranges, cheaper, dearer, gaps, at, best.expected_margin)
 }
 
-// The group that holds this bundle's part of the ceiling up the most, if settling its purchase
-// would take a good share off the ceiling. That settles it in every scenario with the same values.
-// Any share gives the right answer, but splitting for less slowed markets with many groups.
-fn Problem.buyer_to_split_by(self, survey: Survey, at: Size) -> read Appraisal? {
-  claim if result is some(buyer) {
-    any scenario_table in @tables { scenario_table.appraisals.has(buyer) }
+// Searches the prices that have this gap, and then those that don't.
+fn Problem.split_by_gap(self, edit best: Proposal, ranges: [PriceRange], gaps: [Gap], gap: Gap) {
+  proved require are_tables_for(@study, @tables, ranges)
+  claim @has_searched(ranges, gaps, old best, best)
+
+  if max(gap.from, gap.to) >= ranges.size { panic("a gap is between two of the bundles") }
+  top_up = @study.market.top_up
+  narrower = gaps + [gap]
+  if not are_contradictory(narrower, ranges.size, gap.from, top_up) {
+    @explore(edit best, ranges, narrower)
   }
 
-  if not @study.has_scenarios() or survey.upsides.size > longest_menu_to_split { return none }
-  leader = survey.upsides[at].best_prospect
-  buyer = @tables[leader.scenario].appraisals[leader.group]
-  alike = @tables.count(each => {
-    each.appraisals[leader.group].group.values_percent == buyer.group.values_percent
-  })
-
-  if leader.gain * alike * 4 < survey.ceiling - survey.margin_at_top { return none }
-  buyer
+  @explore(edit best, ranges, gaps + [gap.opposite(top_up)])
 }
 
 // Searches the prices at which a group buys each bundle, and then those at which it buys none.
@@ -154,9 +156,7 @@ fn Problem.split_by_purchase(
   buyer: Appraisal,
 ) {
   proved require are_tables_for(@study, @tables, ranges) and buyer.values.size == ranges.size
-  claim none_earns_more(@study, @protection, ranges, gaps, best.expected_margin)
-  claim best == old best or best.expected_margin > old best.expected_margin
-  claim best == old best or (is_sound(@study, @protection, best) and is_within(best.menu, ranges))
+  claim @has_searched(ranges, gaps, old best, best)
 
   top_up = @study.market.top_up
   for at in reverse 0..ranges.size {
@@ -178,19 +178,4 @@ fn Problem.split_by_purchase(
   }
 
   @explore(edit best, buyer.out_of_reach(ranges), gaps)
-}
-
-// Whether a cut at this price takes little off the top of the range. Any fraction gives the right
-// answer, but cutting on gaps all the time took twice as many steps.
-fn is_sliver(range: PriceRange, price: Money) -> Bool {
-  (range.high - price) * 16 < range.high - range.low
-}
-
-// Chooses the bundle that holds the ceiling up the most, and a price amid its prospects. Any cut
-// would give the right answer, but this one was several times faster than halving the widest range.
-fn best_cut(survey: Survey) -> (Size, Money) {
-  at = survey.upsides.find_max_by(each => each.gain) else panic("an empty menu earns its ceiling")
-  chosen = survey.upsides[at]
-  if chosen.gain == 0 { panic("with no prospects, the top prices earn the ceiling") }
-  (at, (chosen.lowest_price + chosen.highest_price).div(2, :down))
 }
