@@ -59,8 +59,6 @@ fn load(file: cli.FileOrDash) -> Market {
 
 // Says once, before it starts or as it runs, if the search is a slow one.
 fn make_plan(study: Study, scope: Scope) -> Plan {
-  proved require scope.protection is :enforced
-
   if search.has_more_sets_than(study, scope, many_sets) {
     io.print_error(
       "bundles: pricing over {many_sets.with_commas()} sets of sizes, which may be slow. "

@@ -17,7 +17,6 @@ pub data Plan {
 }
 
 pub fn make(study: Study, scope: Scope) -> Plan {
-  proved require scope.protection is :enforced
   claim is_allowed(study, scope, result.best.menu)
   claim every other: List<Bundle> {
     if is_allowed(study, scope, other) {
@@ -44,7 +43,9 @@ pub fn make(study: Study, scope: Scope) -> Plan {
 
   claim result.best.expected_margin >= result.today.expected_margin
   claim if result.best.expected_margin > result.today.expected_margin {
-    search.smaller_menus_earn_less(study, scope, result.best.menu.size, result.best.expected_margin)
+    search.smaller_menus_earn_less(
+      study, scope, :enforced, result.best.menu.size, result.best.expected_margin,
+    )
   }
 
   // The analyst is never told to change the menu for no gain.
@@ -116,7 +117,7 @@ fn find_given_up(study: Study, scope: Scope, best: Proposal) -> Outcome? {
 
   // With only the estimate, a menu that earns more than today's is safe.
   if not study.has_scenarios() { return none }
-  found = search.best_from(study, Scope { ..scope, protection: :waived }, best)
+  found = search.best_from(study, scope, :waived, best)
   if found.expected_margin > best.expected_margin { study.outcome(found.menu) } else { none }
 }
 

@@ -14,20 +14,25 @@ part proofs/search
 // What stays as it is in today's bundles: their sizes and prices, just their sizes, or nothing.
 pub type Keep = prices | sizes | nothing
 
-// The menu may have up to `add` more bundles than today's. The price of one of today's sizes may
-// move by up to `max_change`, or by any amount if that's none.
-pub data Scope {
-  add: Count,
-  keep: Keep,
-  max_change: Percent? = none,
-  protection: Protection = :enforced,
-}
+// The analyst's options. The menu may have up to `add` more bundles than today's. The price of one
+// of today's sizes may move by up to `max_change`, or by any amount if that's none.
+pub data Scope { add: Count, keep: Keep, max_change: Percent? = none }
 
 pub type Count = Int where 0 <= it <= max_gigabytes
 
-// The menus that the search chooses among.
+// The menus that may be recommended, which are those that README.md calls allowed.
 pub spec fn is_allowed(study: Study, scope: Scope, menu: [Bundle]) -> Bool {
-  is_in_scope(study.market, scope, menu) and honors(study, scope.protection, menu)
+  is_in_scope(study.market, scope, menu) and is_safe(study, menu)
+}
+
+// The menus that one search chooses among. With the protection enforced, they're the allowed ones.
+pub spec fn is_candidate(
+  study: Study,
+  scope: Scope,
+  protection: Protection,
+  menu: [Bundle],
+) -> Bool {
+  is_in_scope(study.market, scope, menu) and honors(study, protection, menu)
 }
 
 pub spec fn is_in_scope(market: Market, scope: Scope, menu: [Bundle]) -> Bool {
@@ -57,10 +62,16 @@ pub spec fn is_bought(study: Study, menu: [Bundle], bundle: Bundle) -> Bool {
   }
 }
 
-// Every allowed menu with fewer bundles than this earns less than this margin.
-pub spec fn smaller_menus_earn_less(study: Study, scope: Scope, size: Int, margin: Int) -> Bool {
+// Every candidate with fewer bundles than this earns less than this margin.
+pub spec fn smaller_menus_earn_less(
+  study: Study,
+  scope: Scope,
+  protection: Protection,
+  size: Int,
+  margin: Int,
+) -> Bool {
   every other: List<Bundle> {
-    if is_allowed(study, scope, other) and other.size < size {
+    if is_candidate(study, scope, protection, other) and other.size < size {
       expected_margin(study, other) < margin
     }
   }
@@ -83,42 +94,50 @@ pub fn best_menu(study: Study, scope: Scope) -> Proposal {
   // Nor one that gains nothing, or has more bundles than it needs.
   claim result.menu == study.market.bundles
     or (result.expected_margin > expected_margin(study, study.market.bundles)
-      and smaller_menus_earn_less(study, scope, result.menu.size, result.expected_margin))
+      and smaller_menus_earn_less(
+        study, scope, :enforced, result.menu.size, result.expected_margin,
+      ))
 
   todays_margin = study.scenarios.sum(scenario => scenario.todays_margin * scenario.chance)
-  best_from(study, scope, Proposal { menu: study.market.bundles, expected_margin: todays_margin })
+  today = Proposal { menu: study.market.bundles, expected_margin: todays_margin }
+  best_from(study, scope, :enforced, today)
 }
 
-// Returns `start`, unless an allowed menu earns more. The more that it earns, the sooner this ends.
-pub fn best_from(study: Study, scope: Scope, start: Proposal) -> Proposal {
-  proved require is_allowed(study, scope, start.menu)
+// Returns `start`, unless a candidate earns more. The more that it earns, the sooner this ends.
+pub fn best_from(study: Study, scope: Scope, protection: Protection, start: Proposal) -> Proposal {
+  proved require is_candidate(study, scope, protection, start.menu)
     and start.expected_margin == expected_margin(study, start.menu)
-  claim is_allowed(study, scope, result.menu)
+  claim is_candidate(study, scope, protection, result.menu)
   claim result.expected_margin == expected_margin(study, result.menu)
   claim every other: List<Bundle> {
-    if is_allowed(study, scope, other) { expected_margin(study, other) <= result.expected_margin }
+    if is_candidate(study, scope, protection, other) {
+      expected_margin(study, other) <= result.expected_margin
+    }
   }
 
   claim result == start
     or (result.expected_margin > start.expected_margin
-      and smaller_menus_earn_less(study, scope, result.menu.size, result.expected_margin))
+      and smaller_menus_earn_less(
+        study, scope, protection, result.menu.size, result.expected_margin,
+      ))
 
   slots = list_slots(study.market, scope)
   prove every other: List<Bundle> {
-    if is_allowed(study, scope, other) {
+    if is_candidate(study, scope, protection, other) {
       extends(other, [], slots, other.size - required_count(slots))
     }
   } by {
-    allowed_menu_completes(study.market, scope, slots, other)
+    menu_in_scope_completes(study.market, scope, slots, other)
   }
 
   var best = copy start
   var chosen = List<PriceRange>()
   for count in 0..min(free_choices(study, scope, slots), slots.size) + 1 {
-    invariant is_allowed(study, scope, best.menu)
+    invariant is_candidate(study, scope, protection, best.menu)
       and best.expected_margin == expected_margin(study, best.menu)
     invariant every other: List<Bundle> {
-      if is_allowed(study, scope, other) and other.size - required_count(slots) < count {
+      if is_candidate(study, scope, protection, other)
+          and other.size - required_count(slots) < count {
         expected_margin(study, other) <= best.expected_margin
       }
     }
@@ -126,17 +145,19 @@ pub fn best_from(study: Study, scope: Scope, start: Proposal) -> Proposal {
     // Smaller menus are tried first, and only a strict gain replaces the best.
     invariant best == start
       or (best.expected_margin > start.expected_margin
-        and smaller_menus_earn_less(study, scope, best.menu.size, best.expected_margin))
+        and smaller_menus_earn_less(study, scope, protection, best.menu.size, best.expected_margin))
 
-    try_sizes(edit best, study, scope.protection, edit chosen, slots, count)
-    proof completed_menu_is_allowed(study.market, scope, slots, best.menu, count)
+    try_sizes(edit best, study, protection, edit chosen, slots, count)
+    proof completed_menu_is_in_scope(study.market, scope, slots, best.menu, count)
   }
 
   // The loop left out the menus with more optional bundles than could sell.
   prove every other: List<Bundle> {
-    if is_allowed(study, scope, other) { expected_margin(study, other) <= best.expected_margin }
+    if is_candidate(study, scope, protection, other) {
+      expected_margin(study, other) <= best.expected_margin
+    }
   } by {
-    longer_menu_earns_no_more(study, scope, slots, other, best.expected_margin)
+    longer_menu_earns_no_more(study, scope, protection, slots, other, best.expected_margin)
   }
 
   best

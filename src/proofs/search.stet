@@ -92,7 +92,7 @@ proof fn completed_menu_pairs_up(menu: [Bundle], from: Int, slots: [Slot], count
   }
 }
 
-proof fn allowed_menu_completes(market: Market, scope: Scope, slots: [Slot], menu: [Bundle]) {
+proof fn menu_in_scope_completes(market: Market, scope: Scope, slots: [Slot], menu: [Bundle]) {
   require is_legal(market.bundles, market.top_up)
   require lists_slots(market, scope, slots, max_gigabytes + 1)
   claim if is_in_scope(market, scope, menu) {
@@ -102,7 +102,7 @@ proof fn allowed_menu_completes(market: Market, scope: Scope, slots: [Slot], men
   if is_in_scope(market, scope, menu) { paired_menu_completes(menu, 0, slots) }
 }
 
-proof fn completed_menu_is_allowed(
+proof fn completed_menu_is_in_scope(
   market: Market,
   scope: Scope,
   slots: [Slot],
@@ -121,14 +121,16 @@ proof fn completed_menu_is_allowed(
 proof fn longer_menu_earns_no_more(
   study: Study,
   scope: Scope,
+  protection: Protection,
   slots: [Slot],
   menu: List<Bundle>,
   margin: Int,
 ) {
-  require is_legal(study.market.bundles, study.market.top_up), is_allowed(study, scope, menu)
+  require is_legal(study.market.bundles, study.market.top_up),
+    is_candidate(study, scope, protection, menu)
   require lists_slots(study.market, scope, slots, max_gigabytes + 1), menu.size <= 1 << 48
   require every other: List<Bundle> {
-    if is_allowed(study, scope, other)
+    if is_candidate(study, scope, protection, other)
         and other.size <= required_count(slots) + possible_purchases(study) {
       expected_margin(study, other) <= margin
     }
@@ -141,7 +143,7 @@ proof fn longer_menu_earns_no_more(
     some_bundle_is_spare(study, slots, menu)
     if menu.find_where(bundle => is_spare(study, slots, menu, bundle)) is some(at) {
       unsold_bundle_earns_nothing(study, menu, at)
-      longer_menu_earns_no_more(study, scope, slots, menu.without(at), margin)
+      longer_menu_earns_no_more(study, scope, protection, slots, menu.without(at), margin)
     }
   }
 }
@@ -215,7 +217,7 @@ proof fn unsold_bundle_earns_nothing_in(market: Market, menu: [Bundle], at: Int)
 // If no smaller menu earns as much, somebody buys each bundle of a new size.
 pub proof fn new_bundle_sells(study: Study, scope: Scope, menu: List<Bundle>, at: Int) {
   require is_allowed(study, scope, menu), 0 <= at < menu.size <= 1 << 48
-  require smaller_menus_earn_less(study, scope, menu.size, expected_margin(study, menu))
+  require smaller_menus_earn_less(study, scope, :enforced, menu.size, expected_margin(study, menu))
   claim has_size(study.market.bundles, menu[at].gb) or is_bought(study, menu, menu[at])
 
   if not has_size(study.market.bundles, menu[at].gb) and not is_bought(study, menu, menu[at]) {
