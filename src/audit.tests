@@ -12,7 +12,7 @@ pub fn check_report(market: Market, scope: Scope, report: Str) -> List<Bundle> {
   best = check_menu(market, "Best menu", sections[1])
   expect today == market.bundles and model.is_in_scope(market, scope, best)
   check_buyers(market, best, sections[2])
-  expect model.first_shortfall(market, best) is none
+  expect model.first_unprotected(market, best) is none
   tables = if market.scenarios.is_empty() { 3 } else { 5 }
   if not market.scenarios.is_empty() {
     check_margins(market, best, sections[3])
@@ -188,10 +188,10 @@ fn check_temptations(market: Market, scope: Scope, menu: [Bundle], lines: [Str])
     raised = with_price(menu, at, price)
     change = model.expected_margin(market, raised) - model.expected_margin(market, menu)
     is_legal = model.is_legal(market, raised)
-    shortfall = model.first_shortfall(market, raised)
+    unprotected = model.first_unprotected(market, raised)
     if not is_kept and not is_capped {
       expect price == bundle.price + market.top_up
-      expect change <= 0 or not is_legal or shortfall is not none
+      expect change <= 0 or not is_legal or unprotected is not none
     }
 
     // If a rise would lose margin anyway, then it isn't the order of prices that prevents it.
@@ -199,7 +199,7 @@ fn check_temptations(market: Market, scope: Scope, menu: [Bundle], lines: [Str])
       "{margin} would fall by {rounded(-change)}"
     } else if not is_legal {
       "it would cost as much as {menu[at + 1].gb} GB, which isn't allowed"
-    } else if shortfall is some(name) {
+    } else if unprotected is some(name) {
       "{name} would earn less than today, which isn't allowed"
     } else if change == 0 {
       "{margin} would stay the same"

@@ -6,7 +6,7 @@ import ./gaps { Gap }
 import ./market { Bundle, BundleAmount, Market }
 import ./money { Expected, Money, Total }
 import ./price_ranges { PriceRange, fits, has_rising_sizes }
-import ./study { Protection, Scenario, Study, expected_margin, honors }
+import ./study { Protection, Scenario, Study, expected_margin, protects_if_enforced }
 
 part proofs/ceiling
 
@@ -32,9 +32,9 @@ pub fn ScenarioTable.new(market: Market, ranges: [PriceRange]) -> ScenarioTable 
 pub data Survey {
   margin_at_top: Expected = 0,  // With each price at the top of its range.
   ceiling: Expected = 0,
-  is_top_safe: Bool = true,
-  may_be_safe: Bool = true,  // False if some scenario's own ceiling is below today's margin.
-  upsides: List<Upside>,     // One for each bundle.
+  top_protects_all: Bool = true,
+  may_protect_all: Bool = true,  // False if some scenario's own ceiling is below today's margin.
+  upsides: List<Upside>,         // One for each bundle.
 }
 
 // One bundle's part of the ceiling, which is what its prospects would add to the top prices'
@@ -50,7 +50,8 @@ pub data Upside {
 // A group that would earn us more if one bundle's price came down far enough to attract it.
 pub data Prospect { scenario: Size, group: Size, gain: Expected }
 
-// Returns none if a protected scenario can't earn today's margin at any prices in these ranges.
+// Returns none if the protection is enforced, and no prices in these ranges can protect some
+// scenario.
 pub fn survey(
   study: Study,
   protection: Protection,
@@ -60,7 +61,8 @@ pub fn survey(
 ) -> Survey? {
   proved require are_tables_for(study, tables, ranges)
   claim every menu: List<Bundle> {
-    if fits(menu, study.market.top_up, ranges, gaps) and honors(study, protection, menu) {
+    if fits(menu, study.market.top_up, ranges, gaps)
+        and protects_if_enforced(study, protection, menu) {
       result is some(found) and expected_margin(study, menu) <= found.ceiling
     }
   }
@@ -74,7 +76,7 @@ pub fn survey(
     }
 
     found.add_scenario(done, scenario, tables[done], ranges, gaps)
-    if protection is :enforced and not found.may_be_safe { return none }
+    if protection is :enforced and not found.may_protect_all { return none }
   }
 
   found
@@ -93,7 +95,7 @@ fn Survey.add_scenario(
     if fits(menu, scenario.market.top_up, ranges, gaps) {
       margin = total_margin(scenario.market, menu)
       old @ceiling + scenario.chance * margin <= @ceiling
-        and if old @may_be_safe and margin >= scenario.todays_margin { @may_be_safe }
+        and if old @may_protect_all and margin >= scenario.todays_margin { @may_protect_all }
     }
   }
 
@@ -120,8 +122,8 @@ fn Survey.add_scenario(
 
   @margin_at_top += margin_at_top * scenario.chance
   @ceiling += ceiling * scenario.chance
-  if margin_at_top < scenario.todays_margin { @is_top_safe = false }
-  if ceiling < scenario.todays_margin { @may_be_safe = false }
+  if margin_at_top < scenario.todays_margin { @top_protects_all = false }
+  if ceiling < scenario.todays_margin { @may_protect_all = false }
 }
 
 fn Upside.add(edit self, prospect: Prospect, price: Money) {

@@ -185,7 +185,8 @@ fn expect_best_report(market: Market, scope: Scope) {
     best = model.expected_margin(market, printed)
     menus = model.allowed_menus(market, scope, samples.max_gb)
     expect menus.all(menu => {
-      model.expected_margin(market, menu) <= best or model.first_shortfall(market, menu) is not none
+      model.expected_margin(market, menu) <= best
+        or model.first_unprotected(market, menu) is not none
     })
 
     audit.check_given_up(market, printed, menus, run.stdout)

@@ -64,7 +64,7 @@ pub fn expected_margin(market: Market, menu: [Bundle]) -> i128 {
 }
 
 // The first scenario in which a menu earns less than today's would.
-pub fn first_shortfall(market: Market, menu: [Bundle]) -> Text? {
+pub fn first_unprotected(market: Market, menu: [Bundle]) -> Text? {
   for scenario in scenarios(market) {
     if margin(scenario.market, menu) < margin(scenario.market, market.bundles) {
       return scenario.name

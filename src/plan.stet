@@ -72,7 +72,7 @@ pub fn make(study: Study, scope: Scope) -> Plan {
   found = search.best_menu(study, scope)
   best = study.outcome(unsold.settle_prices(study, found.menu))
   if best.expected_margin != found.expected_margin
-      or study.first_shortfall(best) is not none
+      or study.first_unprotected(best) is not none
       or not is_fair_repricing(market, scope, found.menu, best.menu) {
     panic("settling the unsold bundles' prices changes neither the margin nor what's allowed")
   }
@@ -89,8 +89,8 @@ pub fn make(study: Study, scope: Scope) -> Plan {
   Plan { scope, today: study.outcome(market.bundles), best, temptations, given_up }
 }
 
-// There's an outcome exactly if some menu in scope, safe or not, has a greater expected margin than
-// this. It's then that of one with the greatest.
+// There's an outcome exactly if some menu in scope has a greater expected margin than this, whether
+// or not it protects the scenarios. It's then that of one with the greatest.
 spec fn is_given_up_for(study: Study, scope: Scope, margin: Int, found: Outcome?) -> Bool {
   (if found is some(outcome) {
     is_in_scope(study.market, scope, outcome.menu)
@@ -115,7 +115,7 @@ fn find_given_up(study: Study, scope: Scope, best: Proposal) -> Outcome? {
 
   claim is_given_up_for(study, scope, best.expected_margin, result)
 
-  // With only the estimate, a menu that earns more than today's is safe.
+  // With only the estimate, a menu that earns more than today's protects it.
   if not study.has_scenarios() { return none }
   found = search.best_from(study, scope, :waived, best)
   if found.expected_margin > best.expected_margin { study.outcome(found.menu) } else { none }

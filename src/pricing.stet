@@ -2,8 +2,8 @@
 //
 // Each bundle has a range of prices left to try. The search tries the top of every range, and works
 // out a ceiling on what any prices in those ranges could earn. If the ceiling is above the best
-// expected margin so far, and in no protected scenario below today's margin, it splits those prices
-// into parts and searches each.
+// expected margin so far, it splits those prices into parts and searches each. While the protection
+// is enforced, it passes over all prices that leave a scenario unprotected.
 import ./appraisal { Appraisal }
 import ./ceiling { ScenarioTable, are_tables_for }
 import ./gaps { Gap, are_contradictory }
@@ -14,14 +14,14 @@ import ./price_ranges {
   PriceRange, fits, has_rising_sizes, is_within, lower_to_fit, top_menu, with_range,
 }
 import ./splits
-import ./study { Protection, Study, expected_margin, honors }
+import ./study { Protection, Study, expected_margin, protects_if_enforced }
 
 part proofs/pricing
 
 pub data Proposal { menu: List<Bundle>, expected_margin: Expected }
 
-// No menu that fits these ranges and gaps, and honors the protection, has a greater expected margin
-// than this.
+// No menu that fits these ranges and gaps, and protects the scenarios if it has to, has a greater
+// expected margin than this.
 pub spec fn none_earns_more(
   study: Study,
   protection: Protection,
@@ -30,36 +30,37 @@ pub spec fn none_earns_more(
   margin: Int,
 ) -> Bool {
   every menu: List<Bundle> {
-    if fits(menu, study.market.top_up, ranges, gaps) and honors(study, protection, menu) {
+    if fits(menu, study.market.top_up, ranges, gaps)
+        and protects_if_enforced(study, protection, menu) {
       expected_margin(study, menu) <= margin
     }
   }
 }
 
-// The proposal is a legal menu that honors the protection, with its true expected margin.
+// The menu is legal, protects the scenarios if it has to, and has its true expected margin.
 pub spec fn is_sound(study: Study, protection: Protection, proposal: Proposal) -> Bool {
   is_legal(proposal.menu, study.market.top_up)
-    and honors(study, protection, proposal.menu)
+    and protects_if_enforced(study, protection, proposal.menu)
     and proposal.expected_margin == expected_margin(study, proposal.menu)
 }
 
-// Returns none if the menu doesn't honor the protection.
+// Returns none if the menu has to protect the scenarios, and doesn't.
 fn propose(study: Study, protection: Protection, take menu: List<Bundle>) -> Proposal? {
   claim if result is some(proposal) {
     proposal.menu == old menu
-      and honors(study, protection, proposal.menu)
+      and protects_if_enforced(study, protection, proposal.menu)
       and proposal.expected_margin == expected_margin(study, proposal.menu)
   }
 
   outcome = study.outcome(menu)
-  if protection is :enforced and study.first_shortfall(outcome) is not none { return none }
+  if protection is :enforced and study.first_unprotected(outcome) is not none { return none }
   Proposal { menu: outcome.menu, expected_margin: outcome.expected_margin }
 }
 
 type Problem { study: read Study, protection: Protection, tables: List<ScenarioTable> }
 
-// Replaces `best` if any prices in these ranges honor the protection and earn more. The ranges go
-// from the smallest bundle to the largest.
+// Replaces `best` if any prices in these ranges earn more, and protect the scenarios if they have
+// to.
 pub fn improve(edit best: Proposal, study: Study, protection: Protection, ranges: [PriceRange]) {
   proved require has_rising_sizes(ranges)
   claim none_earns_more(study, protection, ranges, [], best.expected_margin)
@@ -93,7 +94,7 @@ fn Problem.explore(self, edit best: Proposal, given: [PriceRange], gaps: [Gap]) 
   top_up = @study.market.top_up
   ranges = lower_to_fit(given, gaps, top_up) else return
   survey = ceiling.survey(@study, @protection, @tables, ranges, gaps) else return
-  if (survey.is_top_safe or @protection is :waived)
+  if (survey.top_protects_all or @protection is :waived)
       and survey.margin_at_top > best.expected_margin {
     top = propose(@study, @protection, top_menu(ranges))
       else panic("the survey and the forecast agree")
@@ -162,7 +163,7 @@ fn Problem.split_by_purchase(
   for at in reverse 0..ranges.size {
     invariant every menu: List<Bundle> {
       if fits(menu, top_up, ranges, gaps)
-          and honors(@study, @protection, menu)
+          and protects_if_enforced(@study, @protection, menu)
           and buyer.purchase(menu) >= at {
         expected_margin(@study, menu) <= best.expected_margin
       }

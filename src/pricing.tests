@@ -63,6 +63,6 @@ test "nor do any when the scenarios' costs favor different bundles" (
   expect best.expected_margin == model.expected_margin(built, best.menu)
   expect model.menus(built, [1, 3]).all(menu => {
     model.expected_margin(built, menu) <= best.expected_margin
-      or model.first_shortfall(built, menu) is not none
+      or model.first_unprotected(built, menu) is not none
   })
 }

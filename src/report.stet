@@ -149,7 +149,7 @@ fn effect_in_words(study: Study, next_bundle: read Bundle?, temptation: Temptati
       return "it would cost as much as {larger.gb} GB, which isn't allowed"
     }
 
-    if temptation.shortfall is some(at) {
+    if temptation.unprotected is some(at) {
       name = printable(study.scenarios[at].name)
       return "{name} would earn less than today, which isn't allowed"
     }

@@ -7,7 +7,7 @@ import ./menu { is_legal }
 import ./money { Price }
 import ./price_ranges { PriceRange }
 import ./pricing { Proposal }
-import ./study { Protection, Study, expected_margin, honors, is_safe }
+import ./study { Protection, Study, expected_margin, protects_if_enforced, protects_all }
 
 part proofs/search
 
@@ -22,7 +22,7 @@ pub type Count = Int where 0 <= it <= max_gigabytes
 
 // The menus that may be recommended, which are those that README.md calls allowed.
 pub spec fn is_allowed(study: Study, scope: Scope, menu: [Bundle]) -> Bool {
-  is_in_scope(study.market, scope, menu) and is_safe(study, menu)
+  is_in_scope(study.market, scope, menu) and protects_all(study, menu)
 }
 
 // The menus that one search chooses among. With the protection enforced, they're the allowed ones.
@@ -32,7 +32,7 @@ pub spec fn is_candidate(
   protection: Protection,
   menu: [Bundle],
 ) -> Bool {
-  is_in_scope(study.market, scope, menu) and honors(study, protection, menu)
+  is_in_scope(study.market, scope, menu) and protects_if_enforced(study, protection, menu)
 }
 
 pub spec fn is_in_scope(market: Market, scope: Scope, menu: [Bundle]) -> Bool {
@@ -249,7 +249,7 @@ fn try_sizes(
     or (pricing.is_sound(study, protection, best) and extends(best.menu, chosen, slots, count))
   claim every menu: List<Bundle> {
     if is_legal(menu, study.market.top_up)
-        and honors(study, protection, menu)
+        and protects_if_enforced(study, protection, menu)
         and extends(menu, chosen, slots, count) {
       expected_margin(study, menu) <= best.expected_margin
     }

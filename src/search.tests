@@ -142,13 +142,16 @@ test "a long menu for two groups is redesigned at once" {
 fn expect_best_of_all(market: Market, scope: Scope) {
   best = best_menu(Study(market), scope)
   expect model.is_legal(market, best.menu) and model.is_in_scope(market, scope, best.menu)
-  expect model.first_shortfall(market, best.menu) is none
+  expect model.first_unprotected(market, best.menu) is none
   expect best.expected_margin == model.expected_margin(market, best.menu)
   is_today_best = model.expected_margin(market, market.bundles) == best.expected_margin
   if is_today_best { expect best.menu == market.bundles }
   for menu in model.allowed_menus(market, scope, samples.max_gb) {
     margin = model.expected_margin(market, menu)
-    if margin < best.expected_margin or model.first_shortfall(market, menu) is not none { continue }
+    if margin < best.expected_margin or model.first_unprotected(market, menu) is not none {
+      continue
+    }
+
     expect margin == best.expected_margin
     if not is_today_best { expect menu.size >= best.menu.size }
   }

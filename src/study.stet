@@ -76,22 +76,22 @@ pub spec fn expected_margin(study: Study, menu: [Bundle]) -> Int {
   study.scenarios.sum(scenario => scenario.chance * total_margin(scenario.market, menu))
 }
 
-// In each scenario, the menu earns at least what today's would.
-pub spec fn is_safe(study: Study, menu: [Bundle]) -> Bool {
+// A menu protects a scenario if it earns at least what today's would there.
+pub spec fn protects_all(study: Study, menu: [Bundle]) -> Bool {
   every scenario in study.scenarios {
     total_margin(scenario.market, menu) >= total_margin(scenario.market, study.market.bundles)
   }
 }
 
-// Whether a search passes over the menus that aren't safe.
+// Whether a search passes over the menus that leave a scenario unprotected.
 pub type Protection = enforced | waived
 
-pub spec fn honors(study: Study, protection: Protection, menu: [Bundle]) -> Bool {
-  protection is :waived or is_safe(study, menu)
+pub spec fn protects_if_enforced(study: Study, protection: Protection, menu: [Bundle]) -> Bool {
+  protection is :waived or protects_all(study, menu)
 }
 
-pub spec fn is_first_shortfall(study: Study, menu: [Bundle], found: Size?) -> Bool {
-  first = found else return is_safe(study, menu)
+pub spec fn is_first_unprotected(study: Study, menu: [Bundle], found: Size?) -> Bool {
+  first = found else return protects_all(study, menu)
   first < study.scenarios.size and every at in 0..first + 1 {
     (total_margin(study.scenarios[at].market, menu)
         < total_margin(study.scenarios[at].market, study.market.bundles))
@@ -132,9 +132,9 @@ pub fn Study.outcome(self, take menu: List<Bundle>) -> Outcome {
 }
 
 // The first scenario in which a menu earns less than today's would, if there's one.
-pub fn Study.first_shortfall(self, outcome: Outcome) -> Size? {
+pub fn Study.first_unprotected(self, outcome: Outcome) -> Size? {
   proved require is_outcome_for(self, outcome)
-  claim is_first_shortfall(self, outcome.menu, result)
+  claim is_first_unprotected(self, outcome.menu, result)
 
   for at, scenario in @scenarios {
     if outcome.forecasts[at].margin < scenario.todays_margin { return at }

@@ -3,7 +3,7 @@ import ./demand { Choice, Forecast, choose }
 import ./market { Bundle, Group, Market }
 import ./menu { is_legal }
 import ./money { Expected, Money, Price }
-import ./study { Outcome, Study, expected_margin, has_buyers, is_first_shortfall, is_outcome_for }
+import ./study { Outcome, Study, expected_margin, has_buyers, is_first_unprotected, is_outcome_for }
 
 part proofs/temptation
 
@@ -21,7 +21,7 @@ pub data Temptation {
   price: Price,  // The lowest price at which the bundle would lose a buyer, in any scenario.
   departures: List<List<Departure>>,  // For each scenario.
   margin_change: Expected,
-  shortfall: Size?,  // The first scenario that would then earn less than today.
+  unprotected: Size?,  // The first scenario that would then earn less than today.
 }
 
 // A bundle has a temptation exactly if it sells. That's at the lowest whole number of top-ups above
@@ -38,7 +38,7 @@ pub spec fn is_temptation_for(
   temptation.price > menu[at].price
     and temptation.price.units % study.market.top_up.units == 0
     and temptation.margin_change == expected_margin(study, raised) - expected_margin(study, menu)
-    and is_first_shortfall(study, raised, temptation.shortfall)
+    and is_first_unprotected(study, raised, temptation.unprotected)
     and temptation.departures.size == study.scenarios.size
     and (any departures in temptation.departures { departures.size > 0 })
     and every i, scenario in study.scenarios {
@@ -229,7 +229,7 @@ pub fn find(study: Study, outcome: Outcome, at: Size) -> Temptation? {
       i => list_departures(study, i, outcome, raised, at),
     ),
     margin_change: raised.expected_margin - outcome.expected_margin,
-    shortfall: study.first_shortfall(raised),
+    unprotected: study.first_unprotected(raised),
   }
 }
 

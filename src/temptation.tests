@@ -17,14 +17,14 @@ test "light users would stop buying, and heavy users would trade down or go to a
     price: 4.50,
     departures: [[Departure { group: 0, to: :nothing }]],
     margin_change: -400_0000,
-    shortfall: none,
+    unprotected: none,
   }
 
   expect temptation_at(market, menu, 1) == Temptation {
     price: 13.50,
     departures: [[Departure { group: 1, to: :ours(0) }]],
     margin_change: -60_0000,
-    shortfall: none,
+    unprotected: none,
   }
 
   expect temptation_at(market, menu, 2) is none
@@ -34,7 +34,7 @@ test "light users would stop buying, and heavy users would trade down or go to a
     price: 11.50,
     departures: [[Departure { group: 1, to: :rival(0) }]],
     margin_change: -100_0000,
-    shortfall: none,
+    unprotected: none,
   }
 }
 
@@ -55,7 +55,7 @@ test "a group that's tempted by an unsold bundle falls back on one that sells" {
       [Departure { group: 1, to: :ours(2), fallback: Fallback { price: 13.50, to: :ours(1) } }],
     ],
     margin_change: -20_0000,
-    shortfall: none,
+    unprotected: none,
   }
 }
 
@@ -94,7 +94,8 @@ test "raising a price a top-up at a time meets the same temptation" (
     expect temptation.price == raised[at].price
     expect temptation.margin_change
       == model.expected_margin(market, raised) - model.expected_margin(market, market.bundles)
-    expect temptation.shortfall.map(i => scenarios[i].name) == model.first_shortfall(market, raised)
+    expect temptation.unprotected.map(i => scenarios[i].name)
+      == model.first_unprotected(market, raised)
 
     var after = copy before
     for i, scenario in scenarios {

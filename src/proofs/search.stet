@@ -191,7 +191,7 @@ proof fn unsold_bundle_earns_nothing(study: Study, menu: [Bundle], at: Int) {
   require is_legal(menu, study.market.top_up), 0 <= at < menu.size <= 1 << 48
   require not is_bought(study, menu, menu[at])
   claim expected_margin(study, menu.without(at)) == expected_margin(study, menu)
-  claim is_safe(study, menu.without(at)) == is_safe(study, menu)
+  claim protects_all(study, menu.without(at)) == protects_all(study, menu)
 
   prove every scenario in study.scenarios {
     total_margin(scenario.market, menu.without(at)) == total_margin(scenario.market, menu)
