@@ -1,10 +1,11 @@
 // What bundles of given sizes are worth to one group, and so the prices at which it buys each.
 import ./demand
 import ./gaps { Gap, has_gaps }
-import ./market { Bundle, BundleAmount, Group, Market }
+import ./market { Bundle, BundleAmount, Group }
 import ./menu { is_legal }
 import ./money { Money, TopUp }
 import ./price_ranges { PriceRange, is_narrower, is_within }
+import ./scenario { Scenario }
 
 // What the search needs to know about a group, which doesn't depend on our prices.
 pub data Appraisal {
@@ -13,13 +14,13 @@ pub data Appraisal {
   surplus_elsewhere: Money,
 }
 
-pub fn appraise(market: Market, group: Group, ranges: [PriceRange]) -> Appraisal {
-  claim result.group == group and is_appraisal_for(market, result, ranges)
+pub fn appraise(scenario: Scenario, group: Group, ranges: [PriceRange]) -> Appraisal {
+  claim result.group == group and is_appraisal_for(scenario, result, ranges)
 
   Appraisal {
     group,
-    values: ranges.map(range => group.value(range.gb)),
-    surplus_elsewhere: demand.choose_elsewhere(market, group).surplus,
+    values: ranges.map(range => scenario.value(group, range.gb)),
+    surplus_elsewhere: demand.choose_elsewhere(scenario, group).surplus,
   }
 }
 
@@ -71,17 +72,21 @@ pub fn Appraisal.out_of_reach(self, ranges: [PriceRange]) -> List<PriceRange> {
   })
 }
 
-pub spec fn is_appraisal_for(market: Market, appraisal: Appraisal, ranges: [PriceRange]) -> Bool {
+pub spec fn is_appraisal_for(
+  scenario: Scenario,
+  appraisal: Appraisal,
+  ranges: [PriceRange],
+) -> Bool {
   appraisal.values.size == ranges.size
     and (every at in 0..ranges.size {
-      appraisal.values[at] == appraisal.group.value(ranges[at].gb)
+      appraisal.values[at] == scenario.value(appraisal.group, ranges[at].gb)
     })
-    and is_surplus_elsewhere(market, appraisal.group, appraisal.surplus_elsewhere)
+    and is_surplus_elsewhere(scenario, appraisal.group, appraisal.surplus_elsewhere)
 }
 
-spec fn is_surplus_elsewhere(market: Market, group: Group, surplus: Money) -> Bool {
-  demand.beats_leaving(market, group, surplus.units)
-    and not demand.beats_leaving(market, group, surplus.units - 1)
+spec fn is_surplus_elsewhere(scenario: Scenario, group: Group, surplus: Money) -> Bool {
+  demand.beats_leaving(scenario, group, surplus.units)
+    and not demand.beats_leaving(scenario, group, surplus.units - 1)
 }
 
 // The group can have this surplus at the top prices, from the bundle `bought` or else elsewhere.

@@ -1,7 +1,7 @@
 // Reads the menus out of a printed report, and checks all that it says about them against the
 // model.
 import ./market { Bundle, Group, Market }
-import ./model { Offer }
+import ./model { Offer, Scenario }
 import ./money { Money }
 import ./search { Scope }
 
@@ -63,7 +63,7 @@ pub fn check_given_up(market: Market, best: [Bundle], menus: [List<Bundle>], rep
 
 fn losses(market: Market, menu: [Bundle]) -> List<Text> {
   model.scenarios(market).filter_map(scenario => {
-    loss = model.margin(scenario.market, market.bundles) - model.margin(scenario.market, menu)
+    loss = model.margin(scenario, market.bundles) - model.margin(scenario, menu)
     if loss > 0 {
       "  {scenario.name} would earn {amount(loss)} less than today."
     } else {
@@ -78,9 +78,10 @@ fn check_menu(market: Market, title: Str, lines: [Str]) -> List<Bundle> {
   menu = rows[..rows.size - 3].map(row => read_bundle(row))
   expect model.is_legal(market, menu) and menu == menu.sorted_by(bundle => bundle.gb)
 
+  estimate = model.estimate(market)
   for at, bundle in menu {
     cost = model.cost(market, bundle.gb)
-    buyers = customers_who(market, menu, offer => name_of(offer) == "our {bundle.gb} GB")
+    buyers = customers_who(estimate, menu, offer => name_of(offer) == "our {bundle.gb} GB")
     margin = i128(buyers) * (bundle.price.units - cost)
     note = match market.bundles.first_where(today => today.gb == bundle.gb) {
       none => "|new"
@@ -92,13 +93,13 @@ fn check_menu(market: Market, title: Str, lines: [Str]) -> List<Bundle> {
       == "{bundle.gb} GB|{amount(bundle.price.units)}|{amount(cost)}|{buyers.with_commas()}|{amount(margin)}{note}"
   }
 
-  with_rivals = customers_who(market, menu, offer => offer.rival is not none)
-  with_nothing = customers_who(market, menu, offer => offer.gb == 0)
+  with_rivals = customers_who(estimate, menu, offer => offer.rival is not none)
+  with_nothing = customers_who(estimate, menu, offer => offer.gb == 0)
   everyone = market.groups.sum(group => group.customers)
   expect rows[menu.size] == "Rivals|{with_rivals.with_commas()}"
   expect rows[menu.size + 1] == "Nothing|{with_nothing.with_commas()}"
   expect rows[menu.size + 2]
-    == "Total|{everyone.with_commas()}|{amount(model.margin(market, menu))}"
+    == "Total|{everyone.with_commas()}|{amount(model.margin(estimate, menu))}"
   menu
 }
 
@@ -106,10 +107,11 @@ fn check_buyers(market: Market, best: [Bundle], lines: [Str]) {
   expect lines[0] == "Who buys what"
     and cells(lines[1]) == "Group|Customers|Today|Best menu|Surplus"
   expect lines.size == 2 + market.groups.size
+  estimate = model.estimate(market)
   for at, group in market.groups {
-    before = model.purchase(market, market.bundles, group)
-    after = model.purchase(market, best, group)
-    surplus = amount(model.surplus(group, after))
+    before = model.purchase(estimate, market.bundles, group)
+    after = model.purchase(estimate, best, group)
+    surplus = amount(model.surplus(estimate, group, after))
     expect cells(lines[2 + at])
       == "{group.name}|{group.customers.with_commas()}|{name_of(before)}|{name_of(after)}|{surplus}{movement(before, after)}"
   }
@@ -133,8 +135,8 @@ fn movement(before: Offer, after: Offer) -> Str {
 fn check_margins(market: Market, best: [Bundle], lines: [Str]) {
   var expected: List<Text> = ["Margin in each scenario", "Scenario|Chance|Today|Best menu|Gain"]
   for scenario in model.scenarios(market) {
-    before = model.margin(scenario.market, market.bundles)
-    after = model.margin(scenario.market, best)
+    before = model.margin(scenario, market.bundles)
+    after = model.margin(scenario, best)
     expected.push(
       "{scenario.name}|{scenario.chance}%|{amount(before)}|{amount(after)}|{amount(after - before)}"
     )
@@ -151,8 +153,7 @@ fn check_purchases(market: Market, best: [Bundle], lines: [Str]) {
   var expected: List<Text> = ["Who buys what in each scenario"]
   expected.push("Group|{scenarios.map(scenario => scenario.name).join("|")}")
   for at, group in market.groups {
-    offers =
-      scenarios.map(each => name_of(model.purchase(each.market, best, each.market.groups[at])))
+    offers = scenarios.map(each => name_of(model.purchase(each, best, group)))
     expected.push("{group.name}|{offers.join("|")}")
   }
 
@@ -179,10 +180,8 @@ fn check_temptations(market: Market, scope: Scope, menu: [Bundle], lines: [Str])
     // Somebody leaves at the printed price, and nobody does a top-up below it.
     price = read_money(headings[at].split_text(": at ").list()[1].cut_text(", ").0)
     expect price > bundle.price and price.units % market.top_up.units == 0
-    expect scenarios.any(each => not who_leaves(each.market, menu, at, price).is_empty())
-    expect scenarios.all(
-      each => who_leaves(each.market, menu, at, price - market.top_up).is_empty()
-    )
+    expect scenarios.any(each => not who_leaves(each, menu, at, price).is_empty())
+    expect scenarios.all(each => who_leaves(each, menu, at, price - market.top_up).is_empty())
 
     // A price that's free to rise is as high as it can be, and raising it would gain nothing.
     raised = with_price(menu, at, price)
@@ -211,12 +210,12 @@ fn check_temptations(market: Market, scope: Scope, menu: [Bundle], lines: [Str])
     sold = menu.filter(each => model.sells(market, menu, each.gb))
     for scenario in scenarios {
       label = if market.scenarios.is_empty() { "" } else { "{scenario.name}: " }
-      for group in who_leaves(scenario.market, menu, at, price) {
-        after = model.purchase(scenario.market, raised, group)
+      for group in who_leaves(scenario, menu, at, price) {
+        after = model.purchase(scenario, raised, group)
         who = "{group.name} ({group.customers.with_commas()})"
         expected.push("    {label}{who} would {move_from(bundle, after)}.")
         if after.margin is not none and sold.all(each => each.gb != after.gb) {
-          expected.push(line_without_unsold(scenario.market, sold, bundle, group))
+          expected.push(line_without_unsold(scenario, sold, bundle, group))
         }
       }
     }
@@ -226,26 +225,26 @@ fn check_temptations(market: Market, scope: Scope, menu: [Bundle], lines: [Str])
 }
 
 // The groups that would choose differently if one bundle had this price.
-fn who_leaves(market: Market, menu: [Bundle], at: Size, price: Money) -> List<Group> {
-  market.groups.filter(group => {
-    name_of(model.purchase(market, with_price(menu, at, price), group))
-      != name_of(model.purchase(market, menu, group))
+fn who_leaves(scenario: Scenario, menu: [Bundle], at: Size, price: Money) -> List<Group> {
+  scenario.market.groups.filter(group => {
+    name_of(model.purchase(scenario, with_price(menu, at, price), group))
+      != name_of(model.purchase(scenario, menu, group))
   })
 }
 
 // Finds the group's leaving price among the bundles that sell by bisection, since there may be too
 // many top-ups to try each.
-fn line_without_unsold(market: Market, sold: [Bundle], bundle: Bundle, group: Group) -> Text {
+fn line_without_unsold(scenario: Scenario, sold: [Bundle], bundle: Bundle, group: Group) -> Text {
   at = sold.find(bundle) else panic("a bundle with a temptation sells")
-  var stays = 0, leaves = money.max_price.units / market.top_up.units
+  var stays = 0, leaves = money.max_price.units / scenario.market.top_up.units
   while leaves - stays > 1 {
     middle = (stays + leaves) / 2
-    offer = model.purchase(market, with_price(sold, at, market.top_up * middle), group)
+    offer = model.purchase(scenario, with_price(sold, at, scenario.market.top_up * middle), group)
     if name_of(offer) == "our {bundle.gb} GB" { stays = middle } else { leaves = middle }
   }
 
-  price = market.top_up * leaves
-  action = move_from(bundle, model.purchase(market, with_price(sold, at, price), group))
+  price = scenario.market.top_up * leaves
+  action = move_from(bundle, model.purchase(scenario, with_price(sold, at, price), group))
   "      Without the bundles that nobody buys, at {amount(price.units)} they would {action}."
 }
 
@@ -265,8 +264,8 @@ fn with_price(menu: [Bundle], at: Size, price: Money) -> List<Bundle> {
   menu.map(bundle => if bundle == menu[at] { Bundle { ..bundle, price } } else { bundle })
 }
 
-fn customers_who(market: Market, menu: [Bundle], buys: fn(Offer) -> Bool) -> Int {
-  market.groups.sum(group => if buys(model.purchase(market, menu, group)) {
+fn customers_who(scenario: Scenario, menu: [Bundle], buys: fn(Offer) -> Bool) -> Int {
+  scenario.market.groups.sum(group => if buys(model.purchase(scenario, menu, group)) {
     group.customers
   } else {
     0

@@ -3,28 +3,29 @@
 import ./appraisal { Appraisal, appraise, is_appraisal_for }
 import ./demand { margin_from, total_margin }
 import ./gaps { Gap }
-import ./market { Bundle, BundleAmount, Market }
+import ./market { Bundle, BundleAmount }
 import ./money { Expected, Money, Total }
 import ./price_ranges { PriceRange, fits, has_rising_sizes }
-import ./study { Protection, Scenario, Study, expected_margin, protects_if_enforced }
+import ./scenario { Scenario }
+import ./study { Protection, Study, expected_margin, protects_if_enforced }
 
 part proofs/ceiling
 
 // What the search needs to know about a scenario, which doesn't depend on our prices.
 pub data ScenarioTable {
-  market: read Market,
+  scenario: read Scenario,
   costs: List<BundleAmount>,    // One for each bundle.
   appraisals: List<Appraisal>,  // One for each group.
 }
 
-pub fn ScenarioTable.new(market: Market, ranges: [PriceRange]) -> ScenarioTable {
+pub fn ScenarioTable.new(scenario: Scenario, ranges: [PriceRange]) -> ScenarioTable {
   proved require has_rising_sizes(ranges)
-  claim result.market == market and result.is_for(ranges)
+  claim result.scenario == scenario and result.is_for(ranges)
 
   ScenarioTable {
-    market,
-    costs: ranges.map(range => market.cost(range.gb)),
-    appraisals: market.groups.map(group => appraise(market, group, ranges)),
+    scenario,
+    costs: ranges.map(range => scenario.cost(range.gb)),
+    appraisals: scenario.groups.map(group => appraise(scenario, group, ranges)),
   }
 }
 
@@ -68,14 +69,14 @@ pub fn survey(
   }
 
   var found = Survey { upsides: List.filled(ranges.size, Upside {}) }
-  for done, scenario in study.scenarios {
+  for done in 0..tables.size {
     invariant every menu: List<Bundle> {
       if fits(menu, study.market.top_up, ranges, gaps) {
         expected_from_first(study, menu, done) <= found.ceiling
       }
     }
 
-    found.add_scenario(done, scenario, tables[done], ranges, gaps)
+    found.add_scenario(done, tables[done], study.todays_margins[done], ranges, gaps)
     if protection is :enforced and not found.may_protect_all { return none }
   }
 
@@ -85,25 +86,27 @@ pub fn survey(
 fn Survey.add_scenario(
   edit self,
   position: Size,
-  scenario: Scenario,
   scenario_table: ScenarioTable,
+  todays_margin: Total,
   ranges: [PriceRange],
   gaps: [Gap],
 ) {
-  proved require scenario_table.market == scenario.market and scenario_table.is_for(ranges)
+  proved require scenario_table.is_for(ranges)
   claim every menu: List<Bundle> {
-    if fits(menu, scenario.market.top_up, ranges, gaps) {
-      margin = total_margin(scenario.market, menu)
+    scenario = scenario_table.scenario
+    if fits(menu, scenario.top_up, ranges, gaps) {
+      margin = total_margin(scenario, menu)
       old @ceiling + scenario.chance * margin <= @ceiling
-        and if old @may_protect_all and margin >= scenario.todays_margin { @may_protect_all }
+        and if old @may_protect_all and margin >= todays_margin { @may_protect_all }
     }
   }
 
+  scenario = scenario_table.scenario
   var margin_at_top: Total = 0, ceiling: Total = 0
   for done, appraisal in scenario_table.appraisals {
     invariant every menu: List<Bundle> {
-      if fits(menu, scenario.market.top_up, ranges, gaps) {
-        margin_from_first(scenario.market, menu, done) <= ceiling
+      if fits(menu, scenario.top_up, ranges, gaps) {
+        margin_from_first(scenario, menu, done) <= ceiling
       }
     }
 
@@ -122,8 +125,8 @@ fn Survey.add_scenario(
 
   @margin_at_top += margin_at_top * scenario.chance
   @ceiling += ceiling * scenario.chance
-  if margin_at_top < scenario.todays_margin { @top_protects_all = false }
-  if ceiling < scenario.todays_margin { @may_protect_all = false }
+  if margin_at_top < todays_margin { @top_protects_all = false }
+  if ceiling < todays_margin { @may_protect_all = false }
 }
 
 fn Upside.add(edit self, prospect: Prospect, price: Money) {
@@ -144,10 +147,10 @@ data Outlook {
 // Lower prices can only add to a group's surplus. So it will only move to a bundle whose price
 // leaves it at least the surplus that it has at the top prices.
 fn ScenarioTable.outlook(self, appraisal: Appraisal, ranges: [PriceRange], gaps: [Gap]) -> Outlook {
-  proved require @is_for(ranges) and is_appraisal_for(@market, appraisal, ranges)
+  proved require @is_for(ranges) and is_appraisal_for(@scenario, appraisal, ranges)
   claim every menu: List<Bundle> {
-    if fits(menu, @market.top_up, ranges, gaps) {
-      margin_from(@market, menu, appraisal.group) <= result.ceiling.units
+    if fits(menu, @scenario.top_up, ranges, gaps) {
+      margin_from(@scenario, menu, appraisal.group) <= result.ceiling.units
     }
   }
 
@@ -164,7 +167,7 @@ fn ScenarioTable.outlook(self, appraisal: Appraisal, ranges: [PriceRange], gaps:
     limit = appraisal.values[at] - surplus - if loses_tie { Money.units(1) } else { 0 }
     if limit < range.low or limit - @costs[at] <= outlook.ceiling { continue }
     if bought is some(held) and keeps_from(gaps, held, at, limit - ranges[held].high) { continue }
-    price = money.round_down(limit, @market.top_up)
+    price = money.round_down(limit, @scenario.top_up)
     if price >= range.low and price - @costs[at] > outlook.ceiling {
       outlook.ceiling = price - @costs[at]
       outlook.lure = (at, price)
@@ -172,8 +175,8 @@ fn ScenarioTable.outlook(self, appraisal: Appraisal, ranges: [PriceRange], gaps:
   }
 
   prove every menu: List<Bundle> {
-    if fits(menu, @market.top_up, ranges, gaps) {
-      margin_from(@market, menu, appraisal.group) <= outlook.ceiling.units
+    if fits(menu, @scenario.top_up, ranges, gaps) {
+      margin_from(@scenario, menu, appraisal.group) <= outlook.ceiling.units
     }
   } by {
     ceiling_holds(self, appraisal, ranges, gaps, bought, surplus, outlook.ceiling, menu)
@@ -190,18 +193,18 @@ fn keeps_from(gaps: [Gap], held: Size, other: Size, extra: Money) -> Bool {
 
 // There's a table for each scenario.
 pub spec fn are_tables_for(study: Study, tables: [ScenarioTable], ranges: [PriceRange]) -> Bool {
-  has_rising_sizes(ranges) and tables.size == study.scenarios.size and every at, each in tables {
-    each.market == study.scenarios[at].market and each.is_for(ranges)
-  }
+  has_rising_sizes(ranges)
+    and tables.size == study.scenarios.size
+    and every at, each in tables { each.scenario == study.scenarios[at] and each.is_for(ranges) }
 }
 
 // The table describes bundles of these sizes.
 spec fn ScenarioTable.is_for(self, ranges: [PriceRange]) -> Bool {
   has_rising_sizes(ranges)
     and @costs.size == ranges.size
-    and (every at in 0..ranges.size { @costs[at] == @market.cost(ranges[at].gb) })
-    and @appraisals.size == @market.groups.size
+    and (every at in 0..ranges.size { @costs[at] == @scenario.cost(ranges[at].gb) })
+    and @appraisals.size == @scenario.groups.size
     and every i, appraisal in @appraisals {
-      appraisal.group == @market.groups[i] and is_appraisal_for(@market, appraisal, ranges)
+      appraisal.group == @scenario.groups[i] and is_appraisal_for(@scenario, appraisal, ranges)
     }
 }

@@ -1,6 +1,7 @@
 // Predicts what each group buys from a menu, and the margin that this earns.
-import ./market { Bundle, Group, Market }
+import ./market { Bundle, Group }
 import ./money { Money, Total }
+import ./scenario { Scenario }
 
 // A position in the menu, a position among the rivals, or no purchase.
 pub type Choice = ours(Size) | rival(Size) | nothing
@@ -8,93 +9,101 @@ pub type Choice = ours(Size) | rival(Size) | nothing
 // A choice, and how much better off it leaves one customer than buying nothing would.
 pub data Decision { choice: Choice, surplus: Money }
 
-pub spec fn surplus_from(group: Group, gb: market.Gigabytes, price: Money) -> Int {
-  group.value(gb).units - price.units
+pub spec fn surplus_from(
+  scenario: Scenario,
+  group: Group,
+  gb: market.Gigabytes,
+  price: Money,
+) -> Int {
+  scenario.value(group, gb).units - price.units
 }
 
 // Neither a rival's offer nor buying nothing leaves the group with more than this surplus.
-pub spec fn beats_leaving(market: Market, group: Group, surplus: Int) -> Bool {
-  surplus >= 0
-    and every rival in market.rivals { surplus_from(group, rival.gb, rival.price) <= surplus }
+pub spec fn beats_leaving(scenario: Scenario, group: Group, surplus: Int) -> Bool {
+  surplus >= 0 and every rival in scenario.rivals {
+    surplus_from(scenario, group, rival.gb, rival.price) <= surplus
+  }
 }
 
 // The rule of choice: a group buys the bundle that leaves it best off. A tie goes to us, and then
 // to the larger bundle.
-pub spec fn buys(market: Market, menu: [Bundle], group: Group, bundle: Bundle) -> Bool {
-  surplus = surplus_from(group, bundle.gb, bundle.price)
-  beats_leaving(market, group, surplus) and every other in menu {
-    surplus_from(group, other.gb, other.price) + Int(other.gb > bundle.gb) <= surplus
+pub spec fn buys(scenario: Scenario, menu: [Bundle], group: Group, bundle: Bundle) -> Bool {
+  surplus = surplus_from(scenario, group, bundle.gb, bundle.price)
+  beats_leaving(scenario, group, surplus) and every other in menu {
+    surplus_from(scenario, group, other.gb, other.price) + Int(other.gb > bundle.gb) <= surplus
   }
 }
 
 // What we earn from one customer of a group, in hundredths.
-pub spec fn margin_from(market: Market, menu: [Bundle], group: Group) -> Int {
-  bundle = menu.first_where(each => buys(market, menu, group, each)) else return 0
-  bundle.price.units - market.cost(bundle.gb).units
+pub spec fn margin_from(scenario: Scenario, menu: [Bundle], group: Group) -> Int {
+  bundle = menu.first_where(each => buys(scenario, menu, group, each)) else return 0
+  bundle.price.units - scenario.cost(bundle.gb).units
 }
 
-pub spec fn total_margin(market: Market, menu: [Bundle]) -> Int {
-  market.groups.sum(group => group.customers * margin_from(market, menu, group))
+pub spec fn total_margin(scenario: Scenario, menu: [Bundle]) -> Int {
+  scenario.groups.sum(group => group.customers * margin_from(scenario, menu, group))
 }
 
 // A tie among rivals goes to the one that's listed first, and buying nothing loses every tie.
-spec fn breaks_ties_elsewhere(market: Market, group: Group, decision: Decision) -> Bool {
-  every at, rival in market.rivals {
+spec fn breaks_ties_elsewhere(scenario: Scenario, group: Group, decision: Decision) -> Bool {
+  every at, rival in scenario.rivals {
     if decision.choice is :nothing or (decision.choice is :rival(chosen) and at < chosen) {
-      surplus_from(group, rival.gb, rival.price) < decision.surplus.units
+      surplus_from(scenario, group, rival.gb, rival.price) < decision.surplus.units
     }
   }
 }
 
 // What a group would do if we sold nothing.
-pub fn choose_elsewhere(market: Market, group: Group) -> Decision {
-  claim beats_leaving(market, group, result.surplus.units)
-  claim breaks_ties_elsewhere(market, group, result)
+pub fn choose_elsewhere(scenario: Scenario, group: Group) -> Decision {
+  claim beats_leaving(scenario, group, result.surplus.units)
+  claim breaks_ties_elsewhere(scenario, group, result)
   claim match result.choice {
     :ours(_) => false
-    :rival(at) => at < market.rivals.size
-      and result.surplus.units == surplus_from(group, market.rivals[at].gb, market.rivals[at].price)
+    :rival(at) => at < scenario.rivals.size
+      and result.surplus.units
+        == surplus_from(scenario, group, scenario.rivals[at].gb, scenario.rivals[at].price)
     :nothing => result.surplus == 0
   }
 
   var best = Decision { choice: :nothing, surplus: 0 }
-  for at, rival in reverse market.rivals {
-    surplus = group.value(rival.gb) - rival.price
+  for at, rival in reverse scenario.rivals {
+    surplus = scenario.value(group, rival.gb) - rival.price
     if surplus >= best.surplus { best = Decision { choice: :rival(at), surplus } }
   }
 
   best
 }
 
-pub fn choose(market: Market, menu: [Bundle], group: Group) -> Decision {
+pub fn choose(scenario: Scenario, menu: [Bundle], group: Group) -> Decision {
   // No other offer, nor buying nothing, would leave the group better off.
-  claim beats_leaving(market, group, result.surplus.units)
+  claim beats_leaving(scenario, group, result.surplus.units)
   claim every bundle in menu {
-    surplus_from(group, bundle.gb, bundle.price) <= result.surplus.units
+    surplus_from(scenario, group, bundle.gb, bundle.price) <= result.surplus.units
   }
 
   // The choice is a real offer, and the surplus is what it gives.
   claim match result.choice {
-    :ours(at) =>
-      at < menu.size and result.surplus.units == surplus_from(group, menu[at].gb, menu[at].price)
-    :rival(at) => at < market.rivals.size
-      and result.surplus.units == surplus_from(group, market.rivals[at].gb, market.rivals[at].price)
+    :ours(at) => at < menu.size
+      and result.surplus.units == surplus_from(scenario, group, menu[at].gb, menu[at].price)
+    :rival(at) => at < scenario.rivals.size
+      and result.surplus.units
+        == surplus_from(scenario, group, scenario.rivals[at].gb, scenario.rivals[at].price)
     :nothing => result.surplus == 0
   }
 
   // Ties go by the rule of choice.
-  claim breaks_ties_elsewhere(market, group, result)
+  claim breaks_ties_elsewhere(scenario, group, result)
   claim if result.choice is :ours(at) {
-    buys(market, menu, group, menu[at])
+    buys(scenario, menu, group, menu[at])
   } else {
     every bundle in menu {
-      not beats_leaving(market, group, surplus_from(group, bundle.gb, bundle.price))
+      not beats_leaving(scenario, group, surplus_from(scenario, group, bundle.gb, bundle.price))
     }
   }
 
-  var best = choose_elsewhere(market, group)
+  var best = choose_elsewhere(scenario, group)
   for at, bundle in menu {
-    surplus = group.value(bundle.gb) - bundle.price
+    surplus = scenario.value(group, bundle.gb) - bundle.price
     wins_tie = if best.choice is :ours(held) { bundle.gb > menu[held].gb } else { true }
     if surplus > best.surplus or (surplus == best.surplus and wins_tie) {
       best = Decision { choice: :ours(at), surplus }
@@ -107,15 +116,15 @@ pub fn choose(market: Market, menu: [Bundle], group: Group) -> Decision {
 // The lowest whole number of top-ups at which a group would pass over the bundle at this position,
 // if its best other choice were `other`.
 pub fn walk_away_price(
-  market: Market,
+  scenario: Scenario,
   menu: [Bundle],
   at: Size,
   group: Group,
   other: Decision,
 ) -> Money {
   loses_tie = other.choice is :ours(held) and held > at
-  most = group.value(menu[at].gb) - other.surplus - Money.units(Int(loses_tie))
-  money.round_down(max(most, 0), market.top_up) + market.top_up
+  most = scenario.value(group, menu[at].gb) - other.surplus - Money.units(Int(loses_tie))
+  money.round_down(max(most, 0), scenario.top_up) + scenario.top_up
 }
 
 pub data Forecast {
@@ -126,61 +135,68 @@ pub data Forecast {
   margin: Total,
 }
 
-spec fn customers_with_rivals(market: Market, menu: [Bundle], groups: [Group]) -> Int {
-  groups.sum(group => if choose(market, menu, group).choice is :rival(_) {
+spec fn customers_with_rivals(scenario: Scenario, menu: [Bundle], groups: [Group]) -> Int {
+  groups.sum(group => if choose(scenario, menu, group).choice is :rival(_) {
     group.customers
   } else {
     0
   })
 }
 
-spec fn customers_choosing(market: Market, menu: [Bundle], groups: [Group], choice: Choice) -> Int {
-  groups.sum(group => if choose(market, menu, group).choice == choice {
+spec fn customers_choosing(
+  scenario: Scenario,
+  menu: [Bundle],
+  groups: [Group],
+  choice: Choice,
+) -> Int {
+  groups.sum(group => if choose(scenario, menu, group).choice == choice {
     group.customers
   } else {
     0
   })
 }
 
-pub spec fn is_forecast_for(market: Market, menu: [Bundle], forecast: Forecast) -> Bool {
+pub spec fn is_forecast_for(scenario: Scenario, menu: [Bundle], forecast: Forecast) -> Bool {
   menu.size <= 1 << 48
-    and forecast.margin == total_margin(market, menu)
-    and forecast.decisions.size == market.groups.size
-    and every at, group in market.groups { forecast.decisions[at] == choose(market, menu, group) }
+    and forecast.margin == total_margin(scenario, menu)
+    and forecast.decisions.size == scenario.groups.size
+    and every at, group in scenario.groups {
+      forecast.decisions[at] == choose(scenario, menu, group)
+    }
 }
 
 // A bundle's count of buyers is zero exactly if no group chooses it.
-pub spec fn shows_unsold(market: Market, menu: [Bundle], buyers: [Int]) -> Bool {
+pub spec fn shows_unsold(scenario: Scenario, menu: [Bundle], buyers: [Int]) -> Bool {
   buyers.size == menu.size <= 1 << 48 and every at in 0..menu.size {
     (buyers[at] == 0)
-      == every group in market.groups { choose(market, menu, group).choice != :ours(at) }
+      == every group in scenario.groups { choose(scenario, menu, group).choice != :ours(at) }
   }
 }
 
-pub fn forecast(market: Market, menu: [Bundle]) -> Forecast {
-  claim is_forecast_for(market, menu, result) and result.buyers.size == menu.size
-  claim shows_unsold(market, menu, result.buyers)
+pub fn forecast(scenario: Scenario, menu: [Bundle]) -> Forecast {
+  claim is_forecast_for(scenario, menu, result) and result.buyers.size == menu.size
+  claim shows_unsold(scenario, menu, result.buyers)
 
   // Every customer is counted exactly once, and under the offer that their group chose.
   claim every at in 0..menu.size {
-    result.buyers[at] == customers_choosing(market, menu, market.groups, :ours(at))
+    result.buyers[at] == customers_choosing(scenario, menu, scenario.groups, :ours(at))
   }
 
-  claim result.with_rivals == customers_with_rivals(market, menu, market.groups)
-  claim result.with_nothing == customers_choosing(market, menu, market.groups, :nothing)
+  claim result.with_rivals == customers_with_rivals(scenario, menu, scenario.groups)
+  claim result.with_nothing == customers_choosing(scenario, menu, scenario.groups, :nothing)
   claim result.buyers.sum() + result.with_rivals + result.with_nothing
-    == market.groups.sum(group => group.customers)
+    == scenario.groups.sum(group => group.customers)
 
   var decisions = List<Decision>(), buyers = List.filled(menu.size, 0)
   var with_rivals = 0, with_nothing = 0, margin: Total = 0
-  for done, group in market.groups {
+  for done, group in scenario.groups {
     invariant margin
-      == market.groups[..done].sum(each => each.customers * margin_from(market, menu, each))
+      == scenario.groups[..done].sum(each => each.customers * margin_from(scenario, menu, each))
 
-    decision = choose(market, menu, group)
-    prove margin_from(market, menu, group)
+    decision = choose(scenario, menu, group)
+    prove margin_from(scenario, menu, group)
       == if decision.choice is :ours(at) {
-        menu[at].price.units - market.cost(menu[at].gb).units
+        menu[at].price.units - scenario.cost(menu[at].gb).units
       } else {
         0
       }
@@ -189,7 +205,7 @@ pub fn forecast(market: Market, menu: [Bundle]) -> Forecast {
     match decision.choice {
       :ours(at) => {
         buyers[at] += group.customers
-        margin += money.times(menu[at].price - market.cost(menu[at].gb), group.customers)
+        margin += money.times(menu[at].price - scenario.cost(menu[at].gb), group.customers)
       }
       :rival(_) => with_rivals += group.customers
       :nothing => with_nothing += group.customers

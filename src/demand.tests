@@ -1,10 +1,11 @@
-import ./market { Rival }
+import ./market { Market, Rival }
 import ./model
 import ./samples { SmallMarket, flat_group }
 
 fn choice(menu: [Bundle], rivals: [Rival] = []) -> Choice {
   group = flat_group("Light", 1, per_gb: 2, up_to_gb: 5)
-  choose(Market { top_up: 1, cost_per_gb: 0, rivals, groups: [group] }, menu, group).choice
+  market = Market { top_up: 1, cost_per_gb: 0, rivals, groups: [group] }
+  choose(scenario.estimate(market), menu, group).choice
 }
 
 test "a group trades down when the smaller bundle suits it better, but not on a tie" {
@@ -26,11 +27,12 @@ test "a group buys nothing if every price is above its value" {
 
 test "a forecast agrees with the model" (small: SmallMarket) {
   market = small.build()
-  found = forecast(market, market.bundles)
-  expect found.margin == model.margin(market, market.bundles)
+  modeled = model.estimate(market)
+  found = forecast(scenario.estimate(market), market.bundles)
+  expect found.margin == model.margin(modeled, market.bundles)
   for at, group in market.groups {
-    offer = model.purchase(market, market.bundles, group)
-    expect found.decisions[at].surplus.units == model.surplus(group, offer)
+    offer = model.purchase(modeled, market.bundles, group)
+    expect found.decisions[at].surplus.units == model.surplus(modeled, group, offer)
     match found.decisions[at].choice {
       :ours(i) => expect offer.margin is not none and market.bundles[i].gb == offer.gb
       :rival(i) => expect offer.margin is none and market.rivals[i].gb == offer.gb
@@ -39,17 +41,17 @@ test "a forecast agrees with the model" (small: SmallMarket) {
   }
 
   expect found.with_nothing == market.groups.sum(group => {
-    if model.purchase(market, market.bundles, group).gb == 0 { group.customers } else { 0 }
+    if model.purchase(modeled, market.bundles, group).gb == 0 { group.customers } else { 0 }
   })
 
   expect found.with_rivals == market.groups.sum(group => {
-    offer = model.purchase(market, market.bundles, group)
+    offer = model.purchase(modeled, market.bundles, group)
     if offer.margin is none and offer.gb > 0 { group.customers } else { 0 }
   })
 
   for at, bundle in market.bundles {
     expect found.buyers[at] == market.groups.sum(group => {
-      offer = model.purchase(market, market.bundles, group)
+      offer = model.purchase(modeled, market.bundles, group)
       if offer.margin is not none and offer.gb == bundle.gb { group.customers } else { 0 }
     })
   }

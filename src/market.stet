@@ -10,7 +10,8 @@ pub type Name = Text where not it.is_blank(), "can't be blank"
 pub type Chance = Int where 1 <= it <= 99
 pub type ValuesPercent = Int where 1 <= it <= 200
 
-// The value or the cost of one bundle.
+// The value or the cost of one bundle. The most is the largest size at `money.max_amount` a
+// gigabyte, in a scenario that doubles values.
 pub type BundleAmount = Money where 0 <= it <= 20_000_000_000_000
 
 pub data Bundle { gb: Gigabytes, price: Price }
@@ -23,14 +24,7 @@ pub type Tiers = List<Tier>
   where every i in 1..it.size { it[i - 1].up_to_gb < it[i].up_to_gb },
     "must be in rising order of up_to_gb"
 
-pub data Group {
-  name: Name,
-  customers: Customers,
-  values: Tiers,
-  values_percent: ValuesPercent = 100,  // Only a scenario changes this.
-}
-
-pub Group is Json { skip values_percent }
+pub data Group { name: Name, customers: Customers, values: Tiers }
 
 // How a scenario differs from the market as written.
 pub data Variation {
@@ -58,14 +52,6 @@ pub data Market {
 }
 
 pub Market is Json
-
-// What it costs us to supply one bundle.
-pub fn Market.cost(self, gb: Gigabytes) -> BundleAmount {
-  claim never panics
-  claim result.units == @cost_per_bundle.units + gb * @cost_per_gb.units
-
-  @cost_per_bundle + @cost_per_gb * gb
-}
 
 // If the analyst lists no sizes, a new bundle may have any size up to the last gigabyte that's
 // worth something to some group.
@@ -100,16 +86,16 @@ spec fn value_of_first(tiers: [Tier], gb: Int) -> Int {
   if gb <= 0 { 0 } else { value_of_first(tiers, gb - 1) + value_of_nth(tiers, gb) }
 }
 
-// What a bundle is worth to one customer, whoever sells it. The percentage is taken of the whole
-// bundle's worth, and rounded down.
+// What the file says that a bundle is worth to one customer, whoever sells it.
 pub fn Group.value(self, gb: Gigabytes) -> BundleAmount {
   claim never panics
-  claim result.units == value_of_first(@values, gb) * @values_percent / 100
+  claim result.units == value_of_first(@values, gb)
+  claim result.units <= gb * money.max_amount.units
 
   var total: Money = 0, counted = 0
   for at, tier in @values {
     invariant counted == if at == 0 { 0 } else { min(gb, @values[at - 1].up_to_gb) }
-    invariant 0 <= total.units <= counted * 100_000_000_000
+    invariant 0 <= total.units <= counted * money.max_amount.units
     invariant total.units == value_of_first(@values, counted)
 
     reach = min(gb, tier.up_to_gb)
@@ -120,9 +106,7 @@ pub fn Group.value(self, gb: Gigabytes) -> BundleAmount {
 
   prove every nth in counted + 1..gb + 1 { value_of_nth(@values, nth) == 0 }
 
-  // The division would slow a long menu's forecast by a fifth.
-  if @values_percent == 100 { return total }
-  Money.units(total.units * @values_percent / 100)
+  total
 }
 
 proof fn add_flat_run(tiers: [Tier], from: Int, to: Int, per_gb: Int) {

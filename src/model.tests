@@ -6,7 +6,10 @@ import ./search { Scope }
 // Amounts are in hundredths. Our own offers have a margin, and the others have none.
 pub data Offer { gb: Int, price: Int, margin: Int?, rival: Text? = none }
 
-pub fn surplus(group: Group, offer: Offer) -> Int {
+// The market has the scenario's own rivals and cost.
+pub data Scenario { name: Text, chance: Int, values_percent: Int, market: Market }
+
+pub fn surplus(scenario: Scenario, group: Group, offer: Offer) -> Int {
   var value = 0
   for nth in 1..=offer.gb {
     if group.values.first_where(tier => nth <= tier.up_to_gb) is some(tier) {
@@ -14,7 +17,7 @@ pub fn surplus(group: Group, offer: Offer) -> Int {
     }
   }
 
-  value * group.values_percent / 100 - offer.price
+  value * scenario.values_percent / 100 - offer.price
 }
 
 pub fn cost(market: Market, gb: Int) -> Int {
@@ -22,7 +25,8 @@ pub fn cost(market: Market, gb: Int) -> Int {
 }
 
 // Lists every offer in the order that breaks ties, and takes the first of the best.
-pub fn purchase(market: Market, menu: [Bundle], group: Group) -> Offer {
+pub fn purchase(scenario: Scenario, menu: [Bundle], group: Group) -> Offer {
+  market = scenario.market
   var offers = menu.sorted_by(bundle => -bundle.gb).map(bundle => Offer {
     gb: bundle.gb,
     price: bundle.price.units,
@@ -34,41 +38,48 @@ pub fn purchase(market: Market, menu: [Bundle], group: Group) -> Offer {
   }
 
   offers.push(Offer { gb: 0, price: 0, margin: none })
-  offers.first_where(offer => offers.all(other => surplus(group, other) <= surplus(group, offer)))
-    else panic("one offer is the best")
+  offers.first_where(
+    offer => offers.all(other => surplus(scenario, group, other) <= surplus(scenario, group, offer))
+  ) else panic("one offer is the best")
 }
 
-pub fn margin(market: Market, menu: [Bundle]) -> i128 {
-  market.groups.sum(group => i128(group.customers) * (purchase(market, menu, group).margin else 0))
+pub fn margin(scenario: Scenario, menu: [Bundle]) -> i128 {
+  scenario.market.groups.sum(group => {
+    i128(group.customers) * (purchase(scenario, menu, group).margin else 0)
+  })
 }
-
-pub data Scenario { name: Text, chance: Int, market: Market }
 
 pub fn scenarios(market: Market) -> List<Scenario> {
-  var found: List<Scenario> = [Scenario { name: "Estimate", chance: 100, market }]
+  var found: List<Scenario> = [
+    Scenario { name: "Estimate", chance: 100, values_percent: 100, market },
+  ]
   for listed in market.scenarios {
     var varied = copy market
-    for edit group in varied.groups { group.values_percent = listed.values_percent }
     if listed.rivals is some(rivals) { varied.rivals = rivals }
     if listed.cost_per_gb is some(cost_per_gb) { varied.cost_per_gb = cost_per_gb }
     found[0].chance -= listed.chance
-    found.push(Scenario { name: listed.name, chance: listed.chance, market: varied })
+    found.push(Scenario {
+      name: listed.name,
+      chance: listed.chance,
+      values_percent: listed.values_percent,
+      market: varied,
+    })
   }
 
   found
 }
 
+pub fn estimate(market: Market) -> Scenario { scenarios(market)[0] }
+
 // This is in ten-thousandths.
 pub fn expected_margin(market: Market, menu: [Bundle]) -> i128 {
-  scenarios(market).sum(scenario => margin(scenario.market, menu) * scenario.chance)
+  scenarios(market).sum(scenario => margin(scenario, menu) * scenario.chance)
 }
 
 // The first scenario in which a menu earns less than today's would.
 pub fn first_unprotected(market: Market, menu: [Bundle]) -> Text? {
   for scenario in scenarios(market) {
-    if margin(scenario.market, menu) < margin(scenario.market, market.bundles) {
-      return scenario.name
-    }
+    if margin(scenario, menu) < margin(scenario, market.bundles) { return scenario.name }
   }
 
   none
@@ -76,7 +87,7 @@ pub fn first_unprotected(market: Market, menu: [Bundle]) -> Text? {
 
 pub fn sells(market: Market, menu: [Bundle], gb: Int) -> Bool {
   scenarios(market).any(scenario => scenario.market.groups.any(group => {
-    offer = purchase(scenario.market, menu, group)
+    offer = purchase(scenario, menu, group)
     offer.margin is not none and offer.gb == gb
   }))
 }
@@ -84,9 +95,12 @@ pub fn sells(market: Market, menu: [Bundle], gb: Int) -> Bool {
 // Every legal menu of these sizes, up to prices at which even the smallest bundle can't sell.
 pub fn menus(market: Market, sizes: [Int]) -> List<List<Bundle>> {
   var highest_value = 0
-  for group in scenarios(market).flat_map(scenario => scenario.market.groups) {
-    for gb in sizes {
-      highest_value = max(highest_value, surplus(group, Offer { gb, price: 0, margin: none }))
+  for scenario in scenarios(market) {
+    for group in market.groups {
+      for gb in sizes {
+        free = Offer { gb, price: 0, margin: none }
+        highest_value = max(highest_value, surplus(scenario, group, free))
+      }
     }
   }
 

@@ -3,10 +3,12 @@
 
 pub type Money = Decimal(2)
 
-// What a gigabyte or a bundle costs us, or what a gigabyte is worth to a customer.
-pub type Amount = Money where 0 <= it <= 1_000_000_000
+pub const max_amount: Money = 1_000_000_000
 
-pub type TopUp = Money where 0 < it <= 1_000_000_000
+// What a gigabyte or a bundle costs us, or what a gigabyte is worth to a customer.
+pub type Amount = Money where 0 <= it <= max_amount
+
+pub type TopUp = Money where 0 < it <= max_amount
 
 // This is five times the most that a bundle can be worth, so there's always room to price every
 // bundle of a menu out of reach.

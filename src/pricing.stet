@@ -67,7 +67,7 @@ pub fn improve(edit best: Proposal, study: Study, protection: Protection, ranges
   claim best == old best or best.expected_margin > old best.expected_margin
   claim best == old best or (is_sound(study, protection, best) and is_within(best.menu, ranges))
 
-  tables = study.scenarios.map(scenario => ScenarioTable(scenario.market, ranges))
+  tables = study.scenarios.map(scenario => ScenarioTable(scenario, ranges))
   Problem { study, protection, tables }.explore(edit best, ranges, gaps: [])
 }
 

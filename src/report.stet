@@ -6,16 +6,16 @@ import ./limit
 import ./market { Bundle, Market }
 import ./money { Expected }
 import ./plan { Plan }
+import ./scenario { Scenario }
 import ./search { Scope }
 import ./study { Outcome, Study }
 import ./temptation { Departure, Temptation }
 
 pub fn write(study: Study, plan: Plan) -> Text {
-  market = study.market
   var sections = List<Text>()
-  sections.push("Today's menu\n{menu_table(market, plan.today)}")
-  sections.push("Best menu\n{menu_table(market, plan.best)}")
-  sections.push("Who buys what\n{buyers_table(market, plan)}")
+  sections.push("Today's menu\n{menu_table(study, plan.today)}")
+  sections.push("Best menu\n{menu_table(study, plan.best)}")
+  sections.push("Who buys what\n{buyers_table(study, plan)}")
   if study.has_scenarios() {
     sections.push("Margin in each scenario\n{margins_table(study, plan)}")
     sections.push("Who buys what in each scenario\n{purchases_table(study, plan.best)}")
@@ -30,22 +30,22 @@ pub fn write(study: Study, plan: Plan) -> Text {
   sections.join("\n")
 }
 
-fn menu_table(market: Market, outcome: Outcome) -> Text {
+fn menu_table(study: Study, outcome: Outcome) -> Text {
   forecast = outcome.forecasts[0]
   var rows: List<List<Text>> = [["Bundle", "Price", "Cost", "Customers", "Margin"]]
   for at, bundle in outcome.menu {
-    cost = market.cost(bundle.gb)
+    cost = study.scenarios[0].cost(bundle.gb)
     rows.push([
       "{bundle.gb} GB",
       money.format(bundle.price),
       money.format(cost),
       forecast.buyers[at].with_commas(),
       money.format_total(money.times(bundle.price - cost, forecast.buyers[at])),
-      difference_from_today(market, bundle),
+      difference_from_today(study.market, bundle),
     ])
   }
 
-  everyone = market.groups.sum(group => group.customers)
+  everyone = study.market.groups.sum(group => group.customers)
   rows.push(["Rivals", "", "", forecast.with_rivals.with_commas()])
   rows.push(["Nothing", "", "", forecast.with_nothing.with_commas()])
   rows.push(["Total", "", "", everyone.with_commas(), money.format_total(forecast.margin)])
@@ -57,16 +57,17 @@ fn difference_from_today(market: Market, bundle: Bundle) -> Text {
   if today.price == bundle.price { "" } else { "was {money.format(today.price)}" }
 }
 
-fn buyers_table(market: Market, plan: Plan) -> Text {
+fn buyers_table(study: Study, plan: Plan) -> Text {
+  estimate = study.scenarios[0]
   var rows: List<List<Text>> = [["Group", "Customers", "Today", "Best menu", "Surplus"]]
-  for at, group in market.groups {
+  for at, group in estimate.groups {
     before = plan.today.forecasts[0].decisions[at].choice
     after = plan.best.forecasts[0].decisions[at]
     rows.push([
       group.name,
       group.customers.with_commas(),
-      offer_name(market, plan.today.menu, before),
-      offer_name(market, plan.best.menu, after.choice),
+      offer_name(estimate, plan.today.menu, before),
+      offer_name(estimate, plan.best.menu, after.choice),
       money.format(after.surplus),
       movement(our_size(plan.today.menu, before), our_size(plan.best.menu, after.choice)),
     ])
@@ -110,7 +111,7 @@ fn purchases_table(study: Study, outcome: Outcome) -> Text {
   for at, group in study.market.groups {
     var row: List<Text> = [group.name]
     for i, scenario in study.scenarios {
-      row.push(offer_name(scenario.market, outcome.menu, outcome.forecasts[i].decisions[at].choice))
+      row.push(offer_name(scenario, outcome.menu, outcome.forecasts[i].decisions[at].choice))
     }
 
     rows.push(row)
@@ -128,7 +129,7 @@ fn explain_price(study: Study, plan: Plan, at: Size) -> Text {
   for i, scenario in study.scenarios {
     label = if study.has_scenarios() { "{printable(scenario.name)}: " } else { "" }
     for departure in temptation.departures[i] {
-      text.add("    {label}{departure_in_words(scenario.market, menu, at, departure)}")
+      text.add("    {label}{departure_in_words(scenario, menu, at, departure)}")
     }
   }
 
@@ -159,24 +160,29 @@ fn effect_in_words(study: Study, next_bundle: read Bundle?, temptation: Temptati
   "the {margin} would {change_in_words(temptation.margin_change)}"
 }
 
-fn departure_in_words(market: Market, menu: [Bundle], from: Size, departure: Departure) -> Text {
-  group = market.groups[departure.group]
+fn departure_in_words(
+  scenario: Scenario,
+  menu: [Bundle],
+  from: Size,
+  departure: Departure,
+) -> Text {
+  group = scenario.groups[departure.group]
   name = printable(group.name)
-  action = move_in_words(market, menu, from, departure.to)
+  action = move_in_words(scenario, menu, from, departure.to)
   line = "{name} ({group.customers.with_commas()}) would {action}.\n"
   fallback = departure.fallback else return line
   "{line}      Without the bundles that nobody buys, at {money.format(fallback.price)} they would "
-    + "{move_in_words(market, menu, from, fallback.to)}.\n"
+    + "{move_in_words(scenario, menu, from, fallback.to)}.\n"
 }
 
-fn move_in_words(market: Market, menu: [Bundle], from: Size, to: Choice) -> Text {
+fn move_in_words(scenario: Scenario, menu: [Bundle], from: Size, to: Choice) -> Text {
   action = match to {
     :ours(at) => "trade {if at < from { "down" } else { "up" }} to"
     :rival(_) => "switch to"
     :nothing => "buy"
   }
 
-  "{action} {offer_name(market, menu, to)}"
+  "{action} {offer_name(scenario, menu, to)}"
 }
 
 fn change_in_words(change: Expected) -> Text {
@@ -197,7 +203,7 @@ fn cost_of_protection(study: Study, plan: Plan) -> Text {
   gain = money.format_expected(given_up.expected_margin - plan.best.expected_margin)
   var text = "Letting a scenario earn less than today would add an expected {gain}.\n"
   for at, scenario in study.scenarios {
-    loss = scenario.todays_margin - given_up.forecasts[at].margin
+    loss = study.todays_margins[at] - given_up.forecasts[at].margin
     if loss <= 0 { continue }
     name = printable(scenario.name)
     text.add("  {name} would earn {money.format_total(loss)} less than today.\n")
@@ -206,10 +212,10 @@ fn cost_of_protection(study: Study, plan: Plan) -> Text {
   text
 }
 
-fn offer_name(market: Market, menu: [Bundle], choice: Choice) -> Text {
+fn offer_name(scenario: Scenario, menu: [Bundle], choice: Choice) -> Text {
   match choice {
     :ours(at) => "our {menu[at].gb} GB"
-    :rival(at) => "{printable(market.rivals[at].name)}'s {market.rivals[at].gb} GB"
+    :rival(at) => "{printable(scenario.rivals[at].name)}'s {scenario.rivals[at].gb} GB"
     :nothing => "nothing"
   }
 }

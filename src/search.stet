@@ -7,6 +7,7 @@ import ./menu { is_legal }
 import ./money { Price }
 import ./price_ranges { PriceRange }
 import ./pricing { Proposal }
+import ./scenario { Scenario }
 import ./study { Protection, Study, expected_margin, protects_if_enforced, protects_all }
 
 part proofs/search
@@ -58,7 +59,7 @@ pub spec fn has_size(menu: [Bundle], gb: Int) -> Bool {
 // Some group buys the bundle, in some scenario.
 pub spec fn is_bought(study: Study, menu: [Bundle], bundle: Bundle) -> Bool {
   any scenario in study.scenarios {
-    any group in scenario.market.groups { demand.buys(scenario.market, menu, group, bundle) }
+    any group in scenario.groups { demand.buys(scenario, menu, group, bundle) }
   }
 }
 
@@ -98,8 +99,7 @@ pub fn best_menu(study: Study, scope: Scope) -> Proposal {
         study, scope, :enforced, result.menu.size, result.expected_margin,
       ))
 
-  todays_margin = study.scenarios.sum(scenario => scenario.todays_margin * scenario.chance)
-  today = Proposal { menu: study.market.bundles, expected_margin: todays_margin }
+  today = Proposal { menu: study.market.bundles, expected_margin: study.todays_expected_margin() }
   best_from(study, scope, :enforced, today)
 }
 

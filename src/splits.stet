@@ -48,9 +48,8 @@ pub fn choose(tables: [ScenarioTable], ranges: [PriceRange], survey: Survey) -> 
 // Settling a group's purchase in one scenario settles it in every other with the same values.
 fn is_purchase_worth_settling(tables: [ScenarioTable], survey: Survey, prospect: Prospect) -> Bool {
   if survey.upsides.size > longest_menu_to_split_by_purchase { return false }
-  values_percent = tables[prospect.scenario].appraisals[prospect.group].group.values_percent
-  alike =
-    tables.count(each => each.appraisals[prospect.group].group.values_percent == values_percent)
+  values_percent = tables[prospect.scenario].scenario.values_percent
+  alike = tables.count(each => each.scenario.values_percent == values_percent)
   prospect.gain * alike * purchase_share_divisor >= survey.ceiling - survey.margin_at_top
 }
 

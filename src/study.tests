@@ -1,4 +1,4 @@
-import ./market { Rival }
+import ./market { Rival, Variation }
 import ./model
 import ./samples { SmallMarket, SmallScenarios, flat_group }
 
@@ -19,8 +19,8 @@ test "a scenario changes only what it names, and the estimate has the remaining 
 
   expect study.scenarios.map(each => "{each.name} {each.chance}").join(", ")
     == "Estimate 40, Zip leaves 10, Dear data 20, Slump 30"
-  expect study.scenarios.map(each => each.todays_margin) == [0, 900_00, 500_00, 0]
-  expect study.scenarios[3].market.rivals == [zip]
+  expect study.todays_margins == [0, 900_00, 500_00, 0]
+  expect study.scenarios[3].rivals == [zip]
 
   today = study.outcome(study.market.bundles)
   expect today.expected_margin == 10 * 900_00 + 20 * 500_00 and today.is_sold(0)
@@ -31,7 +31,7 @@ test "an outcome agrees with the model" (small: SmallMarket, scenarios: SmallSce
   today = Study(market).outcome(market.bundles)
   expect today.expected_margin == model.expected_margin(market, market.bundles)
   expect today.forecasts.map(forecast => forecast.margin)
-    == model.scenarios(market).map(scenario => model.margin(scenario.market, market.bundles))
+    == model.scenarios(market).map(scenario => model.margin(scenario, market.bundles))
   for at, bundle in market.bundles {
     expect today.is_sold(at) == model.sells(market, market.bundles, bundle.gb)
   }

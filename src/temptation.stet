@@ -1,8 +1,9 @@
 // Finds what keeps a price from rising: the first buyers who would leave, and where they'd go.
 import ./demand { Choice, Forecast, choose }
-import ./market { Bundle, Group, Market }
+import ./market { Bundle, Group }
 import ./menu { is_legal }
 import ./money { Expected, Money, Price }
+import ./scenario { Scenario }
 import ./study { Outcome, Study, expected_margin, has_buyers, is_first_unprotected, is_outcome_for }
 
 part proofs/temptation
@@ -42,10 +43,10 @@ pub spec fn is_temptation_for(
     and temptation.departures.size == study.scenarios.size
     and (any departures in temptation.departures { departures.size > 0 })
     and every i, scenario in study.scenarios {
-      changes_nothing_below(scenario.market, menu, at, temptation.price)
+      changes_nothing_below(scenario, menu, at, temptation.price)
         and are_departures_for(
           study,
-          scenario.market,
+          scenario,
           menu,
           at,
           temptation.price,
@@ -54,25 +55,25 @@ pub spec fn is_temptation_for(
     }
 }
 
-// These are the groups of one scenario's market that would leave at this price.
+// These are the groups of one scenario that would leave at this price.
 spec fn are_departures_for(
   study: Study,
-  market: Market,
+  scenario: Scenario,
   menu: List<Bundle>,
   at: Int,
   price: Price,
   departures: [Departure],
 ) -> Bool {
-  names_only_buyers(market, menu, at, departures)
-    and is_truthful(market, menu, with_price(menu, at, price), departures)
+  names_only_buyers(scenario, menu, at, departures)
+    and is_truthful(scenario, menu, with_price(menu, at, price), departures)
     and every departure in departures {
-      has_right_fallback(study, market, menu, at, price, departure)
+      has_right_fallback(study, scenario, menu, at, price, departure)
     }
 }
 
 spec fn has_no_buyer(study: Study, menu: List<Bundle>, at: Int) -> Bool {
   every scenario in study.scenarios {
-    every group in scenario.market.groups { not is_buyer(scenario.market, menu, group, at) }
+    every group in scenario.groups { not is_buyer(scenario, menu, group, at) }
   }
 }
 
@@ -81,17 +82,22 @@ spec fn with_price(menu: List<Bundle>, at: Int, price: Price) -> List<Bundle> {
   menu.with_item_at(at, Bundle { gb: menu[at].gb, price })
 }
 
-spec fn is_buyer(market: Market, menu: List<Bundle>, group: Group, at: Int) -> Bool {
-  choose(market, menu, group).choice is :ours(chosen) and chosen == at
+spec fn is_buyer(scenario: Scenario, menu: List<Bundle>, group: Group, at: Int) -> Bool {
+  choose(scenario, menu, group).choice is :ours(chosen) and chosen == at
 }
 
 // No rise to a whole number of top-ups below this limit changes what any group chooses.
-spec fn changes_nothing_below(market: Market, menu: List<Bundle>, at: Int, limit: Money) -> Bool {
+spec fn changes_nothing_below(
+  scenario: Scenario,
+  menu: List<Bundle>,
+  at: Int,
+  limit: Money,
+) -> Bool {
   0 <= at < menu.size and every price: Price {
-    if menu[at].price <= price < limit and price.units % market.top_up.units == 0 {
-      every group in market.groups {
-        choose(market, with_price(menu, at, price), group).choice
-          == choose(market, menu, group).choice
+    if menu[at].price <= price < limit and price.units % scenario.top_up.units == 0 {
+      every group in scenario.groups {
+        choose(scenario, with_price(menu, at, price), group).choice
+          == choose(scenario, menu, group).choice
       }
     }
   }
@@ -99,29 +105,29 @@ spec fn changes_nothing_below(market: Market, menu: List<Bundle>, at: Int, limit
 
 // No group is named twice, and each of them buys this bundle.
 spec fn names_only_buyers(
-  market: Market,
+  scenario: Scenario,
   menu: List<Bundle>,
   at: Int,
   departures: [Departure],
 ) -> Bool {
   (every i in 1..departures.size { departures[i - 1].group < departures[i].group })
     and every departure in departures {
-      departure.group < market.groups.size
-        and is_buyer(market, menu, market.groups[departure.group], at)
+      departure.group < scenario.groups.size
+        and is_buyer(scenario, menu, scenario.groups[departure.group], at)
     }
 }
 
 // The departures are exactly the groups that choose differently from the raised menu, each with its
 // new choice.
 spec fn is_truthful(
-  market: Market,
+  scenario: Scenario,
   menu: List<Bundle>,
   raised: List<Bundle>,
   departures: [Departure],
 ) -> Bool {
   every i: Size, to: Choice {
     has_departure(departures, i, to)
-      == (i < market.groups.size and moves_to(market, menu, raised, market.groups[i], to))
+      == (i < scenario.groups.size and moves_to(scenario, menu, raised, scenario.groups[i], to))
   }
 }
 
@@ -130,19 +136,19 @@ spec fn has_departure(departures: [Departure], group: Int, to: Choice) -> Bool {
 }
 
 spec fn moves_to(
-  market: Market,
+  scenario: Scenario,
   menu: List<Bundle>,
   raised: List<Bundle>,
   group: Group,
   to: Choice,
 ) -> Bool {
-  to == choose(market, raised, group).choice and to != choose(market, menu, group).choice
+  to == choose(scenario, raised, group).choice and to != choose(scenario, menu, group).choice
 }
 
 spec fn sells(study: Study, menu: List<Bundle>, gb: Int) -> Bool {
   any scenario in study.scenarios {
-    any group in scenario.market.groups {
-      choose(scenario.market, menu, group).choice is :ours(at) and menu[at].gb == gb
+    any group in scenario.groups {
+      choose(scenario, menu, group).choice is :ours(at) and menu[at].gb == gb
     }
   }
 }
@@ -151,45 +157,45 @@ spec fn sells(study: Study, menu: List<Bundle>, gb: Int) -> Bool {
 // away never makes it leave sooner.
 spec fn has_right_fallback(
   study: Study,
-  market: Market,
+  scenario: Scenario,
   menu: List<Bundle>,
   at: Int,
   raised_to: Price,
   departure: Departure,
 ) -> Bool {
-  if departure.group >= market.groups.size { return false }
+  if departure.group >= scenario.groups.size { return false }
   goes_to_unsold =
     departure.to is :ours(to) and to < menu.size and not sells(study, menu, menu[to].gb)
   fallback = departure.fallback else return not goes_to_unsold
   goes_to_unsold
     and fallback.price >= raised_to
-    and is_fallback_for(study, market, menu, at, market.groups[departure.group], fallback)
+    and is_fallback_for(study, scenario, menu, at, scenario.groups[departure.group], fallback)
 }
 
 // Without the unsold bundles, the group leaves at the fallback's price, for the offer that it
 // names, and stays at every lower whole number of top-ups.
 spec fn is_fallback_for(
   study: Study,
-  market: Market,
+  scenario: Scenario,
   menu: List<Bundle>,
   at: Int,
   group: Group,
   fallback: Fallback,
 ) -> Bool {
   0 <= at < menu.size <= 1 << 48
-    and fallback.price.units % market.top_up.units == 0
+    and fallback.price.units % scenario.top_up.units == 0
     and fallback.to != :ours(at)
     and chooses_among_sold(
       study,
-      market,
+      scenario,
       menu,
       with_price(menu, at, fallback.price),
       group,
       fallback.to,
     )
     and every price: Price {
-      if price < fallback.price and price.units % market.top_up.units == 0 {
-        chooses_among_sold(study, market, menu, with_price(menu, at, price), group, :ours(at))
+      if price < fallback.price and price.units % scenario.top_up.units == 0 {
+        chooses_among_sold(study, scenario, menu, with_price(menu, at, price), group, :ours(at))
       }
     }
 }
@@ -197,7 +203,7 @@ spec fn is_fallback_for(
 // The group makes this choice once the bundles that nobody buys from `menu` are taken off `raised`.
 spec fn chooses_among_sold(
   study: Study,
-  market: Market,
+  scenario: Scenario,
   menu: List<Bundle>,
   raised: List<Bundle>,
   group: Group,
@@ -205,7 +211,7 @@ spec fn chooses_among_sold(
 ) -> Bool {
   offered = raised.filter(bundle => sells(study, menu, bundle.gb))
   if offered.size > 1 << 48 { return false }
-  choice = choose(market, offered, group).choice
+  choice = choose(scenario, offered, group).choice
   if choice is :ours(chosen) {
     to is :ours(at) and at < raised.size and raised[at] == offered[chosen]
   } else {
@@ -236,28 +242,28 @@ pub fn find(study: Study, outcome: Outcome, at: Size) -> Temptation? {
 // The groups of one scenario that choose differently once the price has been raised.
 fn list_departures(
   study: Study,
-  scenario: Size,
+  position: Size,
   outcome: Outcome,
   raised: Outcome,
   at: Size,
 ) -> List<Departure> {
   proved require is_outcome_for(study, outcome) and is_outcome_for(study, raised)
-  proved require is_legal(outcome.menu, study.market.top_up) and scenario < study.scenarios.size
+  proved require is_legal(outcome.menu, study.market.top_up) and position < study.scenarios.size
   proved require at < outcome.menu.size == raised.menu.size
     and raised.menu == with_price(outcome.menu, at, raised.menu[at].price)
     and is_lowest_in_any(study, outcome.menu, at, raised.menu[at].price.units)
   claim are_departures_for(
     study,
-    study.scenarios[scenario].market,
+    study.scenarios[position],
     outcome.menu,
     at,
     raised.menu[at].price,
     result,
   )
 
-  market = study.scenarios[scenario].market
-  before = outcome.forecasts[scenario].decisions
-  after = raised.forecasts[scenario].decisions
+  scenario = study.scenarios[position]
+  before = outcome.forecasts[position].decisions
+  after = raised.forecasts[position].decisions
   proof first_to_leave(study, outcome.menu, at, raised.menu[at].price)
   var departures = List<Departure>()
   for group, decision in before {
@@ -266,19 +272,26 @@ fn list_departures(
         == (i < group and to == after[i].choice and to != before[i].choice)
     }
 
-    invariant names_only_buyers(market, outcome.menu, at, departures)
+    invariant names_only_buyers(scenario, outcome.menu, at, departures)
 
     to = after[group].choice
     if to == decision.choice { continue }
-    prove is_buyer(market, outcome.menu, market.groups[group], at)
+    prove is_buyer(scenario, outcome.menu, scenario.groups[group], at)
     fallback = if to is :ours(other) and not outcome.is_sold(other) {
-      find_fallback(study, market, outcome, at, market.groups[group])
+      find_fallback(study, scenario, outcome, at, scenario.groups[group])
     } else {
       none
     }
 
     departure = Departure { group, to, fallback }
-    prove has_right_fallback(study, market, outcome.menu, at, raised.menu[at].price, departure) by {
+    prove has_right_fallback(
+      study,
+      scenario,
+      outcome.menu,
+      at,
+      raised.menu[at].price,
+      departure,
+    ) by {
       if to is :ours(other) { sells_if_it_has_buyers(study, outcome, other) }
     }
 
@@ -298,42 +311,43 @@ fn lowest_breaking_price(study: Study, outcome: Outcome, at: Size) -> Money? {
 
   var lowest: Money? = none
   for i, scenario in study.scenarios {
-    price = breaking_price(scenario.market, outcome.menu, outcome.forecasts[i], at) else continue
+    price = breaking_price(scenario, outcome.menu, outcome.forecasts[i], at) else continue
     lowest = min(price, lowest else price)
   }
 
   lowest
 }
 
-fn breaking_price(market: Market, menu: [Bundle], forecast: Forecast, at: Size) -> Money? {
-  proved require demand.is_forecast_for(market, menu, forecast) and at < menu.size
+fn breaking_price(scenario: Scenario, menu: [Bundle], forecast: Forecast, at: Size) -> Money? {
+  proved require demand.is_forecast_for(scenario, menu, forecast) and at < menu.size
   claim if result is some(price) {
-    is_lowest_leaving_price(market, menu, at, price.units)
+    is_lowest_leaving_price(scenario, menu, at, price.units)
   } else {
-    every group in market.groups { not is_buyer(market, menu, group, at) }
+    every group in scenario.groups { not is_buyer(scenario, menu, group, at) }
   }
 
   out_of_reach = repriced(menu, at, money.max_price)
   var prices = List<Money>()
-  for i, group in market.groups {
+  for i, group in scenario.groups {
     invariant every price in prices {
-      any buyer in market.groups {
-        is_buyer(market, menu, buyer, at) and price.units == leaving_price(market, menu, buyer, at)
+      any buyer in scenario.groups {
+        is_buyer(scenario, menu, buyer, at)
+          and price.units == leaving_price(scenario, menu, buyer, at)
       }
     }
 
     invariant every j in 0..i {
-      if is_buyer(market, menu, market.groups[j], at) {
+      if is_buyer(scenario, menu, scenario.groups[j], at) {
         any price in prices {
-          price.units == leaving_price(market, menu, market.groups[j], at)
+          price.units == leaving_price(scenario, menu, scenario.groups[j], at)
         }
       }
     }
 
     if forecast.decisions[i].choice != :ours(at) { continue }
-    second_best = choose(market, out_of_reach, group)
-    prices.push(demand.walk_away_price(market, menu, at, group, second_best))
-    prove prices[prices.size - 1].units == leaving_price(market, menu, group, at)
+    second_best = choose(scenario, out_of_reach, group)
+    prices.push(demand.walk_away_price(scenario, menu, at, group, second_best))
+    prove prices[prices.size - 1].units == leaving_price(scenario, menu, group, at)
   }
 
   prices.min()
@@ -341,22 +355,22 @@ fn breaking_price(market: Market, menu: [Bundle], forecast: Forecast, at: Size) 
 
 fn find_fallback(
   study: Study,
-  market: Market,
+  scenario: Scenario,
   outcome: Outcome,
   at: Size,
   group: Group,
 ) -> Fallback {
-  proved require is_outcome_for(study, outcome) and is_legal(outcome.menu, market.top_up)
+  proved require is_outcome_for(study, outcome) and is_legal(outcome.menu, scenario.top_up)
   proved require at < outcome.menu.size and sells(study, outcome.menu, outcome.menu[at].gb)
-  claim is_fallback_for(study, market, outcome.menu, at, group, result)
-  claim result.price.units >= leaving_price(market, outcome.menu, group, at)
+  claim is_fallback_for(study, scenario, outcome.menu, at, group, result)
+  claim result.price.units >= leaving_price(scenario, outcome.menu, group, at)
 
   offered = withdraw_unsold(outcome)
-  second_best = choose(market, repriced(offered, at, money.max_price), group)
-  price = demand.walk_away_price(market, offered, at, group, second_best)
+  second_best = choose(scenario, repriced(offered, at, money.max_price), group)
+  price = demand.walk_away_price(scenario, offered, at, group, second_best)
   fallback = Fallback { price, to: second_best.choice }
-  proof falls_back(study, market, outcome.menu, offered, at, group, fallback)
-  proof leaves_no_sooner(study, market, outcome.menu, offered, at, group)
+  proof falls_back(study, scenario, outcome.menu, offered, at, group, fallback)
+  proof leaves_no_sooner(study, scenario, outcome.menu, offered, at, group)
   fallback
 }
 

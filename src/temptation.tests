@@ -1,4 +1,4 @@
-import ./market { Rival }
+import ./market { Market, Rival }
 import ./model
 import ./samples { SmallMarket, SmallScenarios, SmallScope, flat_group }
 import ./search
@@ -59,9 +59,9 @@ test "a group that's tempted by an unsold bundle falls back on one that sells" {
   }
 }
 
-fn sizes_bought(market: Market, menu: [Bundle]) -> List<(Int, Bool)> {
-  market.groups.map(group => {
-    offer = model.purchase(market, menu, group)
+fn sizes_bought(scenario: model.Scenario, menu: [Bundle]) -> List<(Int, Bool)> {
+  scenario.market.groups.map(group => {
+    offer = model.purchase(scenario, menu, group)
     (offer.gb, offer.margin is not none)
   })
 }
@@ -75,7 +75,7 @@ fn size_chosen(market: Market, choice: Choice) -> (Int, Bool) {
 }
 
 fn sizes_bought_in_each(market: Market, menu: [Bundle]) -> List<List<(Int, Bool)>> {
-  model.scenarios(market).map(scenario => sizes_bought(scenario.market, menu))
+  model.scenarios(market).map(scenario => sizes_bought(scenario, menu))
 }
 
 test "raising a price a top-up at a time meets the same temptation" (
@@ -126,13 +126,13 @@ test "on a menu of just the bundles that sell, a rising price meets the same fal
         var raised = copy sold
         position = sold.find(bundle) else panic("a bundle with a temptation sells")
         raised[position].price = market.top_up
-        while sizes_bought(scenario.market, raised)[departure.group] == (bundle.gb, true) {
+        while sizes_bought(scenario, raised)[departure.group] == (bundle.gb, true) {
           raised[position].price += market.top_up
         }
 
         expect fallback.price == raised[position].price and fallback.price >= temptation.price
         expect size_chosen(scenario.market, fallback.to)
-          == sizes_bought(scenario.market, raised)[departure.group]
+          == sizes_bought(scenario, raised)[departure.group]
       }
     }
   }

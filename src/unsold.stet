@@ -2,9 +2,10 @@
 // price that keeps its buyers away earns the same, so the search leaves it at an arbitrary one,
 // often huge.
 import ./demand { Forecast }
-import ./market { Bundle, Market }
+import ./market { Bundle }
 import ./menu { is_legal }
 import ./money { Money, TopUp }
+import ./scenario { Scenario }
 import ./study { Outcome, Study }
 
 // Moves each such price as near to today's as it can go without changing what anyone buys.
@@ -19,7 +20,7 @@ pub fn settle_prices(study: Study, menu: [Bundle]) -> List<Bundle> {
     if outcome.is_sold(at) { continue }
     var price: Money = today.price
     for i, scenario in study.scenarios {
-      price = max(price, lowest_unsold_price(scenario.market, settled, outcome.forecasts[i], at))
+      price = max(price, lowest_unsold_price(scenario, settled, outcome.forecasts[i], at))
     }
 
     settled[at].price = min(price, highest_legal_price(outcome, study.market.top_up, at))
@@ -28,17 +29,17 @@ pub fn settle_prices(study: Study, menu: [Bundle]) -> List<Bundle> {
   settled
 }
 
-fn lowest_unsold_price(market: Market, menu: [Bundle], forecast: Forecast, at: Size) -> Money {
+fn lowest_unsold_price(scenario: Scenario, menu: [Bundle], forecast: Forecast, at: Size) -> Money {
   proved require at < menu.size
-  claim if is_legal(menu, market.top_up)
-      and demand.is_forecast_for(market, menu, forecast)
+  claim if is_legal(menu, scenario.top_up)
+      and demand.is_forecast_for(scenario, menu, forecast)
       and every decision in forecast.decisions { decision.choice != :ours(at) } {
     result <= menu[at].price
   }
 
-  var lowest: Money = if at == 0 { market.top_up } else { menu[at - 1].price + market.top_up }
-  for i, group in market.groups {
-    lowest = max(lowest, demand.walk_away_price(market, menu, at, group, forecast.decisions[i]))
+  var lowest: Money = if at == 0 { scenario.top_up } else { menu[at - 1].price + scenario.top_up }
+  for i, group in scenario.groups {
+    lowest = max(lowest, demand.walk_away_price(scenario, menu, at, group, forecast.decisions[i]))
   }
 
   lowest

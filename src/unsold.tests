@@ -1,4 +1,5 @@
 import ./limit { Percent }
+import ./market { Market }
 import ./model
 import ./samples { SmallMarket, SmallScenarios, SmallScope, flat_group }
 import ./search
@@ -25,7 +26,7 @@ test "it stays cheaper than the larger bundles" {
 // What each group buys, in each scenario.
 fn purchases(market: Market, menu: [Bundle]) -> List<model.Offer> {
   model.scenarios(market).flat_map(scenario => {
-    scenario.market.groups.map(group => model.purchase(scenario.market, menu, group))
+    scenario.market.groups.map(group => model.purchase(scenario, menu, group))
   })
 }
 

@@ -14,7 +14,7 @@ spec fn ScenarioTable.caps(
 ) -> Bool {
   if at < 0 or at >= min(ranges.size, min(@costs.size, appraisal.values.size)) { return false }
   limit = appraisal.values[at].units - surplus.units - Int(bought is some(held) and at < held)
-  price = limit - limit % @market.top_up.units
+  price = limit - limit % @scenario.top_up.units
   limit < ranges[at].low.units
     or price < ranges[at].low.units
     or price - @costs[at].units <= ceiling.units
@@ -38,19 +38,20 @@ proof fn ceiling_holds(
   ceiling: Money,
   menu: List<Bundle>,
 ) {
-  require scenario_table.is_for(ranges), is_appraisal_for(scenario_table.market, appraisal, ranges)
+  require scenario_table.is_for(ranges),
+    is_appraisal_for(scenario_table.scenario, appraisal, ranges)
   require appraisal.has_at_top(ranges, bought, surplus)
   require bought is not none or ceiling >= 0
   require every at in 0..ranges.size {
     scenario_table.caps(ceiling, appraisal, ranges, gaps, bought, surplus, at)
   }
 
-  require fits(menu, scenario_table.market.top_up, ranges, gaps), menu.size <= 1 << 48
-  claim margin_from(scenario_table.market, menu, appraisal.group) <= ceiling.units
+  require fits(menu, scenario_table.scenario.top_up, ranges, gaps), menu.size <= 1 << 48
+  claim margin_from(scenario_table.scenario, menu, appraisal.group) <= ceiling.units
 
-  market = scenario_table.market
-  if demand.choose(market, menu, appraisal.group).choice is :ours(at) {
-    prove margin_from(market, menu, appraisal.group)
+  scenario = scenario_table.scenario
+  if demand.choose(scenario, menu, appraisal.group).choice is :ours(at) {
+    prove margin_from(scenario, menu, appraisal.group)
       == menu[at].price.units - scenario_table.costs[at].units
 
     // The bundle beats what the group could have at the top prices, so its price is within the
@@ -58,7 +59,7 @@ proof fn ceiling_holds(
     limit = appraisal.values[at].units - surplus.units - Int(bought is some(held) and at < held)
     if bought is some(held) { prove menu[held].price <= ranges[held].high }
     prove menu[at].price.units <= limit
-    rounding_keeps_multiples(menu[at].price.units, limit, market.top_up.units)
+    rounding_keeps_multiples(menu[at].price.units, limit, scenario.top_up.units)
     prove scenario_table.caps(ceiling, appraisal, ranges, gaps, bought, surplus, at)
   } else {
     if bought is some(held) { prove menu[held].price <= ranges[held].high }
@@ -66,12 +67,12 @@ proof fn ceiling_holds(
   }
 }
 
-spec fn margin_from_first(market: Market, menu: [Bundle], count: Int) -> Int {
-  if count < 0 or count > market.groups.size { return 0 }
-  market.groups[..count].sum(group => group.customers * margin_from(market, menu, group))
+spec fn margin_from_first(scenario: Scenario, menu: [Bundle], count: Int) -> Int {
+  if count < 0 or count > scenario.groups.size { return 0 }
+  scenario.groups[..count].sum(group => group.customers * margin_from(scenario, menu, group))
 }
 
 spec fn expected_from_first(study: Study, menu: [Bundle], count: Int) -> Int {
   if count < 0 or count > study.scenarios.size { return 0 }
-  study.scenarios[..count].sum(scenario => scenario.chance * total_margin(scenario.market, menu))
+  study.scenarios[..count].sum(scenario => scenario.chance * total_margin(scenario, menu))
 }

@@ -154,8 +154,8 @@ spec fn is_spare(study: Study, slots: [Slot], menu: [Bundle], bundle: Bundle) ->
     and not is_bought(study, menu, bundle)
 }
 
-spec fn size_bought(market: Market, menu: [Bundle], group: Group) -> Int {
-  menu.first_where(bundle => demand.buys(market, menu, group, bundle))?.gb else 0
+spec fn size_bought(scenario: Scenario, menu: [Bundle], group: Group) -> Int {
+  menu.first_where(bundle => demand.buys(scenario, menu, group, bundle))?.gb else 0
 }
 
 // What each group buys in each of the first `count` scenarios.
@@ -163,16 +163,16 @@ spec fn sizes_bought(study: Study, menu: [Bundle], count: Int) -> [Int] {
   decreases count
   claim if 0 <= count <= study.scenarios.size {
     result.size == study.market.groups.size * count and every at in 0..count {
-      every group in study.scenarios[at].market.groups {
-        result.has(size_bought(study.scenarios[at].market, menu, group))
+      every group in study.scenarios[at].groups {
+        result.has(size_bought(study.scenarios[at], menu, group))
       }
     }
   }
 
   if count <= 0 or count > study.scenarios.size { return [] }
-  market = study.scenarios[count - 1].market
+  scenario = study.scenarios[count - 1]
   sizes_bought(study, menu, count - 1)
-    + market.groups.map(group => size_bought(market, menu, group))
+    + scenario.groups.map(group => size_bought(scenario, menu, group))
 }
 
 proof fn some_bundle_is_spare(study: Study, slots: [Slot], menu: [Bundle]) {
@@ -194,21 +194,22 @@ proof fn unsold_bundle_earns_nothing(study: Study, menu: [Bundle], at: Int) {
   claim protects_all(study, menu.without(at)) == protects_all(study, menu)
 
   prove every scenario in study.scenarios {
-    total_margin(scenario.market, menu.without(at)) == total_margin(scenario.market, menu)
+    total_margin(scenario, menu.without(at)) == total_margin(scenario, menu)
   } by {
-    unsold_bundle_earns_nothing_in(scenario.market, menu, at)
+    unsold_bundle_earns_nothing_in(scenario, menu, at)
   }
 }
 
-proof fn unsold_bundle_earns_nothing_in(market: Market, menu: [Bundle], at: Int) {
-  require is_legal(menu, market.top_up), 0 <= at < menu.size <= 1 << 48
-  require every group in market.groups { not demand.buys(market, menu, group, menu[at]) }
-  claim total_margin(market, menu.without(at)) == total_margin(market, menu)
+proof fn unsold_bundle_earns_nothing_in(scenario: Scenario, menu: [Bundle], at: Int) {
+  require is_legal(menu, scenario.top_up), 0 <= at < menu.size <= 1 << 48
+  require every group in scenario.groups { not demand.buys(scenario, menu, group, menu[at]) }
+  claim total_margin(scenario, menu.without(at)) == total_margin(scenario, menu)
 
-  prove every group in market.groups {
-    demand.margin_from(market, menu.without(at), group) == demand.margin_from(market, menu, group)
+  prove every group in scenario.groups {
+    demand.margin_from(scenario, menu.without(at), group)
+      == demand.margin_from(scenario, menu, group)
   } by {
-    if demand.choose(market, menu, group).choice is :ours(chosen) {
+    if demand.choose(scenario, menu, group).choice is :ours(chosen) {
       prove menu.without(at).has(menu[chosen])
     }
   }

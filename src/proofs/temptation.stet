@@ -3,35 +3,40 @@
 part of temptation
 
 // The most that a buyer would pay for the bundle, before it took its second choice.
-spec fn most_paid(market: Market, menu: List<Bundle>, group: Group, at: Int) -> Int {
+spec fn most_paid(scenario: Scenario, menu: List<Bundle>, group: Group, at: Int) -> Int {
   if at < 0 or at >= menu.size { return 0 }
-  second = choose(market, with_price(menu, at, money.max_price), group)
-  group.value(menu[at].gb).units
+  second = choose(scenario, with_price(menu, at, money.max_price), group)
+  scenario.value(group, menu[at].gb).units
     - second.surplus.units
     - Int(second.choice is :ours(held) and held > at)
 }
 
 // The first whole number of top-ups past that.
-spec fn leaving_price(market: Market, menu: List<Bundle>, group: Group, at: Int) -> Int {
-  most = max(most_paid(market, menu, group, at), 0)
-  most - most % market.top_up.units + market.top_up.units
+spec fn leaving_price(scenario: Scenario, menu: List<Bundle>, group: Group, at: Int) -> Int {
+  most = max(most_paid(scenario, menu, group, at), 0)
+  most - most % scenario.top_up.units + scenario.top_up.units
 }
 
-spec fn is_lowest_leaving_price(market: Market, menu: List<Bundle>, at: Int, price: Int) -> Bool {
-  (any group in market.groups {
-    is_buyer(market, menu, group, at) and price == leaving_price(market, menu, group, at)
-  }) and none_leaves_below(market, menu, at, price)
+spec fn is_lowest_leaving_price(
+  scenario: Scenario,
+  menu: List<Bundle>,
+  at: Int,
+  price: Int,
+) -> Bool {
+  (any group in scenario.groups {
+    is_buyer(scenario, menu, group, at) and price == leaving_price(scenario, menu, group, at)
+  }) and none_leaves_below(scenario, menu, at, price)
 }
 
-spec fn none_leaves_below(market: Market, menu: List<Bundle>, at: Int, price: Int) -> Bool {
-  every group in market.groups {
-    if is_buyer(market, menu, group, at) { price <= leaving_price(market, menu, group, at) }
+spec fn none_leaves_below(scenario: Scenario, menu: List<Bundle>, at: Int, price: Int) -> Bool {
+  every group in scenario.groups {
+    if is_buyer(scenario, menu, group, at) { price <= leaving_price(scenario, menu, group, at) }
   }
 }
 
 spec fn is_lowest_in_any(study: Study, menu: List<Bundle>, at: Int, price: Int) -> Bool {
-  (any scenario in study.scenarios { is_lowest_leaving_price(scenario.market, menu, at, price) })
-    and every scenario in study.scenarios { none_leaves_below(scenario.market, menu, at, price) }
+  (any scenario in study.scenarios { is_lowest_leaving_price(scenario, menu, at, price) })
+    and every scenario in study.scenarios { none_leaves_below(scenario, menu, at, price) }
 }
 
 spec fn sizes_rise(menu: List<Bundle>) -> Bool {
@@ -42,32 +47,32 @@ spec fn sizes_rise(menu: List<Bundle>) -> Bool {
 
 // Among whole numbers of top-ups, a group buys the bundle at just those below its leaving price.
 proof fn buys_below_leaving_price(
-  market: Market,
+  scenario: Scenario,
   menu: List<Bundle>,
   group: Group,
   at: Int,
   price: Price,
 ) {
   require sizes_rise(menu), 0 <= at < menu.size <= 1 << 48
-  require price.units % market.top_up.units == 0
-  claim is_buyer(market, with_price(menu, at, price), group, at)
-    == (price.units < leaving_price(market, menu, group, at))
-  claim leaving_price(market, menu, group, at) % market.top_up.units == 0
+  require price.units % scenario.top_up.units == 0
+  claim is_buyer(scenario, with_price(menu, at, price), group, at)
+    == (price.units < leaving_price(scenario, menu, group, at))
+  claim leaving_price(scenario, menu, group, at) % scenario.top_up.units == 0
 }
 
 // A rise to this price changes no choice but those of the bundle's own buyers.
-spec fn moves_only_buyers(market: Market, menu: List<Bundle>, at: Int, price: Price) -> Bool {
-  every group in market.groups {
-    is_buyer(market, menu, group, at)
-      or choose(market, with_price(menu, at, price), group).choice
-        == choose(market, menu, group).choice
+spec fn moves_only_buyers(scenario: Scenario, menu: List<Bundle>, at: Int, price: Price) -> Bool {
+  every group in scenario.groups {
+    is_buyer(scenario, menu, group, at)
+      or choose(scenario, with_price(menu, at, price), group).choice
+        == choose(scenario, menu, group).choice
   }
 }
 
-spec fn loses_a_buyer(market: Market, menu: List<Bundle>, at: Int, price: Price) -> Bool {
-  any group in market.groups {
-    is_buyer(market, menu, group, at)
-      and not is_buyer(market, with_price(menu, at, price), group, at)
+spec fn loses_a_buyer(scenario: Scenario, menu: List<Bundle>, at: Int, price: Price) -> Bool {
+  any group in scenario.groups {
+    is_buyer(scenario, menu, group, at)
+      and not is_buyer(scenario, with_price(menu, at, price), group, at)
   }
 }
 
@@ -75,53 +80,53 @@ proof fn first_to_leave(study: Study, menu: List<Bundle>, at: Int, limit: Price)
   require is_legal(menu, study.market.top_up), 0 <= at < menu.size <= 1 << 48
   require is_lowest_in_any(study, menu, at, limit.units)
   claim limit > menu[at].price and limit.units % study.market.top_up.units == 0
-  claim any scenario in study.scenarios { loses_a_buyer(scenario.market, menu, at, limit) }
+  claim any scenario in study.scenarios { loses_a_buyer(scenario, menu, at, limit) }
   claim every scenario in study.scenarios {
-    changes_nothing_below(scenario.market, menu, at, limit)
-      and moves_only_buyers(scenario.market, menu, at, limit)
+    changes_nothing_below(scenario, menu, at, limit)
+      and moves_only_buyers(scenario, menu, at, limit)
   }
 
   prove every scenario in study.scenarios {
-    if is_lowest_leaving_price(scenario.market, menu, at, limit.units) {
+    if is_lowest_leaving_price(scenario, menu, at, limit.units) {
       limit > menu[at].price
         and limit.units % study.market.top_up.units == 0
-        and loses_a_buyer(scenario.market, menu, at, limit)
+        and loses_a_buyer(scenario, menu, at, limit)
     }
   }
 
   prove every scenario in study.scenarios {
-    changes_nothing_below(scenario.market, menu, at, limit)
-      and moves_only_buyers(scenario.market, menu, at, limit)
+    changes_nothing_below(scenario, menu, at, limit)
+      and moves_only_buyers(scenario, menu, at, limit)
   } by {
-    first_to_leave_in(scenario.market, menu, at, limit)
+    first_to_leave_in(scenario, menu, at, limit)
   }
 }
 
-proof fn first_to_leave_in(market: Market, menu: List<Bundle>, at: Int, limit: Price) {
-  require is_legal(menu, market.top_up), 0 <= at < menu.size <= 1 << 48
-  require none_leaves_below(market, menu, at, limit.units)
-  claim changes_nothing_below(market, menu, at, limit)
-  claim if limit > menu[at].price and limit.units % market.top_up.units == 0 {
-    moves_only_buyers(market, menu, at, limit)
+proof fn first_to_leave_in(scenario: Scenario, menu: List<Bundle>, at: Int, limit: Price) {
+  require is_legal(menu, scenario.top_up), 0 <= at < menu.size <= 1 << 48
+  require none_leaves_below(scenario, menu, at, limit.units)
+  claim changes_nothing_below(scenario, menu, at, limit)
+  claim if limit > menu[at].price and limit.units % scenario.top_up.units == 0 {
+    moves_only_buyers(scenario, menu, at, limit)
   }
 
-  claim if is_lowest_leaving_price(market, menu, at, limit.units) {
+  claim if is_lowest_leaving_price(scenario, menu, at, limit.units) {
     limit > menu[at].price
-      and limit.units % market.top_up.units == 0
-      and loses_a_buyer(market, menu, at, limit)
+      and limit.units % scenario.top_up.units == 0
+      and loses_a_buyer(scenario, menu, at, limit)
   }
 
   // A rise moves only the bundle's own buyers, and each of them at its leaving price.
   prove every price: Price, group: Group {
-    if price >= menu[at].price and price.units % market.top_up.units == 0 {
-      (choose(market, with_price(menu, at, price), group).choice
-          == choose(market, menu, group).choice)
-        == (not is_buyer(market, menu, group, at)
-          or price.units < leaving_price(market, menu, group, at))
+    if price >= menu[at].price and price.units % scenario.top_up.units == 0 {
+      (choose(scenario, with_price(menu, at, price), group).choice
+          == choose(scenario, menu, group).choice)
+        == (not is_buyer(scenario, menu, group, at)
+          or price.units < leaving_price(scenario, menu, group, at))
     }
   } by {
     // This lemma is the reason, though the prover can also find it alone.
-    buys_below_leaving_price(market, menu, group, at, price)
+    buys_below_leaving_price(scenario, menu, group, at, price)
   }
 }
 
@@ -148,7 +153,7 @@ spec fn is_withdrawal(
 // Pricing a bundle out of reach is the same as taking it off the menu.
 proof fn out_of_reach_is_absent(
   study: Study,
-  market: Market,
+  scenario: Scenario,
   menu: List<Bundle>,
   raised: List<Bundle>,
   offered: List<Bundle>,
@@ -157,17 +162,17 @@ proof fn out_of_reach_is_absent(
   require sizes_rise(raised), is_withdrawal(study, menu, raised, offered)
   claim chooses_among_sold(
     study,
-    market,
+    scenario,
     menu,
     raised,
     group,
-    choose(market, offered, group).choice,
+    choose(scenario, offered, group).choice,
   )
 }
 
 proof fn falls_back(
   study: Study,
-  market: Market,
+  scenario: Scenario,
   menu: List<Bundle>,
   offered: List<Bundle>,
   at: Int,
@@ -176,15 +181,15 @@ proof fn falls_back(
 ) {
   require sizes_rise(menu), is_withdrawal(study, menu, menu, offered)
   require 0 <= at < menu.size, sells(study, menu, menu[at].gb)
-  require fallback.price.units == leaving_price(market, offered, group, at)
-  require fallback.to == choose(market, with_price(offered, at, money.max_price), group).choice
-  claim is_fallback_for(study, market, menu, at, group, fallback)
+  require fallback.price.units == leaving_price(scenario, offered, group, at)
+  require fallback.to == choose(scenario, with_price(offered, at, money.max_price), group).choice
+  claim is_fallback_for(study, scenario, menu, at, group, fallback)
 
   prove every price: Price {
-    if price.units % market.top_up.units == 0 {
+    if price.units % scenario.top_up.units == 0 {
       chooses_among_sold(
         study,
-        market,
+        scenario,
         menu,
         with_price(menu, at, price),
         group,
@@ -193,10 +198,10 @@ proof fn falls_back(
     }
   } by {
     // The group stays below its leaving price, and from there on takes its second choice.
-    buys_below_leaving_price(market, offered, group, at, price)
+    buys_below_leaving_price(scenario, offered, group, at, price)
     out_of_reach_is_absent(
       study,
-      market,
+      scenario,
       menu,
       with_price(menu, at, price),
       with_price(offered, at, price),
@@ -208,12 +213,12 @@ proof fn falls_back(
 // Taking offers away can't give a group a better second choice.
 proof fn leaves_no_sooner(
   study: Study,
-  market: Market,
+  scenario: Scenario,
   menu: List<Bundle>,
   offered: List<Bundle>,
   at: Int,
   group: Group,
 ) {
   require sizes_rise(menu), is_withdrawal(study, menu, menu, offered), 0 <= at < menu.size
-  claim leaving_price(market, offered, group, at) >= leaving_price(market, menu, group, at)
+  claim leaving_price(scenario, offered, group, at) >= leaving_price(scenario, menu, group, at)
 }
