@@ -4,6 +4,7 @@ import scan
 import unicode
 import ./market { Market }
 import ./menu { Flaw }
+import ./scenario { estimate_name, expected_name }
 
 pub data Invalid { message: Text }
 
@@ -35,12 +36,12 @@ fn check_groups(read: Market) {
   }
 }
 
-// The report has a row for each scenario, and two of its own.
+// Each row of the report's table of scenarios has a name of its own.
 fn check_scenario_names(read: Market) {
   var names = Set<Text>()
   for scenario in read.scenarios {
     key = unicode.name_key(scenario.name)
-    if ["Estimate", "Expected"].any(taken => unicode.name_key(taken) == key) {
+    if [estimate_name, expected_name].any(taken => unicode.name_key(taken) == key) {
       fail Invalid { message: "a scenario can't be named \"{scenario.name}\"" }
     }
 

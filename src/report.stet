@@ -6,11 +6,12 @@ import ./limit
 import ./market { Bundle, Market }
 import ./money { Expected }
 import ./plan { Plan }
-import ./scenario { Scenario }
+import ./scenario { Scenario, expected_name }
 import ./search { Scope }
 import ./study { Outcome, Study }
 import ./temptation { Departure, Temptation }
 
+// The two menus and "Who buys what" show only the estimate.
 pub fn write(study: Study, plan: Plan) -> Text {
   var sections = List<Text>()
   sections.push("Today's menu\n{menu_table(study, plan.today)}")
@@ -31,10 +32,10 @@ pub fn write(study: Study, plan: Plan) -> Text {
 }
 
 fn menu_table(study: Study, outcome: Outcome) -> Text {
-  forecast = outcome.forecasts[0]
+  forecast = outcome.in_estimate()
   var rows: List<List<Text>> = [["Bundle", "Price", "Cost", "Customers", "Margin"]]
   for at, bundle in outcome.menu {
-    cost = study.scenarios[0].cost(bundle.gb)
+    cost = study.estimate().cost(bundle.gb)
     rows.push([
       "{bundle.gb} GB",
       money.format(bundle.price),
@@ -58,11 +59,11 @@ fn difference_from_today(market: Market, bundle: Bundle) -> Text {
 }
 
 fn buyers_table(study: Study, plan: Plan) -> Text {
-  estimate = study.scenarios[0]
+  estimate = study.estimate()
   var rows: List<List<Text>> = [["Group", "Customers", "Today", "Best menu", "Surplus"]]
   for at, group in estimate.groups {
-    before = plan.today.forecasts[0].decisions[at].choice
-    after = plan.best.forecasts[0].decisions[at]
+    before = plan.today.in_estimate().decisions[at].choice
+    after = plan.best.in_estimate().decisions[at]
     rows.push([
       group.name,
       group.customers.with_commas(),
@@ -102,7 +103,7 @@ fn margins_table(study: Study, plan: Plan) -> Text {
   today = plan.today.expected_margin
   best = plan.best.expected_margin
   amounts = [today, best, best - today].map(amount => money.format_expected(amount))
-  rows.push(["Expected", "100%"] + amounts)
+  rows.push([expected_name, "100%"] + amounts)
   indented_table(rows, [:left, :right, :right, :right, :right])
 }
 

@@ -2,6 +2,10 @@
 import ./market { BundleAmount, Gigabytes, Group, Market, Rival, ValuesPercent, Variation }
 import ./money { Amount, Money, TopUp }
 
+// The report names two rows of its own among the scenarios, so the file's can't have these names.
+pub const estimate_name = "Estimate"
+pub const expected_name = "Expected"
+
 pub data Scenario {
   name: Text,
   chance: Int where 1 <= it <= 100,
@@ -18,7 +22,7 @@ pub fn estimate(market: Market) -> Scenario {
   claim is_estimate_of(market, result)
 
   Scenario {
-    name: "Estimate",
+    name: estimate_name,
     chance: 100 - market.scenarios.sum(each => each.chance),
     top_up: market.top_up,
     cost_per_gb: market.cost_per_gb,
@@ -68,7 +72,7 @@ pub fn Scenario.value(self, group: Group, gb: Gigabytes) -> BundleAmount {
 
 pub spec fn is_estimate_of(market: Market, scenario: Scenario) -> Bool {
   has_fixed_parts_of(market, scenario)
-    and scenario.name == "Estimate"
+    and scenario.name == estimate_name
     and scenario.chance == 100 - market.scenarios.sum(each => each.chance)
     and scenario.cost_per_gb == market.cost_per_gb
     and scenario.rivals == market.rivals

@@ -32,6 +32,9 @@ pub fn Study.new(take market: Market) -> Study {
   Study { market, scenarios, todays_margins }
 }
 
+// The market as it was written.
+pub fn Study.estimate(self) -> read Scenario { @scenarios[0] }
+
 // Whether the file lists any, besides the estimate.
 pub fn Study.has_scenarios(self) -> Bool { @scenarios.size > 1 }
 
@@ -76,6 +79,8 @@ pub data Outcome {
   forecasts: List<Forecast>,  // One for each scenario.
   expected_margin: Expected,
 }
+
+pub fn Outcome.in_estimate(self) -> read Forecast { @forecasts[0] }
 
 pub spec fn is_outcome_for(study: Study, outcome: Outcome) -> Bool {
   outcome.expected_margin == expected_margin(study, outcome.menu)
