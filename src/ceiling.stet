@@ -4,8 +4,9 @@ import ./appraisal { Appraisal, appraise, is_appraisal_for }
 import ./demand { margin_from, total_margin }
 import ./gaps { Gap }
 import ./market { Bundle, BundleAmount }
+import ./menu { has_rising_sizes, max_list_size }
 import ./money { Expected, Money, Total }
-import ./price_ranges { PriceRange, fits, has_rising_sizes }
+import ./price_ranges { PriceRange, fits }
 import ./scenario { Scenario }
 import ./study { Protection, Study, expected_margin, protects_if_enforced }
 
@@ -19,7 +20,7 @@ pub data ScenarioTable {
 }
 
 pub fn ScenarioTable.new(scenario: Scenario, ranges: [PriceRange]) -> ScenarioTable {
-  proved require has_rising_sizes(ranges)
+  proved require has_rising_sizes(ranges, range => range.gb)
   claim result.scenario == scenario and result.is_for(ranges)
 
   ScenarioTable {
@@ -193,14 +194,14 @@ fn keeps_from(gaps: [Gap], held: Size, other: Size, extra: Money) -> Bool {
 
 // There's a table for each scenario.
 pub spec fn are_tables_for(study: Study, tables: [ScenarioTable], ranges: [PriceRange]) -> Bool {
-  has_rising_sizes(ranges)
+  has_rising_sizes(ranges, range => range.gb)
     and tables.size == study.scenarios.size
     and every at, each in tables { each.scenario == study.scenarios[at] and each.is_for(ranges) }
 }
 
 // The table describes bundles of these sizes.
 spec fn ScenarioTable.is_for(self, ranges: [PriceRange]) -> Bool {
-  has_rising_sizes(ranges)
+  has_rising_sizes(ranges, range => range.gb)
     and @costs.size == ranges.size
     and (every at in 0..ranges.size { @costs[at] == @scenario.cost(ranges[at].gb) })
     and @appraisals.size == @scenario.groups.size

@@ -1,5 +1,6 @@
 // Predicts what each group buys from a menu, and the margin that this earns.
 import ./market { Bundle, Group }
+import ./menu { max_list_size }
 import ./money { Money, Total }
 import ./scenario { Scenario }
 
@@ -157,7 +158,7 @@ spec fn customers_choosing(
 }
 
 pub spec fn is_forecast_for(scenario: Scenario, menu: [Bundle], forecast: Forecast) -> Bool {
-  menu.size <= 1 << 48
+  menu.size <= max_list_size
     and forecast.margin == total_margin(scenario, menu)
     and forecast.decisions.size == scenario.groups.size
     and every at, group in scenario.groups {
@@ -167,7 +168,7 @@ pub spec fn is_forecast_for(scenario: Scenario, menu: [Bundle], forecast: Foreca
 
 // A bundle's count of buyers is zero exactly if no group chooses it.
 pub spec fn shows_unsold(scenario: Scenario, menu: [Bundle], buyers: [Int]) -> Bool {
-  buyers.size == menu.size <= 1 << 48 and every at in 0..menu.size {
+  buyers.size == menu.size <= max_list_size and every at in 0..menu.size {
     (buyers[at] == 0)
       == every group in scenario.groups { choose(scenario, menu, group).choice != :ours(at) }
   }

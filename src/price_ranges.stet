@@ -2,7 +2,7 @@
 // ranges goes from the smallest bundle to the largest, as a menu does.
 import ./gaps { Gap, has_gaps }
 import ./market { Bundle, Gigabytes }
-import ./menu { is_legal }
+import ./menu { has_rising_sizes, is_legal }
 import ./money { Price, TopUp }
 
 pub data PriceRange { gb: Gigabytes, low: Price, high: Price }
@@ -10,12 +10,6 @@ pub data PriceRange { gb: Gigabytes, low: Price, high: Price }
 pub spec fn is_within(menu: [Bundle], ranges: [PriceRange]) -> Bool {
   menu.size == ranges.size and every at in 0..menu.size {
     menu[at].gb == ranges[at].gb and ranges[at].low <= menu[at].price <= ranges[at].high
-  }
-}
-
-pub spec fn has_rising_sizes(ranges: [PriceRange]) -> Bool {
-  every i in 0..ranges.size {
-    every j in i + 1..ranges.size { ranges[i].gb < ranges[j].gb }
   }
 }
 
@@ -57,7 +51,7 @@ pub fn with_range(ranges: [PriceRange], at: Size, range: PriceRange) -> List<Pri
 // Lowers the tops of the ranges until they make a legal menu that has these gaps, which mustn't be
 // contradictory. Returns none if the ranges hold no such menu.
 pub fn lower_to_fit(ranges: [PriceRange], gaps: [Gap], top_up: TopUp) -> List<PriceRange>? {
-  proved require has_rising_sizes(ranges)
+  proved require has_rising_sizes(ranges, range => range.gb)
   claim if result is some(lowered) {
     is_narrower(lowered, ranges) and has_legal_tops(lowered, top_up)
   }
@@ -82,7 +76,7 @@ pub fn lower_to_fit(ranges: [PriceRange], gaps: [Gap], top_up: TopUp) -> List<Pr
 // Lowers the tops of the ranges as little as it takes to make them a legal menu. Returns none if
 // the ranges hold no legal menu.
 fn lower_to_legal(ranges: [PriceRange], top_up: TopUp) -> List<PriceRange>? {
-  proved require has_rising_sizes(ranges)
+  proved require has_rising_sizes(ranges, range => range.gb)
   claim if result is some(lowered) {
     is_narrower(lowered, ranges) and has_legal_tops(lowered, top_up)
   }

@@ -8,11 +8,9 @@ import ./appraisal { Appraisal }
 import ./ceiling { ScenarioTable, are_tables_for }
 import ./gaps { Gap, are_contradictory }
 import ./market { Bundle }
-import ./menu { is_legal }
+import ./menu { has_rising_sizes, is_legal }
 import ./money { Expected, Money }
-import ./price_ranges {
-  PriceRange, fits, has_rising_sizes, is_within, lower_to_fit, top_menu, with_range,
-}
+import ./price_ranges { PriceRange, fits, is_within, lower_to_fit, top_menu, with_range }
 import ./splits
 import ./study { Protection, Study, expected_margin, protects_if_enforced }
 
@@ -62,7 +60,7 @@ type Problem { study: read Study, protection: Protection, tables: List<ScenarioT
 // Replaces `best` if any prices in these ranges earn more, and protect the scenarios if they have
 // to.
 pub fn improve(edit best: Proposal, study: Study, protection: Protection, ranges: [PriceRange]) {
-  proved require has_rising_sizes(ranges)
+  proved require has_rising_sizes(ranges, range => range.gb)
   claim none_earns_more(study, protection, ranges, [], best.expected_margin)
   claim best == old best or best.expected_margin > old best.expected_margin
   claim best == old best or (is_sound(study, protection, best) and is_within(best.menu, ranges))

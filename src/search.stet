@@ -3,7 +3,7 @@
 import ./demand { total_margin }
 import ./limit { Percent, is_within_limit }
 import ./market { Bundle, Gigabytes, Group, Market, max_gigabytes }
-import ./menu { is_legal }
+import ./menu { has_rising_sizes, is_legal, max_list_size }
 import ./money { Price }
 import ./price_ranges { PriceRange }
 import ./pricing { Proposal }

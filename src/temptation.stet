@@ -1,7 +1,7 @@
 // Finds what keeps a price from rising: the first buyers who would leave, and where they'd go.
 import ./demand { Choice, Forecast, choose }
 import ./market { Bundle, Group }
-import ./menu { is_legal }
+import ./menu { has_rising_sizes, is_legal, max_list_size }
 import ./money { Expected, Money, Price }
 import ./scenario { Scenario }
 import ./study { Outcome, Study, expected_margin, has_buyers, is_first_unprotected, is_outcome_for }
@@ -33,7 +33,7 @@ pub spec fn is_temptation_for(
   at: Int,
   found: Temptation?,
 ) -> Bool {
-  if at < 0 or at >= menu.size or menu.size > 1 << 48 { return false }
+  if at < 0 or at >= menu.size or menu.size > max_list_size { return false }
   temptation = found else return has_no_buyer(study, menu, at)
   raised = with_price(menu, at, temptation.price)
   temptation.price > menu[at].price
@@ -182,7 +182,7 @@ spec fn is_fallback_for(
   group: Group,
   fallback: Fallback,
 ) -> Bool {
-  0 <= at < menu.size <= 1 << 48
+  0 <= at < menu.size <= max_list_size
     and fallback.price.units % scenario.top_up.units == 0
     and fallback.to != :ours(at)
     and chooses_among_sold(
@@ -210,7 +210,7 @@ spec fn chooses_among_sold(
   to: Choice,
 ) -> Bool {
   offered = raised.filter(bundle => sells(study, menu, bundle.gb))
-  if offered.size > 1 << 48 { return false }
+  if offered.size > max_list_size { return false }
   choice = choose(scenario, offered, group).choice
   if choice is :ours(chosen) {
     to is :ours(at) and at < raised.size and raised[at] == offered[chosen]

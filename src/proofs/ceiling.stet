@@ -46,7 +46,7 @@ proof fn ceiling_holds(
     scenario_table.caps(ceiling, appraisal, ranges, gaps, bought, surplus, at)
   }
 
-  require fits(menu, scenario_table.scenario.top_up, ranges, gaps), menu.size <= 1 << 48
+  require fits(menu, scenario_table.scenario.top_up, ranges, gaps), menu.size <= max_list_size
   claim margin_from(scenario_table.scenario, menu, appraisal.group) <= ceiling.units
 
   scenario = scenario_table.scenario

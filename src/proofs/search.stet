@@ -7,21 +7,17 @@ spec fn holds(range: PriceRange, bundle: Bundle) -> Bool {
 
 spec fn required_count(slots: [Slot]) -> Int { slots.count(slot => slot.is_required) }
 
-spec fn has_rising_slots(slots: [Slot]) -> Bool {
-  every i in 0..slots.size {
-    every j in i + 1..slots.size { slots[i].range.gb < slots[j].range.gb }
-  }
-}
-
 spec fn is_in_order(chosen: [PriceRange], slots: [Slot]) -> Bool {
-  price_ranges.has_rising_sizes(chosen) and has_rising_slots(slots) and every range in chosen {
-    every slot in slots { range.gb < slot.range.gb }
-  }
+  has_rising_sizes(chosen, range => range.gb)
+    and has_rising_sizes(slots, slot => slot.range.gb)
+    and every range in chosen {
+      every slot in slots { range.gb < slot.range.gb }
+    }
 }
 
 // These are the slots of all the sizes below `end`.
 spec fn lists_slots(market: Market, scope: Scope, slots: [Slot], end: Int) -> Bool {
-  has_rising_slots(slots)
+  has_rising_sizes(slots, slot => slot.range.gb)
     and (every slot in slots {
       slot.range.gb < end and slot_for(market, scope, slot.range.gb) == slot
     })
@@ -64,11 +60,8 @@ spec fn pairs_up(menu: [Bundle], from: Int, slots: [Slot]) -> Bool {
 }
 
 proof fn paired_menu_completes(menu: [Bundle], from: Int, slots: [Slot]) {
-  require pairs_up(menu, from, slots), has_rising_slots(slots)
-  require every i in 0..menu.size {
-    every j in i + 1..menu.size { menu[i].gb < menu[j].gb }
-  }
-
+  require pairs_up(menu, from, slots), has_rising_sizes(slots, slot => slot.range.gb)
+  require has_rising_sizes(menu, bundle => bundle.gb)
   claim completes(menu, from, slots, menu.size - from - required_count(slots))
   decreases slots.size
 
@@ -128,7 +121,7 @@ proof fn longer_menu_earns_no_more(
 ) {
   require is_legal(study.market.bundles, study.market.top_up),
     is_candidate(study, scope, protection, menu)
-  require lists_slots(study.market, scope, slots, max_gigabytes + 1), menu.size <= 1 << 48
+  require lists_slots(study.market, scope, slots, max_gigabytes + 1), menu.size <= max_list_size
   require every other: List<Bundle> {
     if is_candidate(study, scope, protection, other)
         and other.size <= required_count(slots) + possible_purchases(study) {
@@ -188,7 +181,7 @@ proof fn some_bundle_is_spare(study: Study, slots: [Slot], menu: [Bundle]) {
 }
 
 proof fn unsold_bundle_earns_nothing(study: Study, menu: [Bundle], at: Int) {
-  require is_legal(menu, study.market.top_up), 0 <= at < menu.size <= 1 << 48
+  require is_legal(menu, study.market.top_up), 0 <= at < menu.size <= max_list_size
   require not is_bought(study, menu, menu[at])
   claim expected_margin(study, menu.without(at)) == expected_margin(study, menu)
   claim protects_all(study, menu.without(at)) == protects_all(study, menu)
@@ -201,7 +194,7 @@ proof fn unsold_bundle_earns_nothing(study: Study, menu: [Bundle], at: Int) {
 }
 
 proof fn unsold_bundle_earns_nothing_in(scenario: Scenario, menu: [Bundle], at: Int) {
-  require is_legal(menu, scenario.top_up), 0 <= at < menu.size <= 1 << 48
+  require is_legal(menu, scenario.top_up), 0 <= at < menu.size <= max_list_size
   require every group in scenario.groups { not demand.buys(scenario, menu, group, menu[at]) }
   claim total_margin(scenario, menu.without(at)) == total_margin(scenario, menu)
 
@@ -217,7 +210,7 @@ proof fn unsold_bundle_earns_nothing_in(scenario: Scenario, menu: [Bundle], at: 
 
 // If no smaller menu earns as much, somebody buys each bundle of a new size.
 pub proof fn new_bundle_sells(study: Study, scope: Scope, menu: List<Bundle>, at: Int) {
-  require is_allowed(study, scope, menu), 0 <= at < menu.size <= 1 << 48
+  require is_allowed(study, scope, menu), 0 <= at < menu.size <= max_list_size
   require smaller_menus_earn_less(study, scope, :enforced, menu.size, expected_margin(study, menu))
   claim has_size(study.market.bundles, menu[at].gb) or is_bought(study, menu, menu[at])
 

@@ -39,12 +39,6 @@ spec fn is_lowest_in_any(study: Study, menu: List<Bundle>, at: Int, price: Int) 
     and every scenario in study.scenarios { none_leaves_below(scenario, menu, at, price) }
 }
 
-spec fn sizes_rise(menu: List<Bundle>) -> Bool {
-  every i in 0..menu.size {
-    every j in i + 1..menu.size { menu[i].gb < menu[j].gb }
-  }
-}
-
 // Among whole numbers of top-ups, a group buys the bundle at just those below its leaving price.
 proof fn buys_below_leaving_price(
   scenario: Scenario,
@@ -53,7 +47,7 @@ proof fn buys_below_leaving_price(
   at: Int,
   price: Price,
 ) {
-  require sizes_rise(menu), 0 <= at < menu.size <= 1 << 48
+  require has_rising_sizes(menu, bundle => bundle.gb), 0 <= at < menu.size <= max_list_size
   require price.units % scenario.top_up.units == 0
   claim is_buyer(scenario, with_price(menu, at, price), group, at)
     == (price.units < leaving_price(scenario, menu, group, at))
@@ -77,7 +71,7 @@ spec fn loses_a_buyer(scenario: Scenario, menu: List<Bundle>, at: Int, price: Pr
 }
 
 proof fn first_to_leave(study: Study, menu: List<Bundle>, at: Int, limit: Price) {
-  require is_legal(menu, study.market.top_up), 0 <= at < menu.size <= 1 << 48
+  require is_legal(menu, study.market.top_up), 0 <= at < menu.size <= max_list_size
   require is_lowest_in_any(study, menu, at, limit.units)
   claim limit > menu[at].price and limit.units % study.market.top_up.units == 0
   claim any scenario in study.scenarios { loses_a_buyer(scenario, menu, at, limit) }
@@ -103,7 +97,7 @@ proof fn first_to_leave(study: Study, menu: List<Bundle>, at: Int, limit: Price)
 }
 
 proof fn first_to_leave_in(scenario: Scenario, menu: List<Bundle>, at: Int, limit: Price) {
-  require is_legal(menu, scenario.top_up), 0 <= at < menu.size <= 1 << 48
+  require is_legal(menu, scenario.top_up), 0 <= at < menu.size <= max_list_size
   require none_leaves_below(scenario, menu, at, limit.units)
   claim changes_nothing_below(scenario, menu, at, limit)
   claim if limit > menu[at].price and limit.units % scenario.top_up.units == 0 {
@@ -131,8 +125,8 @@ proof fn first_to_leave_in(scenario: Scenario, menu: List<Bundle>, at: Int, limi
 }
 
 proof fn sells_if_it_has_buyers(study: Study, outcome: Outcome, at: Int) {
-  require is_outcome_for(study, outcome), sizes_rise(outcome.menu)
-  require 0 <= at < outcome.menu.size <= 1 << 48
+  require is_outcome_for(study, outcome), has_rising_sizes(outcome.menu, bundle => bundle.gb)
+  require 0 <= at < outcome.menu.size <= max_list_size
   claim has_buyers(outcome, at) == sells(study, outcome.menu, outcome.menu[at].gb)
 }
 
@@ -143,7 +137,7 @@ spec fn is_withdrawal(
   raised: List<Bundle>,
   offered: List<Bundle>,
 ) -> Bool {
-  offered.size == raised.size <= 1 << 48 and every at in 0..raised.size {
+  offered.size == raised.size <= max_list_size and every at in 0..raised.size {
     offered[at].gb == raised[at].gb
       and offered[at].price
         == if sells(study, menu, raised[at].gb) { raised[at].price } else { money.max_price }
@@ -159,7 +153,7 @@ proof fn out_of_reach_is_absent(
   offered: List<Bundle>,
   group: Group,
 ) {
-  require sizes_rise(raised), is_withdrawal(study, menu, raised, offered)
+  require has_rising_sizes(raised, bundle => bundle.gb), is_withdrawal(study, menu, raised, offered)
   claim chooses_among_sold(
     study,
     scenario,
@@ -179,7 +173,7 @@ proof fn falls_back(
   group: Group,
   fallback: Fallback,
 ) {
-  require sizes_rise(menu), is_withdrawal(study, menu, menu, offered)
+  require has_rising_sizes(menu, bundle => bundle.gb), is_withdrawal(study, menu, menu, offered)
   require 0 <= at < menu.size, sells(study, menu, menu[at].gb)
   require fallback.price.units == leaving_price(scenario, offered, group, at)
   require fallback.to == choose(scenario, with_price(offered, at, money.max_price), group).choice
@@ -219,6 +213,8 @@ proof fn leaves_no_sooner(
   at: Int,
   group: Group,
 ) {
-  require sizes_rise(menu), is_withdrawal(study, menu, menu, offered), 0 <= at < menu.size
+  require has_rising_sizes(menu, bundle => bundle.gb),
+    is_withdrawal(study, menu, menu, offered),
+    0 <= at < menu.size
   claim leaving_price(scenario, offered, group, at) >= leaving_price(scenario, menu, group, at)
 }
