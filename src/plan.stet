@@ -4,7 +4,7 @@ import ./market { Bundle, Market }
 import ./menu { find_flaw, is_legal }
 import ./pricing { Proposal }
 import ./search { Scope, is_allowed, is_in_scope }
-import ./study { Outcome, Study, expected_margin, is_outcome_for }
+import ./study { Outcome, Study, expected_margin, is_bought, is_outcome_for }
 import ./temptation { Temptation }
 import ./unsold
 
@@ -55,7 +55,7 @@ pub fn make(study: Study, scope: Scope) -> Plan {
   // Nor to launch a bundle that nobody would buy.
   claim every bundle in result.best.menu {
     search.has_size(study.market.bundles, bundle.gb)
-      or search.is_bought(study, result.best.menu, bundle)
+      or is_bought(study, result.best.menu, bundle.gb)
   }
 
   claim result.best == study.outcome(result.best.menu)
@@ -79,7 +79,7 @@ pub fn make(study: Study, scope: Scope) -> Plan {
 
   prove every at in 0..best.menu.size {
     search.has_size(market.bundles, best.menu[at].gb)
-      or search.is_bought(study, best.menu, best.menu[at])
+      or is_bought(study, best.menu, best.menu[at].gb)
   } by {
     if best.menu != market.bundles { search.new_bundle_sells(study, scope, best.menu, at) }
   }

@@ -8,7 +8,7 @@ import ./money { Price }
 import ./price_ranges { PriceRange }
 import ./pricing { Proposal }
 import ./scenario { Scenario }
-import ./study { Protection, Study, expected_margin, protects_if_enforced, protects_all }
+import ./study { Protection, Study, expected_margin, is_bought, protects_if_enforced, protects_all }
 
 part proofs/search
 
@@ -54,13 +54,6 @@ pub spec fn is_in_scope(market: Market, scope: Scope, menu: [Bundle]) -> Bool {
 
 pub spec fn has_size(menu: [Bundle], gb: Int) -> Bool {
   any bundle in menu { bundle.gb == gb }
-}
-
-// Some group buys the bundle, in some scenario.
-pub spec fn is_bought(study: Study, menu: [Bundle], bundle: Bundle) -> Bool {
-  any scenario in study.scenarios {
-    any group in scenario.groups { demand.buys(scenario, menu, group, bundle) }
-  }
 }
 
 // Every candidate with fewer bundles than this earns less than this margin.

@@ -1,7 +1,7 @@
 // The ways in which a market may turn out, and what one menu would earn across them.
 import ./demand { Forecast, total_margin }
 import ./market { Bundle, Market }
-import ./menu { is_legal }
+import ./menu { has_rising_sizes, is_legal }
 import ./money { Expected, Total }
 import ./scenario { Scenario }
 
@@ -119,13 +119,24 @@ pub fn Study.first_unprotected(self, outcome: Outcome) -> Size? {
   none
 }
 
-pub spec fn has_buyers(outcome: Outcome, at: Int) -> Bool {
-  any forecast in outcome.forecasts { 0 <= at < forecast.buyers.size and forecast.buyers[at] != 0 }
+// Some group buys the menu's bundle of this size, in some scenario.
+pub spec fn is_bought(study: Study, menu: [Bundle], gb: Int) -> Bool {
+  any bundle in menu {
+    bundle.gb == gb and any scenario in study.scenarios {
+      any group in scenario.groups { demand.buys(scenario, menu, group, bundle) }
+    }
+  }
 }
 
 // Whether anyone buys the bundle at this position, in any scenario.
 pub fn Outcome.is_sold(self, at: Size) -> Bool {
-  claim result == has_buyers(self, at)
+  claim every study: Study {
+    if is_outcome_for(study, self)
+        and has_rising_sizes(@menu, bundle => bundle.gb)
+        and at < @menu.size {
+      result == is_bought(study, @menu, @menu[at].gb)
+    }
+  }
 
   @forecasts.any(forecast => forecast.buyers[at] != 0)
 }

@@ -4,7 +4,7 @@ import ./market { Bundle, Group }
 import ./menu { has_rising_sizes, is_legal, max_list_size }
 import ./money { Expected, Money, Price }
 import ./scenario { Scenario }
-import ./study { Outcome, Study, expected_margin, has_buyers, is_first_unprotected, is_outcome_for }
+import ./study { Outcome, Study, expected_margin, is_bought, is_first_unprotected, is_outcome_for }
 
 part proofs/temptation
 
@@ -34,7 +34,7 @@ pub spec fn is_temptation_for(
   found: Temptation?,
 ) -> Bool {
   if at < 0 or at >= menu.size or menu.size > max_list_size { return false }
-  temptation = found else return has_no_buyer(study, menu, at)
+  temptation = found else return not is_bought(study, menu, menu[at].gb)
   raised = with_price(menu, at, temptation.price)
   temptation.price > menu[at].price
     and temptation.price.units % study.market.top_up.units == 0
@@ -69,12 +69,6 @@ spec fn are_departures_for(
     and every departure in departures {
       has_right_fallback(study, scenario, menu, at, price, departure)
     }
-}
-
-spec fn has_no_buyer(study: Study, menu: List<Bundle>, at: Int) -> Bool {
-  every scenario in study.scenarios {
-    every group in scenario.groups { not is_buyer(scenario, menu, group, at) }
-  }
 }
 
 spec fn with_price(menu: List<Bundle>, at: Int, price: Price) -> List<Bundle> {
@@ -145,14 +139,6 @@ spec fn moves_to(
   to == choose(scenario, raised, group).choice and to != choose(scenario, menu, group).choice
 }
 
-spec fn sells(study: Study, menu: List<Bundle>, gb: Int) -> Bool {
-  any scenario in study.scenarios {
-    any group in scenario.groups {
-      choose(scenario, menu, group).choice is :ours(at) and menu[at].gb == gb
-    }
-  }
-}
-
 // A group has a fallback exactly if it would go to a bundle that nobody buys. Taking such bundles
 // away never makes it leave sooner.
 spec fn has_right_fallback(
@@ -165,7 +151,7 @@ spec fn has_right_fallback(
 ) -> Bool {
   if departure.group >= scenario.groups.size { return false }
   goes_to_unsold =
-    departure.to is :ours(to) and to < menu.size and not sells(study, menu, menu[to].gb)
+    departure.to is :ours(to) and to < menu.size and not is_bought(study, menu, menu[to].gb)
   fallback = departure.fallback else return not goes_to_unsold
   goes_to_unsold
     and fallback.price >= raised_to
@@ -209,7 +195,7 @@ spec fn chooses_among_sold(
   group: Group,
   to: Choice,
 ) -> Bool {
-  offered = raised.filter(bundle => sells(study, menu, bundle.gb))
+  offered = raised.filter(bundle => is_bought(study, menu, bundle.gb))
   if offered.size > max_list_size { return false }
   choice = choose(scenario, offered, group).choice
   if choice is :ours(chosen) {
@@ -284,16 +270,7 @@ fn list_departures(
     }
 
     departure = Departure { group, to, fallback }
-    prove has_right_fallback(
-      study,
-      scenario,
-      outcome.menu,
-      at,
-      raised.menu[at].price,
-      departure,
-    ) by {
-      if to is :ours(other) { sells_if_it_has_buyers(study, outcome, other) }
-    }
+    prove has_right_fallback(study, scenario, outcome.menu, at, raised.menu[at].price, departure)
 
     departures.push(departure)
   }
@@ -303,10 +280,11 @@ fn list_departures(
 
 fn lowest_breaking_price(study: Study, outcome: Outcome, at: Size) -> Money? {
   proved require is_outcome_for(study, outcome) and at < outcome.menu.size
+  proved require is_legal(outcome.menu, study.market.top_up)
   claim if result is some(price) {
     is_lowest_in_any(study, outcome.menu, at, price.units)
   } else {
-    has_no_buyer(study, outcome.menu, at)
+    not is_bought(study, outcome.menu, outcome.menu[at].gb)
   }
 
   var lowest: Money? = none
@@ -361,7 +339,7 @@ fn find_fallback(
   group: Group,
 ) -> Fallback {
   proved require is_outcome_for(study, outcome) and is_legal(outcome.menu, scenario.top_up)
-  proved require at < outcome.menu.size and sells(study, outcome.menu, outcome.menu[at].gb)
+  proved require at < outcome.menu.size and is_bought(study, outcome.menu, outcome.menu[at].gb)
   claim is_fallback_for(study, scenario, outcome.menu, at, group, result)
   claim result.price.units >= leaving_price(scenario, outcome.menu, group, at)
 

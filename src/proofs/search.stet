@@ -144,7 +144,7 @@ proof fn longer_menu_earns_no_more(
 // The bundle isn't required, and nobody buys it.
 spec fn is_spare(study: Study, slots: [Slot], menu: [Bundle], bundle: Bundle) -> Bool {
   (every slot in slots { not slot.is_required or slot.range.gb != bundle.gb })
-    and not is_bought(study, menu, bundle)
+    and not is_bought(study, menu, bundle.gb)
 }
 
 spec fn size_bought(scenario: Scenario, menu: [Bundle], group: Group) -> Int {
@@ -182,7 +182,7 @@ proof fn some_bundle_is_spare(study: Study, slots: [Slot], menu: [Bundle]) {
 
 proof fn unsold_bundle_earns_nothing(study: Study, menu: [Bundle], at: Int) {
   require is_legal(menu, study.market.top_up), 0 <= at < menu.size <= max_list_size
-  require not is_bought(study, menu, menu[at])
+  require not is_bought(study, menu, menu[at].gb)
   claim expected_margin(study, menu.without(at)) == expected_margin(study, menu)
   claim protects_all(study, menu.without(at)) == protects_all(study, menu)
 
@@ -212,9 +212,9 @@ proof fn unsold_bundle_earns_nothing_in(scenario: Scenario, menu: [Bundle], at: 
 pub proof fn new_bundle_sells(study: Study, scope: Scope, menu: List<Bundle>, at: Int) {
   require is_allowed(study, scope, menu), 0 <= at < menu.size <= max_list_size
   require smaller_menus_earn_less(study, scope, :enforced, menu.size, expected_margin(study, menu))
-  claim has_size(study.market.bundles, menu[at].gb) or is_bought(study, menu, menu[at])
+  claim has_size(study.market.bundles, menu[at].gb) or is_bought(study, menu, menu[at].gb)
 
-  if not has_size(study.market.bundles, menu[at].gb) and not is_bought(study, menu, menu[at]) {
+  if not has_size(study.market.bundles, menu[at].gb) and not is_bought(study, menu, menu[at].gb) {
     unsold_bundle_earns_nothing(study, menu, at)
   }
 }

@@ -124,12 +124,6 @@ proof fn first_to_leave_in(scenario: Scenario, menu: List<Bundle>, at: Int, limi
   }
 }
 
-proof fn sells_if_it_has_buyers(study: Study, outcome: Outcome, at: Int) {
-  require is_outcome_for(study, outcome), has_rising_sizes(outcome.menu, bundle => bundle.gb)
-  require 0 <= at < outcome.menu.size <= max_list_size
-  claim has_buyers(outcome, at) == sells(study, outcome.menu, outcome.menu[at].gb)
-}
-
 // `offered` is `raised`, with each bundle that nobody buys from `menu` priced out of reach.
 spec fn is_withdrawal(
   study: Study,
@@ -140,7 +134,7 @@ spec fn is_withdrawal(
   offered.size == raised.size <= max_list_size and every at in 0..raised.size {
     offered[at].gb == raised[at].gb
       and offered[at].price
-        == if sells(study, menu, raised[at].gb) { raised[at].price } else { money.max_price }
+        == if is_bought(study, menu, raised[at].gb) { raised[at].price } else { money.max_price }
   }
 }
 
@@ -174,7 +168,7 @@ proof fn falls_back(
   fallback: Fallback,
 ) {
   require has_rising_sizes(menu, bundle => bundle.gb), is_withdrawal(study, menu, menu, offered)
-  require 0 <= at < menu.size, sells(study, menu, menu[at].gb)
+  require 0 <= at < menu.size, is_bought(study, menu, menu[at].gb)
   require fallback.price.units == leaving_price(scenario, offered, group, at)
   require fallback.to == choose(scenario, with_price(offered, at, money.max_price), group).choice
   claim is_fallback_for(study, scenario, menu, at, group, fallback)
