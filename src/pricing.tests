@@ -1,6 +1,6 @@
-import ./market { Group, Market, Tier, Variation }
+import ./market { Market, Variation }
 import ./model
-import ./samples { SmallMarket, flat_group }
+import ./samples { SmallMarket, flat_group, tiered_group }
 
 // Today's menu is left out, so that any sizes have prices that earn as much.
 fn best_prices(market: Market, sizes: [Int]) -> Proposal {
@@ -46,13 +46,8 @@ test "nor do any when the scenarios' costs favor different bundles" (
   drawn: [(samples.Few, samples.Cents, samples.Few); 3],
   chance: market.Chance,
 ) {
-  groups = drawn.map(((customers, first, rest)) => Group {
-    name: "Group",
-    customers,
-    values: [
-      Tier { up_to_gb: 1, per_gb: Money.units(20 + first) },
-      Tier { up_to_gb: 3, per_gb: Money.units(1 + rest) },
-    ],
+  groups = drawn.map(((customers, first, rest)) => {
+    tiered_group("Group", customers, [(1, Money.units(20 + first)), (3, Money.units(1 + rest))])
   })
 
   scenarios: List<Variation> = [Variation { name: "Dear data", chance, cost_per_gb: 0.06 }]

@@ -1,7 +1,7 @@
 import ./audit
 import ./limit { Percent }
-import ./market { Group, Rival, Tier, Variation }
-import ./samples { flat_group }
+import ./market { Group, Rival, Variation }
+import ./samples { flat_group, menu_of, tiered_group }
 import ./search { Keep, Scope }
 
 fn report_on(
@@ -92,17 +92,13 @@ fn reasons(market: Market, add: Int, keep: Keep, max_change: Percent? = none) ->
   text.split_text("\n\n").list()[3].lines()[1..].map(line => line.trim_prefix("  ")).join("\n")
 }
 
-fn menu_of(prices: [(Int, money.Money)]) -> List<Bundle> {
-  prices.map(((gb, price)) => Bundle { gb, price })
-}
-
-fn browsers(customers: Int) -> Group {
-  values: List<Tier> = [Tier { up_to_gb: 1, per_gb: 4 }, Tier { up_to_gb: 5, per_gb: 1.50 }]
-  Group { name: "Browsers", customers, values }
-}
-
 fn browsers_market(today: [(Int, money.Money)]) -> Market {
-  Market { top_up: 1, cost_per_gb: 0, bundles: menu_of(today), groups: [browsers(100)] }
+  Market {
+    top_up: 1,
+    cost_per_gb: 0,
+    bundles: menu_of(today),
+    groups: [tiered_group("Browsers", 100, [(1, 4), (5, 1.50)])],
+  }
 }
 
 test "withdrawing an unsold bundle needn't free the price" {
@@ -121,7 +117,7 @@ test "a rival can lie behind an unsold bundle" {
     cost_per_gb: 0.20,
     bundles: menu_of([(1, 2), (5, 7)]),
     rivals: [Rival { name: "Zip", gb: 5, price: 9 }],
-    groups: [browsers(1500)],
+    groups: [tiered_group("Browsers", 1500, [(1, 4), (5, 1.50)])],
   }
 
   expect reasons(market, add: 0, keep: :sizes) == """
@@ -144,14 +140,13 @@ test "an unsold bundle that's kept can be what holds a price down" {
 }
 
 test "all of the unsold bundles are taken away, and those that sell stay" {
-  values: List<Tier> = [Tier { up_to_gb: 1, per_gb: 5 }, Tier { up_to_gb: 6, per_gb: 2 }]
   market = Market {
     top_up: 1,
     cost_per_gb: 0.50,
     bundles: menu_of([(1, 3), (2, 4), (3, 5), (6, 9)]),
     groups: [
       flat_group("Texters", 300, per_gb: 4, up_to_gb: 1),
-      Group { name: "Streamers", customers: 100, values },
+      tiered_group("Streamers", 100, [(1, 5), (6, 2)]),
     ],
   }
 
@@ -264,20 +259,6 @@ fn one_bundle(price: money.Price, scenarios: [Variation]) -> Market {
 
 fn zip(gb: Int, price: money.Amount) -> Rival { Rival { name: "Zip", gb, price } }
 
-fn two_tiers(
-  name: Str,
-  customers: Int,
-  first: money.Amount,
-  rest: money.Amount,
-  up_to_gb: Int,
-) -> Group {
-  Group {
-    name,
-    customers,
-    values: [Tier { up_to_gb: 1, per_gb: first }, Tier { up_to_gb, per_gb: rest }],
-  }
-}
-
 test "with no scenarios, the price rises to all that the bundle is worth" {
   expect after_estimate(one_bundle(8, []), add: 0, keep: :sizes) == """
     What keeps each price from rising
@@ -319,8 +300,8 @@ test "each price can be held down by different scenarios" {
     rivals: [zip(5, 10)],
     groups: [
       flat_group("Texters", 4000, per_gb: 4.50, up_to_gb: 1),
-      two_tiers("Students", 2500, first: 4, rest: 1.75, up_to_gb: 5),
-      two_tiers("Streamers", 900, first: 5, rest: 2, up_to_gb: 10),
+      tiered_group("Students", 2500, [(1, 4), (5, 1.75)]),
+      tiered_group("Streamers", 900, [(1, 5), (10, 2)]),
     ],
     scenarios: [
       Variation { name: "Tight budgets", chance: 25, values_percent: 95 },
@@ -385,7 +366,7 @@ test "a new bundle need only sell in one scenario" {
     top_up: 1,
     cost_per_gb: 1.75,
     sizes: [1, 4],
-    groups: [two_tiers("Commuters", 100, first: 6, rest: 2, up_to_gb: 4)],
+    groups: [tiered_group("Commuters", 100, [(1, 6), (4, 2)])],
     scenarios: [Variation { name: "Slump", chance: 60, values_percent: 75 }],
   }
 
@@ -415,7 +396,7 @@ test "what lies behind an unsold bundle is worked out in each scenario, and halv
     top_up: 1,
     cost_per_gb: 0.13,
     bundles: menu_of([(1, 2), (5, 8)]),
-    groups: [two_tiers("Browsers", 7, first: 4, rest: 1.55, up_to_gb: 5)],
+    groups: [tiered_group("Browsers", 7, [(1, 4), (5, 1.55)])],
     scenarios: [
       Variation { name: "Tight budgets", chance: 50, values_percent: 98, cost_per_gb: 0.12 },
     ],
@@ -445,14 +426,13 @@ test "what lies behind an unsold bundle is worked out in each scenario, and halv
 }
 
 test "today's menu stays if any gain would cost a scenario something" {
-  values: List<Tier> = [Tier { up_to_gb: 3, per_gb: 3 }, Tier { up_to_gb: 10, per_gb: 1 }]
   market = Market {
     top_up: 1,
     cost_per_gb: 0.50,
     bundles: menu_of([(10, 15)]),
     sizes: [3],
     rivals: [zip(3, 6)],
-    groups: [Group { name: "Commuters", customers: 100, values }],
+    groups: [tiered_group("Commuters", 100, [(3, 3), (10, 1)])],
     scenarios: [Variation { name: "Zip leaves", chance: 10, rivals: [] }],
   }
 
@@ -671,8 +651,8 @@ test "today's prices are capped, and a new size's isn't" {
     rivals: [zip(5, 10)],
     groups: [
       flat_group("Texters", 4000, 6.50, up_to_gb: 1),
-      two_tiers("Students", 2500, 4, 1.75, up_to_gb: 5),
-      two_tiers("Streamers", 900, 5, 2, up_to_gb: 10),
+      tiered_group("Students", 2500, [(1, 4), (5, 1.75)]),
+      tiered_group("Streamers", 900, [(1, 5), (10, 2)]),
     ],
   }
 
@@ -687,7 +667,7 @@ test "today's prices are capped, and a new size's isn't" {
 }
 
 fn browsers_of_two_bundles() -> Market {
-  groups = [two_tiers("Browsers", 100, 8, 1, up_to_gb: 5)]
+  groups = [tiered_group("Browsers", 100, [(1, 8), (5, 1)])]
   Market { ..five_gb_at_ten(groups), bundles: menu_of([(1, 5), (5, 10)]), sizes: [] }
 }
 

@@ -181,7 +181,7 @@ pub fn SmallScope.limited_to(self, max_change: Percent) -> Scope {
 
 // A group that puts the same value on each gigabyte, up to a limit.
 pub fn flat_group(name: Str, customers: Int, per_gb: Money, up_to_gb: Int) -> Group {
-  Group { name, customers, values: [Tier { up_to_gb, per_gb }] }
+  tiered_group(name, customers, [(up_to_gb, per_gb)])
 }
 
 // Each tier is the size at which it ends, and what its gigabytes are worth.
@@ -189,20 +189,17 @@ pub fn tiered_group(name: Str, customers: Int, tiers: [(Int, Money)]) -> Group {
   Group { name, customers, values: tiers.map(((up_to_gb, per_gb)) => Tier { up_to_gb, per_gb }) }
 }
 
+// Each bundle is its size and its price.
+pub fn menu_of(prices: [(Int, Money)]) -> List<Bundle> {
+  prices.map(((gb, price)) => Bundle { gb, price })
+}
+
 // The menus that earn the most overall sell large bundles, on which Dear data loses money.
 pub fn dear_data_market() -> Market {
-  prices: [(Int, Money); 6] = [
-    (1, 4.99),
-    (3, 10.99),
-    (5, 15.99),
-    (8, 21.99),
-    (30, 55.99),
-    (50, 80.99),
-  ]
   Market {
     top_up: 0.01,
     cost_per_gb: 0.50,
-    bundles: prices.map(((gb, price)) => Bundle { gb, price }),
+    bundles: menu_of([(1, 4.99), (3, 10.99), (5, 15.99), (8, 21.99), (30, 55.99), (50, 80.99)]),
     groups: [
       tiered_group("A", 2000, [(3, 4), (8, 0.90)]),
       tiered_group("B", 20_000, [(10, 2)]),

@@ -1,4 +1,4 @@
-import ./market { Rival, Tier, Variation }
+import ./market { Rival, Variation }
 import ./model
 import ./money { Money }
 import ./samples { SmallMarket, SmallScenarios, SmallScope, flat_group, tiered_group }
@@ -248,12 +248,11 @@ test "an unlikely scenario holds a price down, if a higher one would earn less t
 }
 
 test "one group can be worth a new bundle in each scenario" {
-  values: List<Tier> = [Tier { up_to_gb: 1, per_gb: 6 }, Tier { up_to_gb: 4, per_gb: 2 }]
   market = Market {
     top_up: 1,
     cost_per_gb: 1.75,
     sizes: [1, 4],
-    groups: [Group { name: "Commuters", customers: 100, values }],
+    groups: [tiered_group("Commuters", 100, [(1, 6), (4, 2)])],
     scenarios: [Variation { name: "Slump", chance: 60, values_percent: 75 }],
   }
 
@@ -265,15 +264,13 @@ test "one group can be worth a new bundle in each scenario" {
 // group from the other by a cut of one top-up, and there are ten billion such cuts to make. With 20
 // groups, none matters enough for the search to split by its purchase.
 test "scenarios that disagree on which bundle to sell don't make the search creep" {
-  values: List<Tier> = [
-    Tier { up_to_gb: 1, per_gb: 1_000_000_000 },
-    Tier { up_to_gb: 2, per_gb: 300_000_000 },
-  ]
-
   market = Market {
     top_up: 0.01,
     cost_per_gb: 0,
-    groups: List.filled_by(each(1, 20), i => Group { name: "Group {i}", customers: 1, values }),
+    groups: List.filled_by(each(1, 20), i => tiered_group("Group {i}", 1, [
+      (1, 1_000_000_000),
+      (2, 300_000_000),
+    ])),
     scenarios: [Variation { name: "Dear data", chance: 40, cost_per_gb: 600_000_000 }],
   }
 
