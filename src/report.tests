@@ -1,44 +1,38 @@
-import ./audit
-import ./limit { Percent }
+import ./audited { report_on }
 import ./market { Group, Rival, Variation }
+import ./money { Amount, Money, Price }
 import ./samples { flat_group, menu_of, tiered_group }
-import ./search { Keep, Scope }
 
-fn report_on(
-  groups: [Group],
-  today: [Bundle],
-  add: Int,
-  keep: Keep,
-  cost: money.Amount = 0,
-) -> Text {
-  market = Market { top_up: 1, cost_per_gb: cost, bundles: today, groups }
-  write(Study(market), plan.make(Study(market), Scope { add, keep }))
+fn market_of(groups: [Group], today: [(Int, Money)], cost_per_gb: Amount = 0) -> Market {
+  Market { top_up: 1, cost_per_gb, bundles: menu_of(today), groups }
 }
 
 fn light(customers: Int) -> Group { flat_group("Light", customers, per_gb: 2, up_to_gb: 3) }
 fn heavy(customers: Int) -> Group { flat_group("Heavy", customers, per_gb: 3, up_to_gb: 10) }
 
 test "a bundle that would only undercut the others isn't offered" {
-  text = report_on([light(200), heavy(100)], [Bundle { gb: 10, price: 30 }], add: 1, keep: :prices)
+  market = market_of([light(200), heavy(100)], [(10, 30)])
+  text = report_on(market, add: 1, keep: :prices).text
   expect text.contains("  10 GB kept at 30.00: at 31.00, the margin would fall by 3,000.00.\n")
   expect text.ends_with("\nNo allowed menu earns more than today's.\n")
 }
 
 test "a bundle that's priced out says so, and its buyers are lost" {
-  today = [Bundle { gb: 3, price: 4 }, Bundle { gb: 10, price: 25 }]
-  text = report_on([light(1), heavy(100)], today, add: 0, keep: :sizes)
+  market = market_of([light(1), heavy(100)], [(3, 4), (10, 25)])
+  text = report_on(market, add: 0, keep: :sizes).text
   expect text.contains("  Light          1  our 3 GB   nothing       0.00  lost\n")
   expect text.contains("  3 GB at 9.00: nobody buys it.\n")
 }
 
 test "a group that moves to a smaller bundle trades down" {
-  text = report_on([light(1)], [Bundle { gb: 10, price: 6 }], add: 1, keep: :sizes, cost: 0.50)
+  market = market_of([light(1)], [(10, 6)], cost_per_gb: 0.50)
+  text = report_on(market, add: 1, keep: :sizes).text
   expect text.contains("  Light          1  our 10 GB  our 3 GB      0.00  trades down\n")
 }
 
 test "a price can be held down by the next bundle's" {
-  today = [Bundle { gb: 3, price: 4 }, Bundle { gb: 10, price: 5 }]
-  text = report_on([light(1)], today, add: 0, keep: :prices)
+  market = market_of([light(1)], [(3, 4), (10, 5)])
+  text = report_on(market, add: 0, keep: :prices).text
   expect text.contains(
     "at 5.00, it would cost as much as 10 GB, which isn't allowed.\n"
       + "    Light (1) would trade up to our 10 GB.\n"
@@ -47,7 +41,8 @@ test "a price can be held down by the next bundle's" {
 }
 
 test "an unsold bundle that was only moved out of the way isn't blamed for a price" {
-  text = report_on([light(100)], [Bundle { gb: 10, price: 5 }], add: 1, keep: :sizes, cost: 0.50)
+  market = market_of([light(100)], [(10, 5)], cost_per_gb: 0.50)
+  text = report_on(market, add: 1, keep: :sizes).text
   expect text.contains("  10 GB at 7.00: nobody buys it.\n")
   expect text.contains(
     "  3 GB at 6.00: at 7.00, the margin would fall by 450.00.\n"
@@ -56,13 +51,15 @@ test "an unsold bundle that was only moved out of the way isn't blamed for a pri
 }
 
 test "driving away buyers who are served at a loss would raise the margin" {
-  text = report_on([light(5)], [Bundle { gb: 3, price: 4 }], add: 0, keep: :prices, cost: 2)
+  market = market_of([light(5)], [(3, 4)], cost_per_gb: 2)
+  text = report_on(market, add: 0, keep: :prices).text
   expect text.contains("  3 GB      4.00  6.00          5  -10.00\n")
   expect text.contains("at 7.00, the margin would rise by 10.00.\n")
 }
 
 test "if nothing can be sold at a profit, the menu stays empty" {
-  expect report_on([light(5)], [], add: 2, keep: :sizes, cost: 2) == """
+  market = market_of([light(5)], [], cost_per_gb: 2)
+  expect report_on(market, add: 2, keep: :sizes).text == """
     Today's menu
       Bundle   Price  Cost  Customers  Margin
       Rivals                        0
@@ -84,15 +81,7 @@ test "if nothing can be sold at a profit, the menu stays empty" {
     """
 }
 
-// Returns what keeps each price from rising, once the whole report has been checked by the model.
-fn reasons(market: Market, add: Int, keep: Keep, max_change: Percent? = none) -> Text {
-  scope = Scope { add, keep, max_change }
-  text = write(Study(market), plan.make(Study(market), scope))
-  _ = audit.check_report(market, scope, text)
-  text.split_text("\n\n").list()[3].lines()[1..].map(line => line.trim_prefix("  ")).join("\n")
-}
-
-fn browsers_market(today: [(Int, money.Money)]) -> Market {
+fn browsers_market(today: [(Int, Money)]) -> Market {
   Market {
     top_up: 1,
     cost_per_gb: 0,
@@ -103,7 +92,7 @@ fn browsers_market(today: [(Int, money.Money)]) -> Market {
 
 test "withdrawing an unsold bundle needn't free the price" {
   market = browsers_market([(1, 2), (5, 8)])
-  expect reasons(market, add: 0, keep: :sizes) == """
+  expect report_on(market, add: 0, keep: :sizes).reasons() == """
     1 GB at 4.00: nobody buys it.
     5 GB at 10.00: at 11.00, the margin would fall by 600.00.
       Browsers (100) would trade down to our 1 GB.
@@ -120,7 +109,7 @@ test "a rival can lie behind an unsold bundle" {
     groups: [tiered_group("Browsers", 1500, [(1, 4), (5, 1.50)])],
   }
 
-  expect reasons(market, add: 0, keep: :sizes) == """
+  expect report_on(market, add: 0, keep: :sizes).reasons() == """
     1 GB at 3.00: nobody buys it.
     5 GB at 9.00: at 9.50, the margin would fall by 7,800.00.
       Browsers (1,500) would trade down to our 1 GB.
@@ -130,7 +119,7 @@ test "a rival can lie behind an unsold bundle" {
 
 test "an unsold bundle that's kept can be what holds a price down" {
   market = Market { ..browsers_market([(1, 2), (10, 20)]), sizes: [5] }
-  expect reasons(market, add: 1, keep: :prices) == """
+  expect report_on(market, add: 1, keep: :prices).reasons() == """
     1 GB kept at 2.00: nobody buys it.
     5 GB at 8.00: at 9.00, the margin would fall by 600.00.
       Browsers (100) would trade down to our 1 GB.
@@ -150,7 +139,7 @@ test "all of the unsold bundles are taken away, and those that sell stay" {
     ],
   }
 
-  expect reasons(market, add: 0, keep: :sizes) == """
+  expect report_on(market, add: 0, keep: :sizes).reasons() == """
     1 GB at 4.00: at 5.00, the margin would fall by 1,050.00.
       Texters (300) would buy nothing.
     2 GB at 6.00: nobody buys it.
@@ -170,7 +159,7 @@ test "the price without the unsold bundles may pass a larger bundle's" {
     groups: [flat_group("Commuters", 100, per_gb: 3, up_to_gb: 3)],
   }
 
-  expect reasons(market, add: 1, keep: :prices) == """
+  expect report_on(market, add: 1, keep: :prices).reasons() == """
     1 GB kept at 5.00: nobody buys it.
     3 GB at 6.00: at 7.00, the margin would fall by 250.00.
       Commuters (100) would trade up to our 10 GB.
@@ -182,7 +171,7 @@ test "the price without the unsold bundles may pass a larger bundle's" {
 test "only the group that would go to an unsold bundle gets a line about it" {
   var market = browsers_market([(1, 2), (5, 8)])
   market.groups.push(flat_group("Students", 50, per_gb: 2, up_to_gb: 5))
-  expect reasons(market, add: 0, keep: :sizes) == """
+  expect report_on(market, add: 0, keep: :sizes).reasons() == """
     1 GB at 4.00: nobody buys it.
     5 GB at 10.00: at 11.00, the margin would fall by 1,100.00.
       Browsers (100) would trade down to our 1 GB.
@@ -193,7 +182,7 @@ test "only the group that would go to an unsold bundle gets a line about it" {
 
 test "an unsold bundle that tempts nobody adds no line" {
   market = browsers_market([(1, 6), (5, 8)])
-  expect reasons(market, add: 0, keep: :sizes) == """
+  expect report_on(market, add: 0, keep: :sizes).reasons() == """
     1 GB at 6.00: nobody buys it.
     5 GB at 10.00: at 11.00, the margin would fall by 1,000.00.
       Browsers (100) would buy nothing.
@@ -213,7 +202,7 @@ test "each group that's tempted by an unsold bundle gets its own line" {
     ],
   }
 
-  expect reasons(market, add: 1, keep: :prices) == """
+  expect report_on(market, add: 1, keep: :prices).reasons() == """
     3 GB at 7.00: at 8.00, the margin would fall by 125.00.
       Commuters (100) would trade up to our 6 GB.
         Without the bundles that nobody buys, at 9.00 they would switch to Zip's 3 GB.
@@ -232,7 +221,7 @@ test "a group can fall back on a larger bundle, which wins a tie" {
     groups: [flat_group("Commuters", 100, per_gb: 3, up_to_gb: 3), heavy(10)],
   }
 
-  expect reasons(market, add: 0, keep: :prices) == """
+  expect report_on(market, add: 0, keep: :prices).reasons() == """
     2 GB kept at 3.00: nobody buys it.
     3 GB kept at 4.00: at 5.00, it would cost as much as 4 GB, which isn't allowed.
       Commuters (100) would trade up to our 4 GB.
@@ -244,23 +233,15 @@ test "a group can fall back on a larger bundle, which wins a tie" {
     """
 }
 
-// Returns the report from its fourth section on, once all of it has been checked by the model.
-fn after_estimate(market: Market, add: Int, keep: Keep, max_change: Percent? = none) -> Text {
-  scope = Scope { add, keep, max_change }
-  text = write(Study(market), plan.make(Study(market), scope))
-  _ = audit.check_report(market, scope, text)
-  text.split_text("\n\n").list()[3..].join("\n\n").trim_end()
-}
-
-fn one_bundle(price: money.Price, scenarios: [Variation]) -> Market {
+fn one_bundle(price: Price, scenarios: [Variation]) -> Market {
   groups = [flat_group("Browsers", 100, per_gb: 2, up_to_gb: 5)]
   Market { top_up: 1, cost_per_gb: 0.20, bundles: menu_of([(5, price)]), groups, scenarios }
 }
 
-fn zip(gb: Int, price: money.Amount) -> Rival { Rival { name: "Zip", gb, price } }
+fn zip(gb: Int, price: Amount) -> Rival { Rival { name: "Zip", gb, price } }
 
 test "with no scenarios, the price rises to all that the bundle is worth" {
-  expect after_estimate(one_bundle(8, []), add: 0, keep: :sizes) == """
+  expect report_on(one_bundle(8, []), add: 0, keep: :sizes).after_estimate() == """
     What keeps each price from rising
       5 GB at 10.00: at 11.00, the margin would fall by 900.00.
         Browsers (100) would buy nothing.
@@ -271,7 +252,7 @@ test "with no scenarios, the price rises to all that the bundle is worth" {
 
 test "lower values in one scenario hold a price down" {
   market = one_bundle(8, [Variation { name: "Tight budgets", chance: 30, values_percent: 90 }])
-  expect after_estimate(market, add: 0, keep: :sizes) == """
+  expect report_on(market, add: 0, keep: :sizes).after_estimate() == """
     Margin in each scenario
       Scenario       Chance   Today  Best menu    Gain
       Estimate          70%  700.00     800.00  100.00
@@ -309,7 +290,7 @@ test "each price can be held down by different scenarios" {
     ],
   }
 
-  expect after_estimate(market, add: 1, keep: :sizes) == """
+  expect report_on(market, add: 1, keep: :sizes).after_estimate() == """
     Margin in each scenario
       Scenario       Chance      Today  Best menu       Gain
       Estimate          60%  30,025.00  48,325.00  18,300.00
@@ -340,7 +321,7 @@ test "each price can be held down by different scenarios" {
 
 test "a rise that would gain overall isn't allowed if a scenario would earn less than today" {
   market = one_bundle(7, [Variation { name: "Price war", chance: 5, rivals: [zip(5, 8)] }])
-  expect after_estimate(market, add: 0, keep: :sizes) == """
+  expect report_on(market, add: 0, keep: :sizes).after_estimate() == """
     Margin in each scenario
       Scenario   Chance   Today  Best menu    Gain
       Estimate      95%  600.00     700.00  100.00
@@ -370,7 +351,7 @@ test "a new bundle need only sell in one scenario" {
     scenarios: [Variation { name: "Slump", chance: 60, values_percent: 75 }],
   }
 
-  expect after_estimate(market, add: 2, keep: :nothing) == """
+  expect report_on(market, add: 2, keep: :nothing).after_estimate() == """
     Margin in each scenario
       Scenario  Chance  Today  Best menu    Gain
       Estimate     40%   0.00     300.00  300.00
@@ -402,7 +383,7 @@ test "what lies behind an unsold bundle is worked out in each scenario, and halv
     ],
   }
 
-  expect after_estimate(market, add: 0, keep: :sizes) == """
+  expect report_on(market, add: 0, keep: :sizes).after_estimate() == """
     Margin in each scenario
       Scenario       Chance  Today  Best menu  Gain
       Estimate          50%  51.45      58.45  7.00
@@ -436,7 +417,7 @@ test "today's menu stays if any gain would cost a scenario something" {
     scenarios: [Variation { name: "Zip leaves", chance: 10, rivals: [] }],
   }
 
-  expect after_estimate(market, add: 1, keep: :prices) == """
+  expect report_on(market, add: 1, keep: :prices).after_estimate() == """
     Margin in each scenario
       Scenario    Chance     Today  Best menu  Gain
       Estimate       90%      0.00       0.00  0.00
@@ -463,16 +444,19 @@ test "the first scenario that would earn less is named, unless a larger bundle i
     Variation { name: "Slump", chance: 1, values_percent: 80 },
   ])
 
-  expect after_estimate(market, add: 0, keep: :prices)
+  expect report_on(market, add: 0, keep: :prices)
+    .after_estimate()
     .contains("kept at 8.00: at 9.00, War would earn less than today, which isn't allowed.\n")
   market.bundles.push(Bundle { gb: 6, price: 9 })
-  expect after_estimate(market, add: 0, keep: :prices)
+  expect report_on(market, add: 0, keep: :prices)
+    .after_estimate()
     .contains("kept at 8.00: at 9.00, it would cost as much as 6 GB, which isn't allowed.\n")
 }
 
 test "the estimate can be the scenario that would earn less" {
   market = one_bundle(10, [Variation { name: "Boom", chance: 99, values_percent: 200 }])
-  expect after_estimate(market, add: 0, keep: :sizes)
+  expect report_on(market, add: 0, keep: :sizes)
+    .after_estimate()
     .contains("at 10.00: at 11.00, Estimate would earn less than today, which isn't allowed.\n")
 }
 
@@ -485,14 +469,9 @@ test "a gain too small to print still counts" {
     scenarios: [Variation { name: "Zip leaves", chance: 1, rivals: [] }],
   }
 
-  text = after_estimate(market, add: 1, keep: :sizes)
+  text = report_on(market, add: 1, keep: :sizes).after_estimate()
   expect text.contains("at 0.02, the expected margin would fall by 0.00.\n")
   expect text.ends_with("earns an expected 0.00, which is 0.00 more than today's.")
-}
-
-fn last_lines(market: Market, add: Int, max_change: Percent? = none) -> Text {
-  after_estimate(market, add, :sizes, max_change).split_text("\n\n").last()
-    else panic("a report has a last section")
 }
 
 test "the report says what an unlikely scenario costs" {
@@ -507,7 +486,7 @@ test "the report says what an unlikely scenario costs" {
     scenarios: [Variation { name: "Dear data", chance: 1, cost_per_gb: 2.01 }],
   }
 
-  expect last_lines(market, add: 1) == """
+  expect report_on(market, add: 1, keep: :sizes).last_lines() == """
     No allowed menu earns more than today's.
     Letting a scenario earn less than today would add an expected 19,799.00.
       Dear data would earn 100.00 less than today.
@@ -523,7 +502,7 @@ test "what's given up is within the options, and each scenario that would lose i
     groups: [flat_group("Browsers", 100, 2.20, 5), flat_group("Streamers", 10, 3, 5)],
   }
 
-  expect last_lines(market, add: 0, max_change: 30) == """
+  expect report_on(market, add: 0, keep: :sizes, max_change: 30).last_lines() == """
     The best menu earns an expected 1,100.00, which is 110.00 more than today's.
     Letting a scenario earn less than today would add an expected 94.00.
       Estimate would earn 870.00 less than today.
@@ -532,12 +511,12 @@ test "what's given up is within the options, and each scenario that would lose i
 }
 
 test "a scenario with a higher cost can halve the expected margin" {
-  expect last_lines(samples.dear_data_market(), add: 1) == """
+  expect report_on(samples.dear_data_market(), add: 1, keep: :sizes).last_lines() == """
     The best menu earns an expected 613,500.00, which is 546,128.00 more than today's.
     Letting a scenario earn less than today would add an expected 627,500.00.
       Dear data would earn 953,960.00 less than today.
     """
-  expect last_lines(samples.dear_data_market(), add: 2) == """
+  expect report_on(samples.dear_data_market(), add: 2, keep: :sizes).last_lines() == """
     The best menu earns an expected 626,010.00, which is 558,638.00 more than today's.
     Letting a scenario earn less than today would add an expected 625,990.00.
       Dear data would earn 923,960.00 less than today.
@@ -555,7 +534,7 @@ test "a gain that's given up counts if it's too small to print, but not if it's 
     scenarios: [Variation { name: "Slump", chance, values_percent: 50 }],
   }
 
-  expect last_lines(market, add: 0).lines()
+  expect report_on(market, add: 0, keep: :sizes).last_lines().lines()
     == [
       "No allowed menu earns more than today's.",
       "Letting a scenario earn less than today would add an expected 0.00.",
@@ -603,19 +582,20 @@ fn keen_browsers() -> Market {
 }
 
 test "a price is capped if one more top-up would pass the limit" {
-  expect reasons(keen_browsers(), add: 0, keep: :sizes, max_change: each(10, 19)) == """
+  expect report_on(keen_browsers(), add: 0, keep: :sizes, max_change: each(10, 19)).reasons() == """
     5 GB capped at 11.00: at 16.00, the margin would fall by 1,000.00.
       Browsers (100) would buy nothing.
     """
 }
 
 test "a limit too small for a top-up caps today's price" {
-  expect reasons(keen_browsers(), add: 0, keep: :sizes, max_change: each(0, 9))
+  expect report_on(keen_browsers(), add: 0, keep: :sizes, max_change: each(0, 9))
+    .reasons()
     .starts_with("5 GB capped at 10.00: at 16.00,")
 }
 
 test "a kept price isn't capped" {
-  expect reasons(keen_browsers(), add: 0, keep: :prices, max_change: each(0, 10)) == """
+  expect report_on(keen_browsers(), add: 0, keep: :prices, max_change: each(0, 10)).reasons() == """
     5 GB kept at 10.00: at 16.00, the margin would fall by 900.00.
       Browsers (100) would buy nothing.
     """
@@ -623,7 +603,7 @@ test "a kept price isn't capped" {
 
 test "nor is one that stops short of the limit" {
   market = five_gb_at_ten([flat_group("Browsers", 100, 2.40, up_to_gb: 5)])
-  expect reasons(market, add: 0, keep: :sizes, max_change: each(30, 50)) == """
+  expect report_on(market, add: 0, keep: :sizes, max_change: each(30, 50)).reasons() == """
     5 GB at 12.00: at 13.00, the margin would fall by 1,100.00.
       Browsers (100) would buy nothing.
     """
@@ -636,7 +616,7 @@ test "nor is one that has fallen as far as it may" {
     flat_group("Texters", 300, 1.20, up_to_gb: 5),
   ])
 
-  expect reasons(market, add: 0, keep: :sizes, max_change: 20) == """
+  expect report_on(market, add: 0, keep: :sizes, max_change: 20).reasons() == """
     5 GB at 8.00: at 9.00, the margin would fall by 600.00.
       Students (100) would buy nothing.
     """
@@ -656,7 +636,7 @@ test "today's prices are capped, and a new size's isn't" {
     ],
   }
 
-  expect reasons(market, add: 1, keep: :sizes, max_change: 10) == """
+  expect report_on(market, add: 1, keep: :sizes, max_change: 10).reasons() == """
     1 GB capped at 5.50: at 7.00, the margin would fall by 21,000.00.
       Texters (4,000) would buy nothing.
     5 GB at 10.00: at 10.50, the margin would fall by 21,875.00.
@@ -672,14 +652,15 @@ fn browsers_of_two_bundles() -> Market {
 }
 
 test "a bundle is dropped if the limit won't let it be priced out of the way" {
-  expect reasons(browsers_of_two_bundles(), add: 0, keep: :nothing, max_change: 20) == """
-    5 GB capped at 12.00: at 13.00, the margin would fall by 1,100.00.
-      Browsers (100) would buy nothing.
-    """
+  expect report_on(browsers_of_two_bundles(), add: 0, keep: :nothing, max_change: 20).reasons()
+    == """
+      5 GB capped at 12.00: at 13.00, the margin would fall by 1,100.00.
+        Browsers (100) would buy nothing.
+      """
 }
 
 test "if it has to stay, it's capped though nobody buys it" {
-  expect reasons(browsers_of_two_bundles(), add: 0, keep: :sizes, max_change: 20) == """
+  expect report_on(browsers_of_two_bundles(), add: 0, keep: :sizes, max_change: 20).reasons() == """
     1 GB capped at 6.00: nobody buys it.
     5 GB at 10.00: at 11.00, the margin would fall by 320.00.
       Browsers (100) would trade down to our 1 GB.
@@ -693,7 +674,7 @@ test "a capped price can be one whose rise would earn more" {
     flat_group("Students", 1, 3, up_to_gb: 5),
   ])
 
-  expect reasons(market, add: 0, keep: :sizes, max_change: 10) == """
+  expect report_on(market, add: 0, keep: :sizes, max_change: 10).reasons() == """
     5 GB capped at 11.00: at 16.00, the margin would rise by 490.00.
       Students (1) would buy nothing.
     """
@@ -705,7 +686,7 @@ test "a price is capped across scenarios too" {
     scenarios: [Variation { name: "Tight budgets", chance: 30, values_percent: 90 }],
   }
 
-  expect after_estimate(market, add: 0, keep: :sizes, max_change: 20).ends_with("""
+  expect report_on(market, add: 0, keep: :sizes, max_change: 20).after_estimate().ends_with("""
     What keeps each price from rising
       5 GB capped at 12.00: at 14.00, the expected margin would fall by 190.00.
         Tight budgets: Browsers (100) would buy nothing.
