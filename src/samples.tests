@@ -4,7 +4,7 @@ import ./limit { Percent }
 import ./market {
   Bundle, Customers, Gigabytes, Group, Market, Rival, Tier, ValuesPercent, Variation,
 }
-import ./money { Amount, Money, TopUp }
+import ./money { Amount, Money, Price, TopUp }
 import ./search { Keep, Scope }
 
 pub const max_gb = 4
@@ -194,6 +194,14 @@ pub fn menu_of(prices: [(Int, Money)]) -> List<Bundle> {
   prices.map(((gb, price)) => Bundle { gb, price })
 }
 
+pub fn zip(gb: Int, price: Amount) -> Rival { Rival { name: "Zip", gb, price } }
+
+// Today we sell 5 GB at this price. It costs us 1.00, and 100 browsers would each pay 10.00.
+pub fn one_bundle(price: Price, scenarios: [Variation]) -> Market {
+  groups = [flat_group("Browsers", 100, per_gb: 2, up_to_gb: 5)]
+  Market { top_up: 1, cost_per_gb: 0.20, bundles: menu_of([(5, price)]), groups, scenarios }
+}
+
 // The menus that earn the most overall sell large bundles, on which Dear data loses money.
 pub fn dear_data_market() -> Market {
   Market {
@@ -208,17 +216,9 @@ pub fn dear_data_market() -> Market {
       tiered_group("E", 2000, [(20, 3)]),
     ],
     scenarios: [
-      Variation {
-        name: "Small rival",
-        chance: 20,
-        rivals: [Rival { name: "Zip", gb: 5, price: 9 }],
-      },
+      Variation { name: "Small rival", chance: 20, rivals: [zip(5, 9)] },
       Variation { name: "Dear data", chance: 5, cost_per_gb: 1.50 },
-      Variation {
-        name: "Large rival",
-        chance: 10,
-        rivals: [Rival { name: "Zip", gb: 8, price: 15 }],
-      },
+      Variation { name: "Large rival", chance: 10, rivals: [zip(8, 15)] },
     ],
   }
 }
