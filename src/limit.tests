@@ -1,4 +1,4 @@
-test "a menu is allowed if each of today's sizes that it has is within the limit" {
+test "a menu is within the limit if each of today's sizes that it has is" {
   todays = [Bundle { gb: 1, price: 5 }, Bundle { gb: 5, price: 10 }]
   expect allows([Bundle { gb: 2, price: 1 }, Bundle { gb: 5, price: each(9, 11) }], todays, 10)
 

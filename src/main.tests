@@ -147,7 +147,7 @@ test "a name can't send control codes to the terminal" with scenarios {
   })
 }
 
-test "nor can a scenario's name, or its rival's" with scenarios {
+test "a scenario's name, or its rival's, can't send control codes to the terminal" with scenarios {
   input = `{"top_up": 1, "cost_per_gb": 0, "bundles": [{"gb": 5, "price": 8}],`
     + `"groups": [{"name": "A", "customers": 1, "values": [{"up_to_gb": 5, "per_gb": 2}]}],`
     + `"scenarios": [{"name": "W\u001bar", "chance": 1,`
@@ -183,7 +183,7 @@ fn expect_best_report(market: Market, scope: Scope) {
     expect run.exit_code == 0 and run.stderr == ""
     printed = audit.check_report(market, scope, run.stdout)
     best = model.expected_margin(market, printed)
-    menus = model.allowed_menus(market, scope, samples.max_gb)
+    menus = model.menus_in_scope(market, scope, samples.max_gb)
     expect menus.all(menu => {
       model.expected_margin(market, menu) <= best
         or model.first_unprotected(market, menu) is not none
@@ -200,7 +200,7 @@ test "a small market's report agrees with the model, and no allowed menu earns m
   expect_best_report(small.build(), scope.build())
 }
 
-test "so does its report with scenarios" (
+test "a small market's report with scenarios agrees with the model, and is for the best menu" (
   small: SmallMarket,
   drawn: SmallScenarios,
   scope: SmallScope,
@@ -208,7 +208,7 @@ test "so does its report with scenarios" (
   expect_best_report(drawn.add_to(small.build()), scope.build())
 }
 
-test "so does its report with a limit" (
+test "a small market's report with a limit agrees with the model, and is for the best menu" (
   small: SmallMarket,
   drawn: SmallScenarios,
   scope: SmallScope,
@@ -250,7 +250,7 @@ test "a market with any amounts gets a report, which agrees with the model" (
   expect_true_report(wide.build(), each(scope.build(), scope.limited_to(max_change)))
 }
 
-test "so does one with any scenarios" (
+test "a market with any amounts and scenarios gets a report, which agrees with the model" (
   wide: WideMarket,
   drawn: [WideVariation; 3],
   scope: SmallScope,

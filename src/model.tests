@@ -159,8 +159,9 @@ pub fn is_in_scope(market: Market, scope: Scope, menu: [Bundle]) -> Bool {
     and menu.all(bundle => addable.has(bundle.gb) or todays_sizes.has(bundle.gb))
 }
 
-// Every legal menu in scope, out of sizes from 1 to `max_gb`.
-pub fn allowed_menus(market: Market, scope: Scope, max_gb: Int) -> List<List<Bundle>> {
+// Every legal menu in scope, out of sizes from 1 to `max_gb`, whether or not it protects the
+// scenarios.
+pub fn menus_in_scope(market: Market, scope: Scope, max_gb: Int) -> List<List<Bundle>> {
   var size_sets: List<List<Int>> = [[]]
   for gb in 1..=max_gb { size_sets.append(size_sets.map(sizes => sizes + [gb])) }
   size_sets.retain(sizes => sizes.size <= market.bundles.size + scope.add)

@@ -42,7 +42,7 @@ test "no prices earn more than the ones that are found" (small: SmallMarket, ski
 // The prices span enough top-ups for the search to cut on gaps, and the last gigabytes are worth
 // something between the two scenarios' costs. With ten copies of each group, none matters enough
 // for it to split by a purchase instead.
-test "nor do any when the scenarios' costs favor different bundles" (
+test "the best prices are found when the scenarios' costs favor different bundles" (
   drawn: [(samples.Few, samples.Cents, samples.Few); 3],
   chance: market.Chance,
 ) {

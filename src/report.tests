@@ -110,7 +110,7 @@ test "a name is cleaned in the same way throughout any report" (
   expect_clean_names(each(small.build(), drawn.add_to(small.build())), scope.build())
 }
 
-test "that includes the lines about a scenario that would earn less than today" {
+test "a name is cleaned in the lines about a scenario that would earn less than today" {
   market = one_bundle(7, [Variation { name: "Price war", chance: 5, rivals: [zip(5, 8)] }])
   expect_clean_names(market, Scope { add: 0, keep: :sizes })
 }

@@ -35,7 +35,7 @@ test "a kept price isn't capped" {
     """
 }
 
-test "nor is one that stops short of the limit" {
+test "a price that stops short of the limit isn't capped" {
   market = five_gb_at_ten([flat_group("Browsers", 100, 2.40, up_to_gb: 5)])
   expect report_on(market, add: 0, keep: :sizes, max_change: each(30, 50)).reasons() == """
     5 GB at 12.00: at 13.00, the margin would fall by 1,100.00.
@@ -43,7 +43,7 @@ test "nor is one that stops short of the limit" {
     """
 }
 
-test "nor is one that has fallen as far as it may" {
+test "a price that has fallen as far as it may isn't capped" {
   market = five_gb_at_ten([
     flat_group("Browsers", 100, 2, up_to_gb: 5),
     flat_group("Students", 100, 1.60, up_to_gb: 5),
@@ -88,7 +88,7 @@ test "a bundle is dropped if the limit won't let it be priced out of the way" {
       """
 }
 
-test "if it has to stay, it's capped though nobody buys it" {
+test "a bundle that has to stay can be capped though nobody buys it" {
   expect report_on(browsers_of_two_bundles(), add: 0, keep: :sizes, max_change: 20).reasons() == """
     1 GB capped at 6.00: nobody buys it.
     5 GB at 10.00: at 11.00, the margin would fall by 320.00.

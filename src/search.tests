@@ -36,7 +36,7 @@ test "a new bundle has one of the listed sizes" {
   expect best.menu == [Bundle { gb: 2, price: 4 }, Bundle { gb: 10, price: 28 }]
 }
 
-test "with no list, a new bundle may be as large as the highest tier of any group" {
+test "with no list, a new bundle may be as large as any group's last tier that's worth anything" {
   groups = [
     flat_group("Light", 1, 2, 3),
     flat_group("Heavy", 100, 3, 10),
@@ -146,7 +146,7 @@ fn expect_best_of_all(market: Market, scope: Scope) {
   expect best.expected_margin == model.expected_margin(market, best.menu)
   is_today_best = model.expected_margin(market, market.bundles) == best.expected_margin
   if is_today_best { expect best.menu == market.bundles }
-  for menu in model.allowed_menus(market, scope, samples.max_gb) {
+  for menu in model.menus_in_scope(market, scope, samples.max_gb) {
     margin = model.expected_margin(market, menu)
     if margin < best.expected_margin or model.first_unprotected(market, menu) is not none {
       continue
@@ -164,7 +164,7 @@ test "no allowed menu earns more, or as much with fewer bundles" (
   expect_best_of_all(small.build(), scope.build())
 }
 
-test "nor does one across several scenarios" (
+test "with scenarios, no allowed menu earns more, or as much with fewer bundles" (
   small: SmallMarket,
   scenarios: SmallScenarios,
   scope: SmallScope,
@@ -172,7 +172,7 @@ test "nor does one across several scenarios" (
   expect_best_of_all(scenarios.add_to(small.build()), scope.build())
 }
 
-test "nor does one within a limit on how far today's prices move" (
+test "with a limit, no allowed menu earns more, or as much with fewer bundles" (
   small: SmallMarket,
   scope: SmallScope,
   max_change: Percent,
@@ -180,7 +180,7 @@ test "nor does one within a limit on how far today's prices move" (
   expect_best_of_all(small.build(), scope.limited_to(max_change))
 }
 
-test "nor does one with both scenarios and a limit" (
+test "with scenarios and a limit, no allowed menu earns more, or as much with fewer bundles" (
   small: SmallMarket,
   scenarios: SmallScenarios,
   scope: SmallScope,
@@ -278,7 +278,7 @@ test "scenarios that disagree on which bundle to sell don't make the search cree
   expect best.menu == [Bundle { gb: 2, price: 1_300_000_000 }]
 }
 
-test "nor does a scenario whose higher cost rules out the menus that earn the most" {
+test "a higher cost that rules out the menus that earn the most doesn't make the search creep" {
   (add, margin) = each((1, 613_500_0000), (2, 626_010_0000))
   best = best_menu(Study(samples.dear_data_market()), Scope { add, keep: :sizes })
   expect best.expected_margin == margin

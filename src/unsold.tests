@@ -15,11 +15,11 @@ test "an unsold bundle goes back to today's price if nobody would buy it there" 
   expect settled_prices([12, 25, 28], found: [28, 29, 30]) == [12, 25, 30]
 }
 
-test "otherwise it's just dear enough to tempt nobody" {
+test "an unsold bundle that would sell at today's price is just dear enough to tempt nobody" {
   expect settled_prices([1, 2, 3], found: [19, 20, 9999]) == [10, 20, 31]
 }
 
-test "it stays cheaper than the larger bundles" {
+test "an unsold bundle stays cheaper than the larger bundles" {
   expect settled_prices([40, 50, 60], found: [11, 21, 30]) == [28, 29, 30]
 }
 
@@ -44,7 +44,7 @@ test "settling changes no purchase, and breaks no rule" (
   expect purchases(market, settled) == purchases(market, found)
 }
 
-test "nor does it take a price past the limit" (
+test "settling takes no price past the limit" (
   small: SmallMarket,
   scenarios: SmallScenarios,
   small_scope: SmallScope,
@@ -81,13 +81,16 @@ test "no unsold bundle of the best menu could be nearer to today's price" (
 }
 
 // The search seldom leaves an unsold bundle squeezed under one that sells, but these menus do.
-test "nor could one of any other menu of today's sizes" (small: SmallMarket, position: u16) {
+test "no unsold bundle of any menu of today's sizes could be nearer to today's price" (
+  small: SmallMarket,
+  position: u16,
+) {
   market = small.build()
   menus = model.menus(market, market.bundles.map(bundle => Int(bundle.gb)))
   expect_nearest_to_today(market, menus[Int(position) % menus.size])
 }
 
-test "nor could one across several scenarios" (
+test "with scenarios, no unsold bundle of the best menu could be nearer to today's price" (
   small: SmallMarket,
   scenarios: SmallScenarios,
   scope: SmallScope,
