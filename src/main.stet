@@ -2,22 +2,16 @@
 //
 // Reads a market, and prints the menu with the greatest expected margin.
 import cli
-import cores
 import io
 import system
 import ./input
 import ./limit
 import ./market { Market }
-import ./patience
-import ./plan { Plan }
+import ./plan
 import ./report
 import ./search { Scope }
 import ./study { Study }
-
-// Past this, even a small market takes several seconds, and each added bundle multiplies that.
-const many_sets = 100_000
-
-const long_search = 10s
+import ./warnings
 
 // The plan is for the market that was read and the options that were given, and it's that plan's
 // report that's printed.
@@ -57,24 +51,6 @@ fn load(file: cli.FileOrDash) -> Market {
   input.read_market(bytes.utf8() else fail input.Invalid { message: "the file isn't UTF-8" })
 }
 
-// Says once, before it starts or as it runs, if the search is a slow one.
-fn make_plan(study: Study, scope: Scope) -> Plan {
-  if search.has_more_sets_than(study, scope, many_sets) {
-    io.print_error(
-      "bundles: pricing over {many_sets.with_commas()} sets of sizes, which may be slow. "
-        + "To speed it up, list fewer \"sizes\" or lower --add."
-    )
-
-    return plan.make(study, scope)
-  }
-
-  notice = "bundles: still searching. To speed it up, list fewer \"sizes\", groups or scenarios, "
-    + "lower --add, or set a tight --max-change."
-  patience.notify_if_slow(long_search, notice, () => {
-    cores.compute(() => plan.make(study, scope)) else panic("nothing cancels the search")
-  })
-}
-
 fn main() -> u8 {
   options = cli.read<Options>("bundles") catch e { return cli.report(e) }
   loaded = load(options.file) catch e {
@@ -83,7 +59,8 @@ fn main() -> u8 {
 
   study = Study(loaded)
   scope = Scope { add: options.add, keep: options.keep, max_change: options.max_change }
-  io.write_stdout(report.write(study, make_plan(study, scope))) catch e {
+  made = warnings.warn_if_slow(study, scope, () => plan.make(study, scope))
+  io.write_stdout(report.write(study, made)) catch e {
     return io.report(3, "bundles: the output is incomplete: {e}")
   }
 

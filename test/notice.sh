@@ -6,7 +6,8 @@ set -eu
 pids=
 trap 'kill $pids' EXIT
 
-# The name is for the file that gets standard error. Other scripts' times come first.
+# Starts a search in the background, with its output in NAME.out and NAME.err. It runs under `nice`,
+# since it keeps a core busy until it's killed, and speed.sh may be timing its own runs meanwhile.
 start() {
   name=$1
   shift
