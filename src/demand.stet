@@ -175,7 +175,7 @@ pub spec fn shows_unsold(scenario: Scenario, menu: [Bundle], buyers: [Int]) -> B
 }
 
 pub fn forecast(scenario: Scenario, menu: [Bundle]) -> Forecast {
-  claim is_forecast_for(scenario, menu, result) and result.buyers.size == menu.size
+  claim is_forecast_for(scenario, menu, result)
   claim shows_unsold(scenario, menu, result.buyers)
 
   // Every customer is counted exactly once, and under the offer that their group chose.

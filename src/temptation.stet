@@ -180,7 +180,7 @@ fn withdraw_unsold(outcome: Outcome) -> List<Bundle> {
   })
 }
 
-pub fn repriced(menu: [Bundle], at: Size, price: Price) -> List<Bundle> {
+fn repriced(menu: [Bundle], at: Size, price: Price) -> List<Bundle> {
   claim result == with_price(menu, at, price)
 
   var changed = copy menu
