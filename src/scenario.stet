@@ -1,4 +1,5 @@
 // One way in which the market may turn out, with all that decides what a menu would earn there.
+import hint
 import ./market { BundleAmount, Gigabytes, Group, Market, Rival, ValuesPercent, Variation }
 import ./money { Amount, Money, TopUp }
 
@@ -65,8 +66,10 @@ pub fn Scenario.value(self, group: Group, gb: Gigabytes) -> BundleAmount {
 
   written = group.value(gb)
 
-  // The division would slow a long menu's forecast by a fifth.
+  // The division would slow a long menu's forecast by a fifth. Without the hint, the compiler
+  // drops this branch and always divides.
   if @values_percent == 100 { return written }
+  hint.cold_path()
   Money.units(written.units * @values_percent / 100)
 }
 
