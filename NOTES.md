@@ -19,26 +19,30 @@ Rules 1, 3, 6 and 7 hold in each scenario. Here and below, "nobody buys" means n
 ## Other rules
 - "Without undercutting" is measured by the total margin: a new bundle is added only if it earns
   more than the others lose to it. Customers may trade down, and today's prices may fall.
-- A group's ties go to us, then to the larger bundle, then to the first rival listed, and last to
-  nothing.
+- Of the best menus with the fewest bundles, any may be printed. If several tie in the second
+  search, the lines about the scenarios that would lose are for any one of them.
 - A large bundle may be priced above a few small ones, or below its cost. No bundle is free, even
   with `--max-change 100`.
 - A bundle that has to stay but is best not sold gets the price nearest to today's at which nobody
   buys it and the menu's rules hold.
 - With `--keep nothing`, today's sizes may still be used, even if `sizes` leaves them out.
-- The limit of `--max-change` is never rounded outward to a top-up. With top-ups of 1.00, 15% lets a
-  bundle at 10.00 cost from 9.00 to 11.00.
+- The limit of `--max-change` is exact, and is never rounded outward to a top-up. With top-ups of
+  1.00, both 10% and 15% let a bundle at 10.00 cost from 9.00 to 11.00.
 - A price at that limit is "capped" even if nobody buys the bundle, if the price is still today's, or
   if something else also holds it down. With `--keep prices` it's "kept", and never "capped".
-- A file is refused if today's menu breaks rule 2, if it has no groups or an unknown field, or if two
-  groups' names differ only in case or in the spaces around them. A null in a scenario is refused
-  too, since it could mean either "no rivals" or "the same rivals".
+- A file is refused if it has no groups or an unknown field, or if two groups' names differ only in
+  case or in the spaces around them. A null in a scenario is refused too, since it could mean
+  either "no rivals" or "the same rivals".
 - A temptation gives the change in expected margin, unless the rise wouldn't lose any and isn't
   allowed. Then it says why: first that the bundle would cost as much as the next larger one, or
   else the first scenario that would earn less than today, which may be Estimate. The limit of
-  `--max-change` is never the reason that's given, so a capped price's margin may "rise".
-- Rule 7's line keeps the best menu's other prices, and has the values and rivals of the scenario in
-  the line above it.
+  `--max-change` is never the reason that's given, so a capped price's temptation may be at a price
+  beyond the limit, and its margin may "rise".
+- Rule 7's line takes every unsold bundle off the best menu, even one that `--keep` holds. It keeps
+  the other prices, and has the values and rivals of the scenario in the line above it. Its price is a
+  whole number of top-ups, and is given even if it reaches a larger bundle's.
+- Each expected amount is rounded from its exact value, with halves away from zero, so the printed
+  ones may not add up to the cent.
 - Wording goes by exact amounts, so an expected margin can "fall by 0.00", the best menu can
   earn "0.00 more than today's", and letting a scenario earn less can "add an expected 0.00". No
   amount is printed as -0.00.

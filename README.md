@@ -1,134 +1,121 @@
 # bundles
-Prices a menu of prepaid data bundles for the highest margin, allowing for customers who trade down, go to a rival or buy nothing. Build it with `stet build -o tmp/bundles`.
+This command prices a menu of prepaid mobile data bundles for the highest margin. It's for an analyst who wants to add a bundle without undercutting the others.
 
-    tmp/bundles examples/market.json                         # add a bundle, and reprice the others
-    tmp/bundles examples/market.json --keep prices           # add a bundle, and leave the others alone
-    tmp/bundles examples/market.json --add 2 --keep nothing  # redesign the menu, with up to two more
-    tmp/bundles examples/market.json --max-change 10         # move today's prices by at most 10%
-    tmp/bundles examples/scenarios.json                      # price for three scenarios at once
+You describe today's menu, any rival offers, and what each extra gigabyte is worth to each group of customers. It predicts whether each group would buy one of our bundles, go to a rival or buy nothing. Then it searches sizes and prices, and prints the best menu, who buys what, and the temptation that keeps each price from rising.
 
-`--add N` is how many more bundles than today's the menu may have (1 by default). `--keep` is what stays as it is in today's bundles: `prices` (and sizes), `sizes` (the default) or `nothing`. The first command prints today's menu, and then:
+## Pricing a small market
+In [examples/small.json](examples/small.json), we sell 10 GB for 30.00. Heavy users buy it, but light users only want 3 GB, so they buy nothing.
+
+```json
+{
+  "top_up": 1.00,
+  "cost_per_gb": 0.50,
+  "bundles": [{"gb": 10, "price": 30.00}],
+  "groups": [
+    {"name": "Light", "customers": 300, "values": [{"up_to_gb": 3, "per_gb": 2.00}]},
+    {"name": "Heavy", "customers": 100, "values": [{"up_to_gb": 10, "per_gb": 3.00}]}
+  ]
+}
+```
+
+Build the program, and run it on that file:
+
+```sh
+stet build -o tmp/bundles
+tmp/bundles examples/small.json
+```
+
+It prints this report:
 
 ```text
-Best menu
-  Bundle   Price  Cost  Customers      Margin
-  2 GB      7.00  1.00     40,000  240,000.00
-  8 GB     14.00  2.80     43,000  481,600.00  new
-  20 GB    30.00  6.40      9,000  212,400.00  was 26.00
+Today's menu
+  Bundle   Price  Cost  Customers    Margin
+  10 GB    30.00  5.00        100  2,500.00
   Rivals                        0
-  Nothing                  12,000
-  Total                   104,000  934,000.00
+  Nothing                     300
+  Total                       400  2,500.00
+
+Best menu
+  Bundle   Price  Cost  Customers    Margin
+  3 GB      6.00  1.50        300  1,350.00  new
+  10 GB    27.00  5.00        100  2,200.00  was 30.00
+  Rivals                        0
+  Nothing                       0
+  Total                       400  3,550.00
 
 Who buys what
-  Group         Customers  Today       Best menu  Surplus
-  Texters          40,000  our 2 GB    our 2 GB      0.20
-  Students         25,000  Zip's 6 GB  our 8 GB      1.50  won
-  Commuters        18,000  our 2 GB    our 8 GB      3.20  trades up
-  Streamers         9,000  our 20 GB   our 20 GB    10.00
-  Spare phones     12,000  nothing     nothing       0.00
+  Group  Customers  Today      Best menu  Surplus
+  Light        300  nothing    our 3 GB      0.00  won
+  Heavy        100  our 10 GB  our 10 GB     3.00
 
 What keeps each price from rising
-  2 GB at 7.00: at 7.50, the margin would fall by 240,000.00.
-    Texters (40,000) would buy nothing.
-  8 GB at 14.00: at 14.50, the margin would fall by 81,100.00.
-    Commuters (18,000) would trade down to our 2 GB.
-  20 GB at 30.00: at 30.50, the margin would fall by 212,400.00.
-    Streamers (9,000) would switch to Orbit's 30 GB.
+  3 GB at 6.00: at 7.00, the margin would fall by 1,350.00.
+    Light (300) would buy nothing.
+  10 GB at 27.00: at 28.00, the margin would fall by 1,750.00.
+    Heavy (100) would trade down to our 3 GB.
 
-The best menu earns 934,000.00, which is 409,600.00 more than today's.
+The best menu earns 3,550.00, which is 1,050.00 more than today's.
 ```
 
-A group's surplus is what its purchase is worth to one customer, less the price. Each temptation is at the lowest price that would lose a buyer, with the other prices unchanged.
+The best menu wins the light users with a new 3 GB bundle, and cuts the 10 GB one to 27.00 so that the heavy users don't trade down. A group's *surplus* is what its purchase is worth to one customer, less the price. Each *temptation* is at the lowest price that would lose a buyer, with the other prices unchanged.
 
-If a group would go to a bundle that nobody buys, one more line says what lies behind that:
+If a group would go to a bundle that nobody buys, one more line says at what price it would leave without all such bundles, and where it would go. If that's above the temptation's price, the unsold bundles are what holds that group's price down.
 
-```text
-  5 GB at 10.00: at 11.00, the margin would fall by 600.00.
-    Browsers (100) would trade down to our 1 GB.
-      Without the bundles that nobody buys, at 11.00 they would buy nothing.
-```
+[examples/market.json](examples/market.json) is a fuller market with rivals, and [examples/market.txt](examples/market.txt) is its report.
 
-It takes all of the unsold bundles off the best menu, even those that `--keep` holds, and gives the lowest price at which that group would then leave, and where it would go. The same price as in the heading means that the unsold bundles aren't what holds that group's price down. A higher one means that they are, though other groups may leave sooner, and the price is given even if it reaches a larger bundle's.
+## Options
+Run `tmp/bundles FILE` with any of these options. A FILE of `-` reads standard input.
+
+| Option | Meaning |
+|-|-|
+| `--add N` | The menu may have up to N more bundles than today's. The default is 1. |
+| `--keep prices` | Today's bundles keep their sizes and their prices. |
+| `--keep sizes` | Today's bundles keep their sizes, but may be repriced. This is the default. |
+| `--keep nothing` | Today's bundles may be repriced, dropped or replaced. |
+| `--max-change N` | Each of today's sizes that's on the menu costs at most N% more or less than it does today. N is a whole number from 0 to 100. New sizes aren't limited. |
+
+The report calls a price "capped" if one more top-up would take it past `--max-change`.
 
 The exit code is 0 for a report, 2 for a wrong option or file, and 3 if the output couldn't be written.
 
-## Limiting how far prices move
-With `--max-change N`, a size that's on today's menu may cost at most N% more than it does today, and at most N% less. N is a whole number from 0 to 100, and exactly N% is allowed, so with `--max-change 10` a bundle at 10.00 may cost from 9.00 to 11.00. The best menu is then the best of those within the limit, with or without scenarios.
-- New sizes aren't limited.
-- With `--keep nothing`, today's bundles may still be dropped. The limit applies to each of today's sizes that's on the menu.
-- With `--keep prices`, the option changes nothing.
-
-If one more top-up would take a price past the limit, its line says "capped at". The rest is worked out as usual, even at a price beyond the limit. With `--max-change 10`, the example's 20 GB bundle, at 26.00 today, has:
-
-```text
-  20 GB capped at 28.50: at 30.50, the margin would fall by 198,900.00.
-    Streamers (9,000) would switch to Orbit's 30 GB.
-```
-
 ## The market file
-It's JSON, as in [examples/market.json](examples/market.json). Pass `-` to read standard input.
+The file is JSON, with these fields:
 
 | Field | Meaning |
 |-|-|
 | `top_up` | The smallest top-up. Every price of ours, today's included, is a multiple of it. |
 | `cost_per_gb` | What each gigabyte in a bundle costs us, whether or not it's used. |
 | `cost_per_bundle` | Optional. What each sale costs us besides. |
-| `bundles` | Optional. Today's menu, with `gb` and `price` for each bundle. |
-| `sizes` | Optional. The sizes that a new bundle may have, such as `[1, 3, 5, 10]`. By default, every size up to the highest `up_to_gb` of any tier that's worth more than 0, or none if no tier is. |
+| `bundles` | Optional. Today's menu, with `gb` and `price` for each bundle. A larger bundle has to cost more. |
+| `sizes` | Optional. The sizes that a new bundle may have, such as `[1, 3, 5, 10]`. By default, it may have any size up to the last gigabyte that's worth something to some group. |
 | `rivals` | Optional. Rival offers, each with `name`, `gb` and `price`. |
 | `groups` | Customer groups, each with `name`, `customers` and `values`. |
 | `scenarios` | Optional. Other ways that the market may turn out, as [below](#scenarios). |
 
-`values` says what each extra gigabyte is worth to one customer. With `[{"up_to_gb": 2, "per_gb": 3.60}, {"up_to_gb": 4, "per_gb": 0.50}]`, the first two are worth 3.60 each, the next two 0.50 each, and any more nothing. A customer buys at most one offer, and values a rival's gigabyte as much as ours. On a tie they take our bundle, and the larger of two.
+`values` says what each extra gigabyte is worth to one customer. With `[{"up_to_gb": 2, "per_gb": 3.60}, {"up_to_gb": 4, "per_gb": 0.50}]`, the first two are worth 3.60 each, the next two 0.50 each, and any more nothing.
 
-The report leaves the invisible direction marks U+200E, U+200F and U+061C out of the names of groups, rivals and scenarios, and prints any other control character in them as "�". Names that differ only in those marks, or hold nothing else, are accepted, so they print alike or blank.
+A customer buys at most one offer, and values a rival's gigabyte as much as ours. A tie goes to us, then to the larger bundle, then to the first rival listed, and last to buying nothing.
 
 Sizes are whole gigabytes, up to 10,000. Amounts have at most two decimal places, and go up to a billion (our own prices to 10^14). A group has from 1 to ten billion customers.
 
+The report leaves the invisible direction marks U+200E, U+200F and U+061C out of names, and prints any other control character as "�". Names that differ only in those marks, or hold nothing else, are accepted, so they print alike or blank.
+
 ## Scenarios
-Values are estimates, and a menu that's best for one guess can do badly if that's a little off. To price for several guesses at once, list `scenarios`, as [examples/scenarios.json](examples/scenarios.json) does. Each is a variation of the market:
+Values are estimates, and a menu that's best for one guess can do badly if that's a little off. To price for several guesses at once, list `scenarios`, each with these fields:
 
 | Field | Meaning |
 |-|-|
 | `name` | Its own name, ignoring case and surrounding spaces. It can't be "Estimate" or "Expected". |
 | `chance` | A whole percentage, at least 1. Together they come to at most 99. |
 | `values_percent` | Optional, whole, from 1 to 200. Each offer's worth to each group becomes this percentage of it, rounded down to 0.01. |
-| `rivals` | Optional. Replaces the whole list, even if it's empty. |
-| `cost_per_gb` | Optional. Replaces ours. |
+| `rivals` | Optional. It replaces the whole list, even if it's empty. |
+| `cost_per_gb` | Optional. It replaces ours. |
 
-The market as written is the first scenario, "Estimate", and has the remaining chance. One menu serves them all. It's only allowed if, in each scenario, it earns at least what today's menu would earn there. The best has the greatest expected margin, which is its margin in each scenario, weighted by chance. The report's first three sections show Estimate, and for the example it goes on:
+The market as written is the first scenario, "Estimate", and has the remaining chance. One menu serves them all, and it has to *protect* each of them, by earning at least what today's menu would there. The best has the greatest *expected margin*, which is its margin in each scenario, weighted by chance.
 
-```text
-Margin in each scenario
-  Scenario       Chance       Today   Best menu        Gain
-  Estimate          60%  524,400.00  862,000.00  337,600.00
-  Tight budgets     25%  284,400.00  862,000.00  577,600.00
-  Price war         15%  416,400.00  862,000.00  445,600.00
-  Expected         100%  448,200.00  862,000.00  413,800.00
+The report's first three sections show Estimate. Two more give the margins and the purchases in each scenario, as [examples/scenarios.txt](examples/scenarios.txt) does for [examples/scenarios.json](examples/scenarios.json). A temptation is then at the lowest price that would lose a buyer in any scenario, and "nobody buys" means nobody in any.
 
-Who buys what in each scenario
-  Group         Estimate   Tight budgets  Price war
-  Texters       our 2 GB   our 2 GB       our 2 GB
-  Students      our 8 GB   our 8 GB       our 8 GB
-  Commuters     our 8 GB   our 8 GB       our 8 GB
-  Streamers     our 20 GB  our 20 GB      our 20 GB
-  Spare phones  nothing    nothing        nothing
-
-What keeps each price from rising
-  2 GB at 6.50: at 7.00, the expected margin would fall by 40,000.00.
-    Tight budgets: Texters (40,000) would buy nothing.
-  8 GB at 13.00: at 13.50, the expected margin would fall by 30,790.00.
-    Tight budgets: Commuters (18,000) would trade down to our 2 GB.
-    Price war: Commuters (18,000) would switch to Zip's 6 GB.
-  20 GB at 29.00: at 29.50, the expected margin would fall by 26,685.00.
-    Price war: Streamers (9,000) would switch to Orbit's 30 GB.
-
-The best menu earns an expected 862,000.00, which is 413,800.00 more than today's.
-```
-
-A temptation is at the lowest price that would lose a buyer in any scenario. If that rise wouldn't lower the expected margin, but a scenario would earn less than today, the line names the first such scenario. "Nobody buys" means nobody in any scenario, so a new bundle may have no customers in Estimate. Each expected amount is rounded from its exact value, with halves away from zero, so the printed ones may not add up to the cent.
-
-Protecting every scenario can be costly, since even an unlikely one can rule a menu out. So the program also finds the menu with the greatest expected margin when scenarios may earn less than today, with all other rules and options unchanged. If that's greater than the best menu's, the report ends with the difference, and with each scenario in which that other menu would earn less than today's:
+Even an unlikely scenario can rule a menu out. So the program searches again with only the protection waived. If that finds a greater expected margin, the report ends with the difference, and with each scenario that would lose by it:
 
 ```text
 No allowed menu earns more than today's.
@@ -136,71 +123,44 @@ Letting a scenario earn less than today would add an expected 19,799.00.
   Dear data would earn 100.00 less than today.
 ```
 
-That menu isn't printed. If several tie, the scenarios' lines are for any one of them.
-
 ## How long it takes
-The search is exact, so its time grows steeply with `--add`, and also with the number of groups and of bundles to reprice. With `--keep nothing`, each of today's bundles counts like an added one, up to one for each group in each scenario. If it's slow, list fewer `sizes` or lower `--add`. A tight `--max-change` often helps too. These were timed with 50 sizes:
+The search is exact and has no time limit. Its time grows steeply with `--add`, and also with the number of groups, scenarios and bundles to reprice. If it's slow, list fewer `sizes`, lower `--add` or set a tight `--max-change`. These are typical times with 50 sizes:
 
-| Groups | Bundles today | `--add` | `--keep` | Time |
+| Groups | Bundles today | Scenarios | Options | Time |
 |-:|-:|-:|-|-:|
-| 20 | 4 | 1 | sizes | 0.1 s |
-| 20 | 4 | 3 | sizes | 6 s |
-| 30 | 10 | 1 | sizes | 3 s |
-| 30 | 15 | 1 | sizes | 2 min |
-| 1,000 | 3 | 1 | sizes | 15 s |
-| 3 | 8 | 1 | nothing | 0.02 s |
-| 5 | 8 | 1 | nothing | 14 s |
-| 8 | 6 | 1 | nothing | stopped after 150 s |
+| 20 | 4 | 0 | | under 0.1 s |
+| 20 | 4 | 0 | `--add 3` | 6 s |
+| 30 | 10 | 0 | | 0.5 to 3 s |
+| 30 | 15 | 0 | | 2 min |
+| 1,000 | 3 | 0 | | 15 s |
+| 5 | 8 | 0 | `--keep nothing` | 14 s |
+| 8 | 6 | 0 | `--keep nothing` | over 150 s |
+| 20 | 4 | 9 | | 0.7 s |
+| 20 | 4 | 99 | | 8 s |
+| 20 | 4 | 2 | `--add 2` | 2 s |
+| 20 | 4 | 9 | `--add 2` | 22 s |
 
-Each scenario slows the search about as much as listing all of the groups again would. That's more than in proportion, and much more on a long menu. A market with scenarios is also searched a second time, to see what protecting them gives up. That usually takes about as long as the first search, but can take several times as long. With few groups, scenarios also raise the number of new bundles that could sell, so a high `--add` or `--keep nothing` has more sets of sizes to try. These are the middle times of five other markets, with 50 sizes and `--keep sizes`, by how many scenarios the file lists. The slowest of the five took up to four times as long:
+Each scenario slows the search about as much as listing all of the groups again would. The second search usually takes about as long as the first, but can take several times as long. Times vary widely among markets of the same size: [test/slow_market.json](test/slow_market.json) has only seven groups, 11 bundles and two scenarios, and takes about 2 minutes.
 
-| Groups | Bundles today | `--add` | None | 2 | 9 | 99 |
-|-:|-:|-:|-:|-:|-:|-:|
-| 20 | 4 | 1 | 0.02 s | 0.1 s | 0.7 s | 8 s |
-| 20 | 4 | 2 | 0.2 s | 2 s | 22 s | not timed |
-| 30 | 10 | 1 | 0.5 s | 5 s | not timed | not timed |
-
-Times vary widely among markets of the same size:
-- With five groups, six bundles, top-ups of 0.01 and two to four scenarios, one of which at least doubles the cost, `--add 2` typically takes 0.1 s. The slowest of 500 such markets took 2.5 s.
-- Groups that are much alike, or scenarios that only change values, can make a long menu very slow. [test/slow_market.json](test/slow_market.json) has only seven groups, 11 bundles, 100 sizes and two such scenarios, and takes about 2 minutes. Without the scenarios it takes 0.1 s.
-
-A search that has run for 10 seconds prints one line on standard error, which says that it's still searching and how to speed it up, and then runs to its end. That's left out if the run began with a warning that it has over 100,000 sets of sizes to price.
+A slow search prints one line on standard error, and runs to its end. That comes at the start if there are over 100,000 sets of sizes to price, or else after 10 seconds.
 
 ## What's proved
-These hold for every market, whenever the program gives an answer. A market without scenarios has just one, Estimate. The proofs start once the file and the options have been read, and stop before the results are put into words.
+The proofs hold for every market, whenever the program gives an answer. They start once the file and the options have been read, and stop where the results are handed to the report to be put into words.
 
-**Who buys what**, in each scenario:
-- Values, costs, rivals, chances and the sizes that a new bundle may have are as the tables of fields say.
-- No group is assigned an offer when another single offer, or buying nothing, would leave it better off. Buying several bundles isn't considered. Ties go as NOTES.md says.
-- Every customer is counted exactly once, under what their group chose: one of our bundles, the rivals or nothing.
-- A menu's total margin is what its buyers pay, less what their bundles cost us.
+- **Who buys what.** In each scenario, values, costs, rivals, chances and the sizes that a new bundle may have are as the tables above say. No group is assigned an offer when another single offer, or buying nothing, would leave it better off, and ties go as above. Every customer is counted exactly once, under what their group chose. A menu's margin is what its buyers pay, less what their bundles cost us.
+- **The best menu.** A menu is *allowed* if its prices are whole multiples of the top-up, a larger bundle always costs more, it keeps to the options and `sizes`, and it protects every scenario. The printed menu is allowed, though that rests partly on the checks below. No allowed menu has a greater expected margin, compared exactly.
+- **No needless change.** The menu only differs from today's if its expected margin is greater, and then no allowed menu with fewer bundles earns as much. Somebody buys each bundle of a new size.
+- **What protection gives up.** The second search finds a menu exactly if waiving the protection permits a greater expected margin. That menu has the greatest such margin, and its margin in each scenario is right.
+- **The temptations.** A bundle has one exactly if somebody buys it, at the lowest higher price, in whole top-ups, at which any group would choose differently. It names exactly the groups that would leave. Their new choices, the change in expected margin and the first scenario that would earn less than today are right.
+- **Unsold bundles.** A group gets a second price and choice exactly if it would go to a bundle that nobody buys. Without all such bundles, that's the lowest price at which it would leave, and where it would go. It's never below the temptation's price.
 
-**The best menu:**
-- It's an *allowed* menu, though part of that is checked on every run, as below. That means:
-  - Its prices are whole multiples of the top-up, and a larger bundle always costs more.
-  - It stays within `--add`, `--keep` and `sizes`.
-  - With `--max-change`, each of today's sizes that's on it costs within that percentage of today's price.
-  - In no scenario does it earn less than today's menu would there.
-- No allowed menu has a greater expected margin, compared exactly.
-- It only differs from today's menu if its expected margin is greater, and then no allowed menu with fewer bundles earns as much. Any tie that remains may go either way.
-- Somebody buys each bundle of a new size, in at least one scenario.
+## What's checked on every run
+The program stops, and prints no report, if either of these checks fails:
+- The best menu protects every scenario.
+- After the search, each unsold bundle's price is moved back toward today's. That leaves the menu allowed, and its expected margin the same.
 
-**What protecting the scenarios gives up:**
-- Another menu is found exactly if the expected margin could be greater were scenarios allowed to earn less than today. That menu follows all of the other rules, none that follows them has a greater expected margin, and its margin in each scenario is right.
-
-**What keeps each price from rising:**
-- A bundle has a temptation exactly if somebody buys it. That's at the lowest higher price, in whole top-ups, at which any group would choose differently in any scenario, with the other prices unchanged.
-- The groups that it names are exactly those that would leave the bundle at that price, each once in each scenario. Their new choices, the change in expected margin and the first scenario that would earn less than today are right.
-- A group gets a second price and choice exactly if it would go to a bundle that nobody buys. With all such bundles off the menu, that's the lowest price, in whole top-ups, at which it would leave, and that's where it would go. It's never below the temptation's price.
-
-The report is given those results, for the market that was read and the options that were given.
-
-**Checked on every run.** The program stops, and prints no report, if either of these fails:
-- The menu earns at least what today's would in each scenario.
-- After the search, each bundle that nobody buys has its price moved back toward today's. That leaves the menu allowed, and its expected margin the same.
-
-**Only tested:**
-- That the program gives an answer: it doesn't fail those checks, crash or run for ever. It's run on drawn markets of up to six sizes with any amounts and up to three scenarios, and on a few large ones. Nothing is proved about how long it takes, but 60 drawn markets in which a scenario raises the cost each have to end within 10 seconds.
-- The report's text, and the figures that are only worked out for it: each bundle's own margin, the gains and losses, and the rounding of expected amounts. That includes which reason a temptation gives, which prices are called capped, and that the line about unsold bundles is printed where it's due. Each drawn market's report is read back, and checked against a slow model. For small markets, the model also tries every menu, and only those have the lines about what's given up checked.
-- That moving an unsold bundle's price changes no purchase, and ends as near to today's price as it can. For small markets, it's compared with every other price.
-- Reading the file and the options, the exit codes, and the two warnings about a slow search.
+## What's only tested
+- The program gives an answer, and doesn't fail those checks, crash or run for ever. It's run on drawn markets of up to six sizes and three scenarios, and on a few large ones. Sixty drawn markets in which a scenario raises the cost each have to end within 10 seconds.
+- The report's text is right, as are the figures that are only worked out for it: each bundle's own margin, the gains and losses, and the rounding. That includes which reason a temptation gives, which prices are called capped, and which lines are printed. Drawn markets' reports are read back and checked against a slow model. Only for small markets does the model try every menu, and check the lines about what protection gives up.
+- Moving an unsold bundle's price changes no purchase, and ends as near to today's price as it can.
+- The file and the options are read correctly, the exit codes are right, and a slow search warns.

@@ -10,6 +10,8 @@ const example: [u8] = embed "../examples/market.json"
 const example_report: [u8] = embed "../examples/market.txt"
 const scenarios_example: [u8] = embed "../examples/scenarios.json"
 const scenarios_report: [u8] = embed "../examples/scenarios.txt"
+const small_example: [u8] = embed "../examples/small.json"
+const readme: [u8] = embed "../README.md"
 
 fn with_tool(scene: fn()) {
   scenarios.run(main, autostart: false, files: [("market.json", example)], scene)
@@ -25,6 +27,13 @@ fn run_on(market: Market, scope: Scope) -> CommandResult {
 
 fn refused(message: Str) -> CommandResult {
   CommandResult { exit_code: 2, stderr: "bundles: {message}\n" }
+}
+
+test "the small market in README.md gives the report that's shown there" with scenarios {
+  expect readme.contains("```json\n{small_example.utf8_lossy()}```")
+  with_tool(() => {
+    expect readme.contains("```text\n{run_command("-", input: small_example).stdout}```")
+  })
 }
 
 test "the example gives its report, from a file or from standard input" with scenarios {
