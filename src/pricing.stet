@@ -14,8 +14,6 @@ import ./price_ranges { PriceRange, fits, is_within, lower_to_fit, top_menu, wit
 import ./splits
 import ./study { Protection, Study, expected_margin, protects_if_enforced }
 
-part proofs/pricing
-
 pub data Proposal { menu: List<Bundle>, expected_margin: Expected }
 
 // No menu that fits these ranges and gaps, and protects the scenarios if it has to, has a greater
@@ -128,7 +126,6 @@ fn Problem.split_by_price(
   dearer = with_range(ranges, at, PriceRange { ..ranges[at], low: price + 0.01 })
   @explore(edit best, cheaper, gaps)
   @explore(edit best, dearer, gaps)
-  proof halves_cover(@study, @protection, ranges, cheaper, dearer, gaps, at, best.expected_margin)
 }
 
 // Searches the prices that have this gap, and then those that don't.

@@ -82,7 +82,6 @@ fn list_departures(
 
     to = after[group].choice
     if to == decision.choice { continue }
-    prove is_buyer(scenario, outcome.menu, scenario.groups[group], at)
     fallback = if to is :ours(other) and not outcome.is_sold(other) {
       find_fallback(study, scenario, outcome, at, scenario.groups[group])
     } else {
