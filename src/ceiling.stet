@@ -1,6 +1,5 @@
 // Works out a ceiling on what any prices in some ranges could earn, and which bundles hold it up.
 // The ceiling lets each group have whichever of those prices would earn us the most from it.
-import hint
 import ./appraisal { Appraisal, appraise, is_appraisal_for }
 import ./demand { margin_from, total_margin }
 import ./gaps { Gap }
@@ -70,8 +69,6 @@ pub fn survey(
     }
   }
 
-  // Inlined, this would double the stack that each level of the search needs.
-  hint.no_inline()
   var found = Survey { upsides: List.filled(ranges.size, Upside {}) }
   for done in 0..tables.size {
     invariant every menu: List<Bundle> {

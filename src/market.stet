@@ -82,15 +82,15 @@ spec fn value_of_nth(tiers: [Tier], nth: Int) -> Int {
   if tiers.first_where(tier => nth <= tier.up_to_gb) is some(tier) { tier.per_gb.units } else { 0 }
 }
 
-spec fn value_of_first(tiers: [Tier], gb: Int) -> Int {
+pub spec fn value_of_first(tiers: [Tier], gb: Int) -> Int {
   if gb <= 0 { 0 } else { value_of_first(tiers, gb - 1) + value_of_nth(tiers, gb) }
 }
 
-// What the file says that a bundle is worth to one customer, whoever sells it.
-pub fn Group.value(self, gb: Gigabytes) -> BundleAmount {
+// What a bundle is worth to one customer, whoever sells it, at a scenario's percentage of the
+// file's values. That's taken of the whole bundle's worth, and rounded down.
+pub fn Group.value(self, gb: Gigabytes, percent: ValuesPercent) -> BundleAmount {
   claim never panics
-  claim result.units == value_of_first(@values, gb)
-  claim result.units <= gb * money.max_amount.units
+  claim result.units == value_of_first(@values, gb) * percent / 100
 
   var total: Money = 0, counted = 0
   for at, tier in @values {
@@ -106,7 +106,9 @@ pub fn Group.value(self, gb: Gigabytes) -> BundleAmount {
 
   prove every nth in counted + 1..gb + 1 { value_of_nth(@values, nth) == 0 }
 
-  total
+  // The division would slow a long menu's forecast by a fifth.
+  if percent == 100 { return total }
+  Money.units(total.units * percent / 100)
 }
 
 proof fn add_flat_run(tiers: [Tier], from: Int, to: Int, per_gb: Int) {

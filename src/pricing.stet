@@ -11,7 +11,7 @@ import ./market { Bundle }
 import ./menu { has_rising_sizes, is_legal }
 import ./money { Expected, Money }
 import ./price_ranges { PriceRange, fits, is_within, lower_to_fit, top_menu, with_range }
-import ./splits
+import ./splits { Split }
 import ./study { Protection, Study, expected_margin, protects_if_enforced }
 
 pub data Proposal { menu: List<Bundle>, expected_margin: Expected }
@@ -87,9 +87,22 @@ fn Problem.explore(self, edit best: Proposal, given: [PriceRange], gaps: [Gap]) 
   proved require are_tables_for(@study, @tables, given)
   claim @has_searched(given, gaps, old best, best)
 
-  top_up = @study.market.top_up
-  ranges = lower_to_fit(given, gaps, top_up) else return
-  survey = ceiling.survey(@study, @protection, @tables, ranges, gaps) else return
+  ranges = lower_to_fit(given, gaps, @study.market.top_up) else return
+  split = @examine(edit best, ranges, gaps) else return
+  match split {
+    :by_price(at, price) => @split_by_price(edit best, ranges, gaps, at, price)
+    :by_gap(gap) => @split_by_gap(edit best, ranges, gaps, gap)
+    :by_purchase(scenario, group) =>
+      @split_by_purchase(edit best, ranges, gaps, @tables[scenario].appraisals[group])
+  }
+}
+
+// Tries the top prices, and returns how to split the ranges, or none if no other prices could do
+// better. Keeping this out of `explore` keeps each level of the recursion small.
+fn Problem.examine(self, edit best: Proposal, ranges: [PriceRange], gaps: [Gap]) -> Split? {
+  proved require are_tables_for(@study, @tables, ranges)
+
+  survey = try ceiling.survey(@study, @protection, @tables, ranges, gaps)
   if (survey.top_protects_all or @protection is :waived)
       and survey.margin_at_top > best.expected_margin {
     top = propose(@study, @protection, top_menu(ranges))
@@ -98,13 +111,8 @@ fn Problem.explore(self, edit best: Proposal, given: [PriceRange], gaps: [Gap]) 
     best = top
   }
 
-  if survey.ceiling <= best.expected_margin { return }
-  match splits.choose(@tables, ranges, survey) {
-    :by_price(at, price) => @split_by_price(edit best, ranges, gaps, at, price)
-    :by_gap(gap) => @split_by_gap(edit best, ranges, gaps, gap)
-    :by_purchase(scenario, group) =>
-      @split_by_purchase(edit best, ranges, gaps, @tables[scenario].appraisals[group])
-  }
+  if survey.ceiling <= best.expected_margin { return none }
+  splits.choose(@tables, ranges, survey)
 }
 
 // Searches the prices at which one bundle costs at most this much, and then the rest.

@@ -1,5 +1,4 @@
 // One way in which the market may turn out, with all that decides what a menu would earn there.
-import hint
 import ./market { BundleAmount, Gigabytes, Group, Market, Rival, ValuesPercent, Variation }
 import ./money { Amount, Money, TopUp }
 
@@ -58,19 +57,12 @@ pub fn Scenario.cost(self, gb: Gigabytes) -> BundleAmount {
   @cost_per_bundle + @cost_per_gb * gb
 }
 
-// What a bundle is worth to one customer of a group. The percentage is taken of the whole bundle's
-// worth, and rounded down.
+// What a bundle is worth to one customer of a group.
 pub fn Scenario.value(self, group: Group, gb: Gigabytes) -> BundleAmount {
   claim never panics
-  claim result.units == group.value(gb).units * @values_percent / 100
+  claim result.units == market.value_of_first(group.values, gb) * @values_percent / 100
 
-  written = group.value(gb)
-
-  // The division would slow a long menu's forecast by a fifth. Without the hint, the compiler
-  // drops this branch and always divides.
-  if @values_percent == 100 { return written }
-  hint.cold_path()
-  Money.units(written.units * @values_percent / 100)
+  group.value(gb, @values_percent)
 }
 
 pub spec fn is_estimate_of(market: Market, scenario: Scenario) -> Bool {
